@@ -1,0 +1,15 @@
+# Notes
+
+## Open questions
+- **When a spare that holds a block fails, what is "nearest" measured from?** From the cylinder where the block was first laid out, and not from the failed spare. Its neighbors are there, so repeated failures don't walk it across the disk.
+- **Do factory defects use up spares?** No. The numbering slides across the whole disk, so each one costs a block of capacity. One that lies on a spare costs that spare.
+- **What if a block's sector fails and no spare is left?** The defect is refused and isn't recorded, since the block would have no healthy sector.
+
+## Rules that must always hold
+1. Every block has a healthy sector of its own, and translating that sector back gives the block's number.
+2. A new defect moves only the block that was on it. One that's refused changes nothing.
+3. A moved block gets a free spare on the nearest cylinder that has one, and ties are always settled the same way.
+4. Blocks are numbered in order, with no gaps, stepping over factory defects and spares.
+5. Reading straight through a flawless disk never loses a turn of the platter to a head switch or a seek.
+6. A transfer takes as long as reading its blocks one by one, from where they really are.
+7. Memory grows with the zones and defects, and never with the number of blocks or cylinders.

@@ -1,0 +1,3 @@
+# platter
+
+Translates block numbers to cylinders, heads and sectors on an invented zoned disk, and back.
