@@ -1,0 +1,152 @@
+// Where the sectors of a flawless disk lie, in the order that they're used.
+//
+// That order goes cylinder by cylinder from the outside in, head by head, and once around each
+// track. The last sectors of each cylinder are its *spares*, and the others are *slots* for data.
+// Slots and spares each have a numbering of their own, which runs across the whole disk.
+//
+// Each track is staggered, so that its first sector comes around just after the head arrives from
+// the slot before. The arm doesn't wait for a cylinder's spares to pass before it moves on.
+
+import ./divisor { Divisor }
+import ./geometry { Geometry, Location, Zone }
+import ./motion { Motion }
+import ./ranks { Ranks }
+
+pub type Place = slot(Size) | spare(Size)
+
+// Each Ranks has the first cylinder or slot of every band.
+pub type Layout {
+  heads: Size,
+  bands: List<Band>,
+  first_cylinders: Ranks,
+  first_slots: Ranks,
+  pub readonly cylinder_count: Size,
+  pub readonly slot_count: Size,
+  pub readonly spare_count: Size,
+}
+
+// A zone, with all that's needed to find a sector in it.
+type Band {
+  first_cylinder: Size,
+  first_slot: Size,
+  first_spare: Size,
+  track_size: Divisor,
+  slots_per_cylinder: Size,
+  slot_divisor: Divisor,  // Divides by slots_per_cylinder, unless that's 0.
+  spares_per_cylinder: Size,
+  stagger: Stagger,
+}
+
+// The sector at which a band's first track starts, and how many sectors later a track starts for
+// each head and for each cylinder. All are less than a track's size.
+type Stagger { first_sector: Size = 0, per_head: Size = 0, per_cylinder: Size = 0 }
+
+// A cylinder, and how long after sector 0 its last slot ends.
+type Departure { cylinder: Size, time_ns: Size }
+
+// The geometry has to have passed `validate`.
+pub fn Layout.new(geometry: Geometry, motion: Motion) -> Layout {
+  var bands = List<Band>(), cylinder_count = 0, slot_count = 0, spare_count = 0
+  var departure: Departure? = none
+  for zone in geometry.zones {
+    slots = geometry.heads * zone.sectors_per_track - zone.spares_per_cylinder
+    arrival_ns = match departure {
+      some(from) => from.time_ns + motion.seek_ns(cylinder_count - from.cylinder)
+      none => 0
+    }
+
+    band = Band {
+      first_cylinder: cylinder_count,
+      first_slot: slot_count,
+      first_spare: spare_count,
+      track_size: Divisor(zone.sectors_per_track),
+      slots_per_cylinder: slots,
+      slot_divisor: Divisor(max(slots, 1)),
+      spares_per_cylinder: zone.spares_per_cylinder,
+      stagger: plan_stagger(zone, slots, arrival_ns, motion),
+    }
+
+    bands.push(band)
+    cylinder_count += zone.cylinders
+    slot_count += zone.cylinders * slots
+    spare_count += zone.cylinders * zone.spares_per_cylinder
+    if slots > 0 { departure = band.departure(slot_count - 1, motion) }
+  }
+
+  Layout {
+    heads: geometry.heads,
+    bands,
+    first_cylinders: Ranks(bands.map(band => band.first_cylinder)),
+    first_slots: Ranks(bands.map(band => band.first_slot)),
+    cylinder_count,
+    slot_count,
+    spare_count,
+  }
+}
+
+fn plan_stagger(zone: Zone, slots_per_cylinder: Size, arrival_ns: Int, motion: Motion) -> Stagger {
+  if slots_per_cylinder == 0 { return Stagger {} }  // Nothing reads straight through spares.
+  size = zone.sectors_per_track
+  per_head = motion.next_tick(size, motion.head_switch_ns) % size
+  head_switches = (slots_per_cylinder - 1) / size
+  seek = motion.next_tick(size, motion.seek_ns(1))
+  Stagger {
+    first_sector: motion.next_tick(size, arrival_ns) % size,
+    per_head,
+    per_cylinder: (slots_per_cylinder + head_switches * per_head + seek) % size,
+  }
+}
+
+fn Band.departure(self, last_slot: Size, motion: Motion) -> Departure {
+  last = @locate_slot(last_slot)
+  time_ns = motion.tick_ns(@track_size.value, last.sector + 1) else panic("a turn's time fits")
+  Departure { cylinder: last.cylinder, time_ns }
+}
+
+pub fn Layout.locate_slot(self, slot: Size) -> Location {
+  require slot < @slot_count
+
+  // A band with no slots starts at the same slot as the next one, and so is passed over.
+  @bands[@first_slots.count_at_most(slot) - 1].locate_slot(slot)
+}
+
+// Returns none if the disk has no such sector.
+pub fn Layout.place_at(self, location: Location) -> Place? {
+  if not (0 <= location.cylinder < @cylinder_count and 0 <= location.head < @heads) { return none }
+  band = @band_at(location.cylinder)
+  size = band.track_size.value
+  if not (0 <= location.sector < size) { return none }
+
+  cylinders_in = location.cylinder - band.first_cylinder
+  past_start = location.sector - band.sector(cylinders_in, location.head, 0)
+  position = location.head * size + past_start + if past_start < 0 { size } else { 0 }
+  if position < band.slots_per_cylinder {
+    :slot(band.first_slot + cylinders_in * band.slots_per_cylinder + position)
+  } else {
+    spares_in = position - band.slots_per_cylinder
+    :spare(band.first_spare + cylinders_in * band.spares_per_cylinder + spares_in)
+  }
+}
+
+fn Layout.band_at(self, cylinder: Size) -> read Band {
+  @bands[@first_cylinders.count_at_most(cylinder) - 1]
+}
+
+fn Band.locate_slot(self, slot: Size) -> Location {
+  slots_in = slot - @first_slot
+  cylinders_in = @slot_divisor.quotient(slots_in)
+  @locate(cylinders_in, slots_in - cylinders_in * @slots_per_cylinder)
+}
+
+// `position` counts a cylinder's sectors in the order that they're used.
+fn Band.locate(self, cylinders_in: Size, position: Size) -> Location {
+  head = @track_size.quotient(position)
+  sector = @sector(cylinders_in, head, position)
+  Location { cylinder: @first_cylinder + cylinders_in, head, sector }
+}
+
+// The sector that's `steps` after the start of a track, going around as often as it takes.
+fn Band.sector(self, cylinders_in: Size, head: Size, steps: Size) -> Int {
+  start = @stagger.first_sector + cylinders_in * @stagger.per_cylinder + head * @stagger.per_head
+  @track_size.remainder(start + steps)
+}

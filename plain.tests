@@ -1,0 +1,70 @@
+// A slow and obvious disk, which lists every sector. It calls none of the package's code.
+
+import ./platter { Geometry, Location }
+
+// `sectors` has all of them, and `blocks` has each block's.
+pub data PlainDisk {
+  geometry: Geometry,
+  track_sizes: List<Int>,  // For each cylinder.
+  sectors: List<Location> = [],
+  blocks: List<Location> = [],
+  spares: List<Location> = [],
+}
+
+pub fn PlainDisk.new(geometry: Geometry) -> PlainDisk {
+  track_sizes = geometry.zones.flat_map(zone => List.filled(zone.cylinders, zone.sectors_per_track))
+  var disk = PlainDisk { geometry, track_sizes }, cylinder = 0
+  for zone in geometry.zones {
+    size = zone.sectors_per_track
+    block_room = geometry.heads * size - zone.spares_per_cylinder
+    for cylinders_in in 0..zone.cylinders {
+      var start = 0
+      for head in 0..geometry.heads {
+        if block_room == 0 {
+          start = 0
+        } else if head > 0 {
+          start += disk.sectors_passing(size, geometry.mechanics.head_switch.micros() * 1000)
+        } else if disk.blocks.last() is some(last) {
+          start = disk.first_sector_after(last, cylinder, is_same_zone: cylinders_in > 0)
+        }
+
+        for step in 0..size {
+          location = Location { cylinder, head, sector: (start + step) % size }
+          disk.sectors.push(location)
+          if head * size + step < block_room {
+            disk.blocks.push(location)
+          } else {
+            disk.spares.push(location)
+          }
+        }
+      }
+
+      cylinder += 1
+    }
+  }
+
+  disk
+}
+
+fn PlainDisk.first_sector_after(self, last: Location, cylinder: Int, is_same_zone: Bool) -> Int {
+  size = @track_sizes[cylinder]
+  seek_ns = @seek_ns(cylinder - last.cylinder)
+  if is_same_zone { return last.sector + 1 + @sectors_passing(size, seek_ns) }
+  @sectors_passing(size, (last.sector + 1) * @turn_ns() / @track_sizes[last.cylinder] + seek_ns)
+}
+
+fn PlainDisk.sectors_passing(self, track_size: Int, time_ns: Int) -> Int {
+  var count = 0
+  while count * @turn_ns() < time_ns * track_size { count += 1 }
+  count
+}
+
+pub fn PlainDisk.turn_ns(self) -> Int { 60_000_000_000 / @geometry.mechanics.rpm }
+
+fn PlainDisk.seek_ns(self, distance: Int) -> Int {
+  shortest = @geometry.mechanics.adjacent_seek.micros() * 1000
+  longest = @geometry.mechanics.full_seek.micros() * 1000
+  if distance <= 1 { return distance * shortest }
+  share = (F64(distance - 1) / F64(@track_sizes.size - 2)).sqrt()
+  shortest + ((F64(longest - shortest) * share).to_int() else panic("a seek's time is finite"))
+}

@@ -1,0 +1,46 @@
+import ./plain { PlainDisk }
+import ./samples { Recipe, small }
+
+fn at(cylinder: Int, head: Int, sector: Int) -> Location { Location { cylinder, head, sector } }
+
+fn expect_same_map(disk: Disk, model: PlainDisk) {
+  expect disk.block_count == model.blocks.size
+  for block, location in model.blocks { expect disk.locate(block) == location }
+  for location in model.sectors {
+    expect disk.block_at(location) == model.blocks.find(location)
+  }
+}
+
+test "blocks fill each track, then each cylinder, and then each zone" {
+  disk = Disk(small)
+  expect disk.block_count == 63
+  expect disk.locate(0) == at(0, 0, 0) and disk.locate(9) == at(0, 0, 9)
+
+  // A head switch takes a sector and a half, so this track starts two sectors later.
+  expect disk.locate(10) == at(0, 1, 2) and disk.locate(17) == at(0, 1, 9)
+  expect disk.block_at(at(0, 1, each(0, 1))) is none  // These are the spares.
+
+  // A seek takes three sectors.
+  expect disk.locate(18) == at(1, 0, 3) and disk.locate(35) == at(1, 1, 2)
+
+  // Block 35 ends 3 ms into a turn, so the head reaches the inner zone at 6 ms.
+  expect disk.locate(36) == at(2, 0, 3)
+}
+
+test "what's off the disk translates to nothing" {
+  disk = Disk(small)
+  for block in [-1, 63, Int.min_value(), Int.max_value()] { expect disk.locate(block) is none }
+  for bad in [-1, Int.min_value(), Int.max_value()] {
+    for location in [at(bad, 0, 0), at(0, bad, 0), at(0, 0, bad)] {
+      expect disk.block_at(location) is none
+    }
+  }
+
+  for location in [at(5, 0, 0), at(0, 2, 0), at(0, 0, 10), at(2, 0, 5)] {
+    expect disk.block_at(location) is none
+  }
+}
+
+test "a flawless disk agrees with the plain one" (recipe: Recipe) {
+  expect_same_map(Disk(recipe.geometry()), PlainDisk(recipe.geometry()))
+}
