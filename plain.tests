@@ -1,8 +1,8 @@
 // A slow and obvious disk, which lists every sector. It calls none of the package's code.
 
-import ./platter { Geometry, Location }
+import ./platter { Contents, Geometry, Location }
 
-// `sectors` has all of them, and `blocks` has each block's.
+// `sectors` has all of them, `blocks` has each block's, and `spares` has those that are free.
 pub data PlainDisk {
   geometry: Geometry,
   track_sizes: List<Int>,  // For each cylinder.
@@ -11,7 +11,22 @@ pub data PlainDisk {
   spares: List<Location> = [],
 }
 
-pub fn PlainDisk.new(geometry: Geometry) -> PlainDisk {
+pub fn PlainDisk.new(geometry: Geometry, factory_defects: [Location] = []) -> PlainDisk {
+  var disk = flawless(geometry)
+  disk.blocks.retain(location => not factory_defects.has(location))
+  disk.spares.retain(location => not factory_defects.has(location))
+  disk
+}
+
+pub fn PlainDisk.contents(self, location: Location) -> Contents {
+  if @blocks.find(location) is some(block) { return :block(block) }
+  if @spares.has(location) { :free_spare } else { :factory_defect }
+}
+
+// Turns any number into one of the disk's sectors.
+pub fn PlainDisk.pick(self, number: u16) -> Location { @sectors[Int(number) % @sectors.size] }
+
+fn flawless(geometry: Geometry) -> PlainDisk {
   track_sizes = geometry.zones.flat_map(zone => List.filled(zone.cylinders, zone.sectors_per_track))
   var disk = PlainDisk { geometry, track_sizes }, cylinder = 0
   for zone in geometry.zones {

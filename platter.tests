@@ -8,6 +8,7 @@ fn expect_same_map(disk: Disk, model: PlainDisk) {
   for block, location in model.blocks { expect disk.locate(block) == location }
   for location in model.sectors {
     expect disk.block_at(location) == model.blocks.find(location)
+    expect disk.contents(location) == model.contents(location)
   }
 }
 
@@ -43,4 +44,28 @@ test "what's off the disk translates to nothing" {
 
 test "a flawless disk agrees with the plain one" (recipe: Recipe) {
   expect_same_map(Disk(recipe.geometry()), PlainDisk(recipe.geometry()))
+}
+
+test "the numbering slides past factory defects, and around spares" {
+  disk = Disk(small, [at(0, 0, 4), at(0, 0, 3), at(0, 0, 4), at(0, 1, 0)])
+  expect disk.block_count == 61
+  expect disk.locate(2) == at(0, 0, 2) and disk.locate(3) == at(0, 0, 5)
+  expect disk.locate(15) == at(0, 1, 9) and disk.locate(16) == at(1, 0, 3)
+  expect disk.contents(each(at(0, 0, 3), at(0, 1, 0))) == :factory_defect
+  expect disk.contents(at(0, 1, 1)) == :free_spare
+}
+
+test "a disk can be all defects" {
+  disk = Disk(small, PlainDisk(small).sectors)
+  expect disk.block_count == 0 and disk.locate(0) is none
+}
+
+test "a factory defect has to be on the disk" {
+  expect Disk(small, [at(0, 0, 0), at(2, 0, 5)]) fails NotOnDisk { location: at(2, 0, 5) }
+}
+
+test "a disk with factory defects agrees with the plain one" (recipe: Recipe, picks: List<u16>) {
+  flawless = PlainDisk(recipe.geometry())
+  defects = picks.map(number => flawless.pick(number))
+  expect_same_map(Disk(recipe.geometry(), defects), PlainDisk(recipe.geometry(), defects))
 }

@@ -1,0 +1,26 @@
+// Slides the numbering of blocks past the slots that have factory defects.
+
+import ./ranks { Ranks }
+
+// For each slipped slot, `next_blocks` has the first block that lies after it.
+pub type Slips { slots: Ranks, next_blocks: Ranks }
+  claim @next_blocks.values.size == @slots.values.size
+  claim every index, slot in @slots.values { @next_blocks.values[index] == slot - index }
+
+// The slots can be in any order, and repeats count once.
+pub fn Slips.new(take slots: List<Size>) -> Slips {
+  slots.sort_by_int(slot => slot)
+  slots.dedup()
+  next_blocks = List<Size>.filled_by(slots.size, index => slots[index] - index)
+  Slips { slots: Ranks(slots), next_blocks: Ranks(next_blocks) }
+}
+
+pub fn Slips.count(self) -> Size { @slots.values.size }
+
+pub fn Slips.slot_of(self, block: Size) -> Int { block + @next_blocks.count_at_most(block) }
+
+// Returns none if the slot is slipped.
+pub fn Slips.block_in(self, slot: Size) -> Int? {
+  passed = @slots.count_at_most(slot)
+  if passed > 0 and @slots.values[passed - 1] == slot { none } else { slot - passed }
+}
