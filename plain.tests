@@ -1,6 +1,6 @@
 // A slow and obvious disk, which lists every sector. It calls none of the package's code.
 
-import ./platter { Contents, Geometry, Location }
+import ./platter { Contents, Geometry, Location, Move, Repair }
 
 // `sectors` has all of them, `blocks` has each block's, and `spares` has those that are free.
 pub data PlainDisk {
@@ -9,18 +9,40 @@ pub data PlainDisk {
   sectors: List<Location> = [],
   blocks: List<Location> = [],
   spares: List<Location> = [],
+  homes: List<Location> = [],
+  grown_defects: List<Location> = [],
 }
 
 pub fn PlainDisk.new(geometry: Geometry, factory_defects: [Location] = []) -> PlainDisk {
   var disk = flawless(geometry)
   disk.blocks.retain(location => not factory_defects.has(location))
   disk.spares.retain(location => not factory_defects.has(location))
+  disk.homes = disk.blocks
   disk
 }
 
 pub fn PlainDisk.contents(self, location: Location) -> Contents {
   if @blocks.find(location) is some(block) { return :block(block) }
-  if @spares.has(location) { :free_spare } else { :factory_defect }
+  if @spares.has(location) { return :free_spare }
+  if @grown_defects.has(location) { :grown_defect } else { :factory_defect }
+}
+
+// Returns none if the defect is refused.
+pub fn PlainDisk.add_defect(edit self, location: Location) -> Repair? {
+  if @spares.find(location) is some(index) {
+    @grown_defects.push(@spares.remove(index))
+    return :spare_retired
+  }
+
+  block = @blocks.find(location) else return :already_defective
+
+  // The spares are listed from the outside in, and the first of the nearest wins.
+  home = @homes[block].cylinder
+  nearest = try @spares.map(spare => (spare.cylinder - home).abs()).min()
+  to = @spares.remove(try @spares.find_where(spare => (spare.cylinder - home).abs() == nearest))
+  @blocks[block] = to
+  @grown_defects.push(location)
+  :moved(Move { block, to })
 }
 
 // Turns any number into one of the disk's sectors.

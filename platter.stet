@@ -3,18 +3,21 @@
 pub module
 
 import ./core/geometry as shape
-import ./core/layout { Layout }
+import ./core/layout { Layout, Place }
 import ./core/motion { Motion }
 import ./core/slips { Slips }
+import ./core/spares as pool { Spares }
 
 pub type Geometry = shape.Geometry
 pub type Zone = shape.Zone
 pub type Mechanics = shape.Mechanics
 pub type Location = shape.Location
 pub type GeometryError = shape.GeometryError
+pub type Contents = pool.Contents
 
-// What a sector is used for.
-pub type Contents = block(Int) | free_spare | factory_defect
+// What a new defect changed. It moves a block, or retires a spare that was free.
+pub type Repair = moved(Move) | spare_retired | already_defective
+pub data Move { block: Int, to: Location }
 
 // A defect was given at a sector that the disk doesn't have.
 pub data NotOnDisk { location: Location }
@@ -23,12 +26,21 @@ NotOnDisk is Shown {
   fn text(self) -> Text { "the disk has no {@location}" }
 }
 
-// Blocks are numbered from 0 to `block_count - 1`.
+// A block's sector failed, and there was nowhere to move it.
+pub data NoFreeSpare { block: Int }
+
+NoFreeSpare is Shown {
+  fn text(self) -> Text { "no spare is left for block {@block}" }
+}
+
+// Blocks are numbered from 0 to `block_count - 1`. A block's *home* is the slot where it was first
+// laid out. It's there unless `moved` has it, and then its home is a grown defect.
 pub type Disk {
   pub readonly block_count: Size,
   layout: Layout,
   slips: Slips,
-  used_spares: Map<Int, Contents>,
+  spares: Spares,
+  moved: Map<Int, Location>,
 }
 
 // The defects can be in any order, and repeats count once. Each costs the disk a block or a spare.
@@ -36,24 +48,26 @@ pub fn Disk.new(geometry: Geometry, factory_defects: [Location] = []) -> Disk
     fails GeometryError | NotOnDisk {
   shape.validate(geometry)
   layout = Layout(geometry, Motion(geometry))
-  var slipped = List<Size>(), used_spares = Map<Int, Contents>()
+  var slipped = List<Size>(), spares = Spares()
   for location in factory_defects {
     place = layout.place_at(location) else fail NotOnDisk { location }
     match place {
       :slot(slot) => slipped.push(slot)
-      :spare(spare) => used_spares[spare] = :factory_defect
+      :spare(spare) => spares.set(spare, :factory_defect)
     }
   }
 
   slips = Slips(slipped)
-  Disk { block_count: layout.slot_count - slips.count(), layout, slips, used_spares }
+  Disk { block_count: layout.slot_count - slips.count(), layout, slips, spares, moved: Map() }
 }
 
 // Returns where a block lies, or none if the disk has no such block.
 pub fn Disk.locate(self, block: Int) -> Location? {
   if not (0 <= block < @block_count) { return none }
-  @layout.locate_slot(@slips.slot_of(block))
+  @moved.get(block) else @home(block)
 }
+
+fn Disk.home(self, block: Size) -> Location { @layout.locate_slot(@slips.slot_of(block)) }
 
 // Returns the block that a sector holds, or none if it holds none or isn't on the disk.
 pub fn Disk.block_at(self, location: Location) -> Int? {
@@ -62,12 +76,39 @@ pub fn Disk.block_at(self, location: Location) -> Int? {
 
 // Returns what a sector is used for, or none if it isn't on the disk.
 pub fn Disk.contents(self, location: Location) -> Contents? {
-  match try @layout.place_at(location) {
-    :slot(slot) => if @slips.block_in(slot) is some(block) {
-      :block(block)
-    } else {
-      :factory_defect
+  @contents_of(try @layout.place_at(location))
+}
+
+fn Disk.contents_of(self, place: Place) -> Contents {
+  match place {
+    :slot(slot) => {
+      block = @slips.block_in(slot) else return :factory_defect
+      if @moved.has(block) { :grown_defect } else { :block(block) }
     }
-    :spare(spare) => @used_spares.get(spare) else :free_spare
+    :spare(spare) => @spares.contents(spare)
   }
+}
+
+pub fn Disk.free_spare_count(self) -> Int { @layout.spare_count - @spares.taken_count() }
+
+// Records that a sector has failed. If it held a block, that moves to the first free spare on the
+// cylinder nearest its home, or the outer one if two are equally near.
+pub fn Disk.add_defect(edit self, location: Location) -> Repair fails NotOnDisk | NoFreeSpare {
+  place = @layout.place_at(location) else fail NotOnDisk { location }
+  repair: Repair = match @contents_of(place) {
+    :factory_defect | :grown_defect => return :already_defective
+    :free_spare => :spare_retired
+    :block(block) => :moved(@move_to_spare(block))
+  }
+
+  if place is :spare(spare) { @spares.set(spare, :grown_defect) }
+  repair
+}
+
+fn Disk.move_to_spare(edit self, block: Size) -> Move fails NoFreeSpare {
+  spare = @spares.nearest_free(@layout, @home(block).cylinder) else fail NoFreeSpare { block }
+  to = @layout.locate_spare(spare)
+  @spares.set(spare, :block(block))
+  @moved[block] = to
+  Move { block, to }
 }

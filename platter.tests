@@ -1,10 +1,11 @@
+import random
 import ./plain { PlainDisk }
 import ./samples { Recipe, small }
 
 fn at(cylinder: Int, head: Int, sector: Int) -> Location { Location { cylinder, head, sector } }
 
 fn expect_same_map(disk: Disk, model: PlainDisk) {
-  expect disk.block_count == model.blocks.size
+  expect disk.block_count == model.blocks.size and disk.free_spare_count() == model.spares.size
   for block, location in model.blocks { expect disk.locate(block) == location }
   for location in model.sectors {
     expect disk.block_at(location) == model.blocks.find(location)
@@ -68,4 +69,85 @@ test "a disk with factory defects agrees with the plain one" (recipe: Recipe, pi
   flawless = PlainDisk(recipe.geometry())
   defects = picks.map(number => flawless.pick(number))
   expect_same_map(Disk(recipe.geometry(), defects), PlainDisk(recipe.geometry(), defects))
+}
+
+fn fail_block(edit disk: Disk, block: Int) -> Location {
+  :moved(move) = disk.add_defect(disk.locate(block) else panic("no block")) else panic("no move")
+  expect move.block == block and disk.locate(block) == move.to
+  move.to
+}
+
+test "blocks move to their own cylinder, then to the nearest, with the outer winning a tie" {
+  var disk = Disk(small)
+
+  // These blocks are all on cylinder 2.
+  moves = [36, 37, 38, 39, 40, 41, 42].map(block => fail_block(edit disk, block))
+  expect moves.map(to => to.cylinder) == [2, 1, 1, 3, 0, 0, 4]
+  expect moves[1] == at(1, 1, 3) and moves[2] == at(1, 1, 4)
+  expect disk.add_defect(at(0, 0, 0)) fails NoFreeSpare { block: 0 }
+  expect disk.locate(0) == at(0, 0, 0) and disk.free_spare_count() == 0
+}
+
+test "a block whose spare fails stays near its home" {
+  var disk = Disk(small)
+  expect [45, 45, 45, 45].map(block => fail_block(edit disk, block).cylinder) == [3, 2, 4, 1]
+}
+
+test "a defective spare is never used" {
+  var disk = Disk(small, [at(0, 1, 0)])
+  expect disk.add_defect(at(0, 1, 1)) == :spare_retired
+  expect fail_block(edit disk, 0) == at(1, 1, 3)
+}
+
+test "a defect that's known already, or isn't on the disk, costs no spare" {
+  var disk = Disk(small, [at(0, 0, 5)])
+  _ = fail_block(edit disk, 0)
+  expect disk.add_defect(each(at(0, 0, 0), at(0, 0, 5))) == :already_defective
+  expect disk.add_defect(at(5, 0, 0)) fails NotOnDisk { location: at(5, 0, 0) }
+  expect disk.free_spare_count() == 6
+}
+
+test "a disk that grows defects agrees with the plain one" (
+  recipe: Recipe,
+  factory: List<u16>,
+  grown: List<u16>,
+) {
+  flawless = PlainDisk(recipe.geometry())
+  defects = factory.map(number => flawless.pick(number))
+  var disk = Disk(recipe.geometry(), defects), model = PlainDisk(recipe.geometry(), defects)
+  for number in grown {
+    location = model.pick(number)
+    match model.add_defect(location) {
+      some(repair) => expect disk.add_defect(location) == repair
+      none => expect disk.add_defect(location) fails NoFreeSpare { .. }
+    }
+  }
+
+  expect_same_map(disk, model)
+}
+
+// This doesn't rely on the plain disk's rules, and only uses it for a list of the sectors.
+test "as every sector fails, no block is lost, shared or moved without cause" (
+  recipe: Recipe,
+  seed: u8,
+) {
+  var disk = Disk(recipe.geometry()), order = PlainDisk(recipe.geometry()).sectors
+  var rng = random.new(seed), failed = Set<Location>()
+  rng.shuffle(edit order)
+  for location in order {
+    before = List.filled_by(disk.block_count, block => disk.locate(block))
+    _ = disk.add_defect(location) catch NoFreeSpare(_) {
+      expect disk.free_spare_count() == 0
+      continue
+    }
+
+    failed.add(location)
+    for block, was in before {
+      now = disk.locate(block) else panic("block {block} was lost")
+      expect not failed.has(now) and disk.block_at(now) == block
+      expect was == now or was == location
+    }
+  }
+
+  expect disk.free_spare_count() == 0
 }

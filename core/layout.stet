@@ -14,12 +14,13 @@ import ./ranks { Ranks }
 
 pub type Place = slot(Size) | spare(Size)
 
-// Each Ranks has the first cylinder or slot of every band.
+// Each Ranks has the first cylinder, slot or spare of every band.
 pub type Layout {
   heads: Size,
   bands: List<Band>,
   first_cylinders: Ranks,
   first_slots: Ranks,
+  first_spares: Ranks,
   pub readonly cylinder_count: Size,
   pub readonly slot_count: Size,
   pub readonly spare_count: Size,
@@ -78,6 +79,7 @@ pub fn Layout.new(geometry: Geometry, motion: Motion) -> Layout {
     bands,
     first_cylinders: Ranks(bands.map(band => band.first_cylinder)),
     first_slots: Ranks(bands.map(band => band.first_slot)),
+    first_spares: Ranks(bands.map(band => band.first_spare)),
     cylinder_count,
     slot_count,
     spare_count,
@@ -108,6 +110,23 @@ pub fn Layout.locate_slot(self, slot: Size) -> Location {
 
   // A band with no slots starts at the same slot as the next one, and so is passed over.
   @bands[@first_slots.count_at_most(slot) - 1].locate_slot(slot)
+}
+
+pub fn Layout.locate_spare(self, spare: Size) -> Location {
+  require spare < @spare_count
+
+  band = @bands[@first_spares.count_at_most(spare) - 1]
+  spares_in = spare - band.first_spare
+  position = band.slots_per_cylinder + spares_in % band.spares_per_cylinder
+  band.locate(spares_in / band.spares_per_cylinder, position)
+}
+
+// How many spares lie on the cylinders outside this one.
+pub fn Layout.spares_outside(self, cylinder: Size) -> Size {
+  require cylinder < @cylinder_count
+
+  band = @band_at(cylinder)
+  band.first_spare + (cylinder - band.first_cylinder) * band.spares_per_cylinder
 }
 
 // Returns none if the disk has no such sector.
