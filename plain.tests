@@ -1,6 +1,6 @@
 // A slow and obvious disk, which lists every sector. It calls none of the package's code.
 
-import ./platter { Contents, Geometry, Location, Move, Repair }
+import ./platter { Arm, Contents, Geometry, Location, Move, Repair, Transfer }
 
 // `sectors` has all of them, `blocks` has each block's, and `spares` has those that are free.
 pub data PlainDisk {
@@ -43,6 +43,31 @@ pub fn PlainDisk.add_defect(edit self, location: Location) -> Repair? {
   @blocks[block] = to
   @grown_defects.push(location)
   :moved(Move { block, to })
+}
+
+// For each block in turn, it moves the head, waits for the sector, and lets that pass.
+pub fn PlainDisk.transfer(self, start: Arm, first_block: Int, count: Int) -> Transfer {
+  var arm = start, seek_ns = 0, latency_ns = 0
+  for index, to in @blocks[first_block..first_block + count] {
+    var move_ns = @seek_ns((to.cylinder - arm.cylinder).abs())
+    if to.cylinder == arm.cylinder and to.head != arm.head {
+      move_ns = @geometry.mechanics.head_switch.micros() * 1000
+    }
+
+    arrival_ns = arm.time_ns + move_ns
+    sector_start_ns = to.sector * @turn_ns() / @track_sizes[to.cylinder]
+    sector_end_ns = (to.sector + 1) * @turn_ns() / @track_sizes[to.cylinder]
+    var turn_start_ns = arrival_ns - arrival_ns % @turn_ns()
+    if turn_start_ns + sector_start_ns < arrival_ns { turn_start_ns += @turn_ns() }
+    if index == 0 {
+      (seek_ns, latency_ns) = (move_ns, turn_start_ns + sector_start_ns - arrival_ns)
+    }
+
+    arm = Arm { cylinder: to.cylinder, head: to.head, time_ns: turn_start_ns + sector_end_ns }
+  }
+
+  media_ns = arm.time_ns - start.time_ns - seek_ns - latency_ns
+  Transfer { seek_ns, latency_ns, media_ns, end: arm }
 }
 
 // Turns any number into one of the disk's sectors.

@@ -2,11 +2,13 @@
 
 pub module
 
+import sorted { SortedSet }
 import ./core/geometry as shape
-import ./core/layout { Layout, Place }
+import ./core/layout { Extent, Layout, Place }
 import ./core/motion { Motion }
 import ./core/slips { Slips }
 import ./core/spares as pool { Spares }
+import ./core/transfer as timing
 
 pub type Geometry = shape.Geometry
 pub type Zone = shape.Zone
@@ -14,6 +16,9 @@ pub type Mechanics = shape.Mechanics
 pub type Location = shape.Location
 pub type GeometryError = shape.GeometryError
 pub type Contents = pool.Contents
+pub type Arm = timing.Arm
+pub type Transfer = timing.Transfer
+pub type TransferError = timing.TransferError
 
 // What a new defect changed. It moves a block, or retires a spare that was free.
 pub type Repair = moved(Move) | spare_retired | already_defective
@@ -37,17 +42,20 @@ NoFreeSpare is Shown {
 // laid out. It's there unless `moved` has it, and then its home is a grown defect.
 pub type Disk {
   pub readonly block_count: Size,
+  motion: Motion,
   layout: Layout,
   slips: Slips,
   spares: Spares,
   moved: Map<Int, Location>,
+  moved_in_order: SortedSet<Int>,  // The keys of `moved`.
 }
 
 // The defects can be in any order, and repeats count once. Each costs the disk a block or a spare.
 pub fn Disk.new(geometry: Geometry, factory_defects: [Location] = []) -> Disk
     fails GeometryError | NotOnDisk {
   shape.validate(geometry)
-  layout = Layout(geometry, Motion(geometry))
+  motion = Motion(geometry)
+  layout = Layout(geometry, motion)
   var slipped = List<Size>(), spares = Spares()
   for location in factory_defects {
     place = layout.place_at(location) else fail NotOnDisk { location }
@@ -58,7 +66,8 @@ pub fn Disk.new(geometry: Geometry, factory_defects: [Location] = []) -> Disk
   }
 
   slips = Slips(slipped)
-  Disk { block_count: layout.slot_count - slips.count(), layout, slips, spares, moved: Map() }
+  block_count = layout.slot_count - slips.count()
+  Disk { block_count, motion, layout, slips, spares, moved: Map(), moved_in_order: SortedSet.new() }
 }
 
 // Returns where a block lies, or none if the disk has no such block.
@@ -110,5 +119,43 @@ fn Disk.move_to_spare(edit self, block: Size) -> Move fails NoFreeSpare {
   to = @layout.locate_spare(spare)
   @spares.set(spare, :block(block))
   @moved[block] = to
+  _ = @moved_in_order.add(block)
   Move { block, to }
+}
+
+// Estimates how long it takes to read or write `count` blocks in order, starting from `arm`. The
+// work grows with the zones and defects that it crosses, and not with `count`.
+pub fn Disk.transfer(self, arm: Arm, first_block: Int, count: Int) -> Transfer fails TransferError {
+  if first_block < 0 or count < 0 or count > @block_count - first_block { fail :blocks_not_on_disk }
+  if not @layout.has_track(arm.cylinder, arm.head) { fail :arm_not_on_disk }
+  if arm.time_ns < 0 { fail :time_out_of_range }
+
+  var whole = Transfer { end: arm }, block = first_block
+  end_block = first_block + count
+  while block < end_block {
+    decreases end_block - block
+
+    extent = @extent(block, end_block)
+    part = timing.pass_over(extent, whole.end, @motion)
+    whole = if block == first_block {
+      part
+    } else {
+      Transfer { ..whole, media_ns: whole.media_ns + part.total_ns(), end: part.end }
+    }
+
+    block += extent.count
+  }
+
+  whole
+}
+
+// The blocks from `block` on that lie one after another, stopping before `end_block`.
+fn Disk.extent(self, block: Size, end_block: Size) -> Extent {
+  require block < end_block
+
+  var later_moved = @moved_in_order.iter().at_least(block)
+  next_moved: Int = later_moved.next() else end_block
+  if next_moved == block { return @layout.sector_extent(@moved[block]) }
+  end = min(min(next_moved, @slips.next_break(block) else end_block), end_block)
+  @layout.slot_extent(@slips.slot_of(block), end - block)
 }

@@ -14,6 +14,10 @@ import ./ranks { Ranks }
 
 pub type Place = slot(Size) | spare(Size)
 
+// Sectors that are read one after another. `ticks` is how long that takes, in sectors that pass,
+// including those that pass while the head changes tracks.
+pub data Extent { first: Location, last: Location, count: Size, track_size: Size, ticks: i128 }
+
 // Each Ranks has the first cylinder, slot or spare of every band.
 pub type Layout {
   heads: Size,
@@ -30,6 +34,7 @@ pub type Layout {
 type Band {
   first_cylinder: Size,
   first_slot: Size,
+  end_slot: Size,
   first_spare: Size,
   track_size: Divisor,
   slots_per_cylinder: Size,
@@ -38,9 +43,17 @@ type Band {
   stagger: Stagger,
 }
 
-// The sector at which a band's first track starts, and how many sectors later a track starts for
-// each head and for each cylinder. All are less than a track's size.
-type Stagger { first_sector: Size = 0, per_head: Size = 0, per_cylinder: Size = 0 }
+type Stagger {
+  // The sector at which a band's first track starts, and how many sectors later a track starts for
+  // each head and for each cylinder. All are less than a track's size.
+  first_sector: Size = 0,
+  per_head: Size = 0,
+  per_cylinder: Size = 0,
+
+  // How many sectors pass during a head switch, and during a seek to the next cylinder.
+  switch_ticks: Size = 0,
+  seek_ticks: Size = 0,
+}
 
 // A cylinder, and how long after sector 0 its last slot ends.
 type Departure { cylinder: Size, time_ns: Size }
@@ -59,6 +72,7 @@ pub fn Layout.new(geometry: Geometry, motion: Motion) -> Layout {
     band = Band {
       first_cylinder: cylinder_count,
       first_slot: slot_count,
+      end_slot: slot_count + zone.cylinders * slots,
       first_spare: spare_count,
       track_size: Divisor(zone.sectors_per_track),
       slots_per_cylinder: slots,
@@ -69,9 +83,9 @@ pub fn Layout.new(geometry: Geometry, motion: Motion) -> Layout {
 
     bands.push(band)
     cylinder_count += zone.cylinders
-    slot_count += zone.cylinders * slots
+    slot_count = band.end_slot
     spare_count += zone.cylinders * zone.spares_per_cylinder
-    if slots > 0 { departure = band.departure(slot_count - 1, motion) }
+    if slots > 0 { departure = band.departure(motion) }
   }
 
   Layout {
@@ -89,18 +103,21 @@ pub fn Layout.new(geometry: Geometry, motion: Motion) -> Layout {
 fn plan_stagger(zone: Zone, slots_per_cylinder: Size, arrival_ns: Int, motion: Motion) -> Stagger {
   if slots_per_cylinder == 0 { return Stagger {} }  // Nothing reads straight through spares.
   size = zone.sectors_per_track
-  per_head = motion.next_tick(size, motion.head_switch_ns) % size
+  switch_ticks = motion.next_tick(size, motion.head_switch_ns)
+  seek_ticks = motion.next_tick(size, motion.seek_ns(1))
+  per_head = switch_ticks % size
   head_switches = (slots_per_cylinder - 1) / size
-  seek = motion.next_tick(size, motion.seek_ns(1))
   Stagger {
     first_sector: motion.next_tick(size, arrival_ns) % size,
     per_head,
-    per_cylinder: (slots_per_cylinder + head_switches * per_head + seek) % size,
+    per_cylinder: (slots_per_cylinder + head_switches * per_head + seek_ticks) % size,
+    switch_ticks,
+    seek_ticks,
   }
 }
 
-fn Band.departure(self, last_slot: Size, motion: Motion) -> Departure {
-  last = @locate_slot(last_slot)
+fn Band.departure(self, motion: Motion) -> Departure {
+  last = @locate_slot(@end_slot - 1)
   time_ns = motion.tick_ns(@track_size.value, last.sector + 1) else panic("a turn's time fits")
   Departure { cylinder: last.cylinder, time_ns }
 }
@@ -108,8 +125,32 @@ fn Band.departure(self, last_slot: Size, motion: Motion) -> Departure {
 pub fn Layout.locate_slot(self, slot: Size) -> Location {
   require slot < @slot_count
 
-  // A band with no slots starts at the same slot as the next one, and so is passed over.
-  @bands[@first_slots.count_at_most(slot) - 1].locate_slot(slot)
+  @band_with(slot).locate_slot(slot)
+}
+
+// Up to `wanted` slots from `slot` on. It stops at the end of a zone, where the ticks change size.
+pub fn Layout.slot_extent(self, slot: Size, wanted: Size) -> Extent {
+  require slot < @slot_count, wanted > 0
+
+  band = @band_with(slot)
+  count = min(wanted, band.end_slot - slot)
+  first = band.locate_slot(slot)
+  last = band.locate_slot(slot + count - 1)
+  seeks = last.cylinder - first.cylinder
+  switches = seeks * band.track_size.quotient(band.slots_per_cylinder - 1) + last.head - first.head
+  gaps = i128(switches) * band.stagger.switch_ticks + i128(seeks) * band.stagger.seek_ticks
+  Extent { first, last, count, track_size: band.track_size.value, ticks: count + gaps }
+}
+
+pub fn Layout.sector_extent(self, location: Location) -> Extent {
+  require @has_track(location.cylinder, location.head)
+
+  track_size = @band_at(location.cylinder).track_size.value
+  Extent { first: location, last: location, count: 1, track_size, ticks: 1 }
+}
+
+pub fn Layout.has_track(self, cylinder: Int, head: Int) -> Bool {
+  0 <= cylinder < @cylinder_count and 0 <= head < @heads
 }
 
 pub fn Layout.locate_spare(self, spare: Size) -> Location {
@@ -131,7 +172,7 @@ pub fn Layout.spares_outside(self, cylinder: Size) -> Size {
 
 // Returns none if the disk has no such sector.
 pub fn Layout.place_at(self, location: Location) -> Place? {
-  if not (0 <= location.cylinder < @cylinder_count and 0 <= location.head < @heads) { return none }
+  if not @has_track(location.cylinder, location.head) { return none }
   band = @band_at(location.cylinder)
   size = band.track_size.value
   if not (0 <= location.sector < size) { return none }
@@ -146,6 +187,9 @@ pub fn Layout.place_at(self, location: Location) -> Place? {
     :spare(band.first_spare + cylinders_in * band.spares_per_cylinder + spares_in)
   }
 }
+
+// A band with no slots starts at the same slot as the next one, and so is passed over.
+fn Layout.band_with(self, slot: Size) -> read Band { @bands[@first_slots.count_at_most(slot) - 1] }
 
 fn Layout.band_at(self, cylinder: Size) -> read Band {
   @bands[@first_cylinders.count_at_most(cylinder) - 1]

@@ -24,3 +24,8 @@ pub fn Slips.block_in(self, slot: Size) -> Int? {
   passed = @slots.count_at_most(slot)
   if passed > 0 and @slots.values[passed - 1] == slot { none } else { slot - passed }
 }
+
+// The first block after this one that has a slipped slot just before it.
+pub fn Slips.next_break(self, block: Size) -> Size? {
+  @next_blocks.values.get(@next_blocks.count_at_most(block))
+}
