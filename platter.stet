@@ -72,6 +72,9 @@ pub fn Disk.new(geometry: Geometry, factory_defects: [Location] = []) -> Disk
 
 // Returns where a block lies, or none if the disk has no such block.
 pub fn Disk.locate(self, block: Int) -> Location? {
+  claim (result is not none) == (0 <= block < @block_count)
+  tested claim if result is some(location) { @block_at(location) == block }
+
   if not (0 <= block < @block_count) { return none }
   @moved.get(block) else @home(block)
 }
@@ -103,6 +106,21 @@ pub fn Disk.free_spare_count(self) -> Int { @layout.spare_count - @spares.taken_
 // Records that a sector has failed. If it held a block, that moves to the first free spare on the
 // cylinder nearest its home, or the outer one if two are equally near.
 pub fn Disk.add_defect(edit self, location: Location) -> Repair fails NotOnDisk | NoFreeSpare {
+  claim if fails { identical(self, old self) }
+  claim @block_count == old @block_count
+  claim every block: Int {
+    @locate(block) == (old self).locate(block) or (old self).block_at(location) == block
+  }
+
+  claim if succeeds and (old self).block_at(location) is some(block) {
+    result is :moved(move) and move.block == block
+  }
+
+  tested claim if succeeds { @contents(location) is some(:factory_defect | :grown_defect) }
+  tested claim if succeeds and result is :moved(move) {
+    @locate(move.block) == move.to and (old self).contents(move.to) == :free_spare
+  }
+
   place = @layout.place_at(location) else fail NotOnDisk { location }
   repair: Repair = match @contents_of(place) {
     :factory_defect | :grown_defect => return :already_defective

@@ -19,6 +19,7 @@ pub type Ranks {
 
 pub fn Ranks.new(take values: List<Size>) -> Ranks {
   require values.is_sorted()
+  claim result.values == old values
 
   largest = values.last() else 0
   shift = max(u64(largest).bit_width() - u64(values.size).bit_width(), 0)

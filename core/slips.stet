@@ -9,6 +9,8 @@ pub type Slips { slots: Ranks, next_blocks: Ranks }
 
 // The slots can be in any order, and repeats count once.
 pub fn Slips.new(take slots: List<Size>) -> Slips {
+  claim every slot: Size { result.slots.values.has(slot) == (old slots).has(slot) }
+
   slots.sort_by_int(slot => slot)
   slots.dedup()
   next_blocks = List<Size>.filled_by(slots.size, index => slots[index] - index)
@@ -17,10 +19,16 @@ pub fn Slips.new(take slots: List<Size>) -> Slips {
 
 pub fn Slips.count(self) -> Size { @slots.values.size }
 
-pub fn Slips.slot_of(self, block: Size) -> Int { block + @next_blocks.count_at_most(block) }
+pub fn Slips.slot_of(self, block: Size) -> Int {
+  claim not @slots.values.any(slot => slot == result)
+
+  block + @next_blocks.count_at_most(block)
+}
 
 // Returns none if the slot is slipped.
 pub fn Slips.block_in(self, slot: Size) -> Int? {
+  claim (result is none) == @slots.values.has(slot)
+
   passed = @slots.count_at_most(slot)
   if passed > 0 and @slots.values[passed - 1] == slot { none } else { slot - passed }
 }
@@ -28,4 +36,16 @@ pub fn Slips.block_in(self, slot: Size) -> Int? {
 // The first block after this one that has a slipped slot just before it.
 pub fn Slips.next_break(self, block: Size) -> Size? {
   @next_blocks.values.get(@next_blocks.count_at_most(block))
+}
+
+// Each block has a slot of its own, and the blocks are in order.
+pub proof fn blocks_translate_back(slips: Slips, block: Size, later: Size) {
+  require block < later, slips.slot_of(block) <= 1 << 56
+  claim slips.block_in(slips.slot_of(block)) == block
+  claim slips.slot_of(block) < slips.slot_of(later)
+}
+
+// No healthy slot is passed over.
+pub proof fn slots_translate_back(slips: Slips, slot: Size) {
+  claim if slips.block_in(slot) is some(block) { block >= 0 and slips.slot_of(block) == slot }
 }
