@@ -13,3 +13,11 @@
 5. Reading straight through a flawless disk never loses a turn of the platter to a head switch or a seek.
 6. A transfer takes as long as reading its blocks one by one, from where they really are.
 7. Memory grows with the zones and defects, and never with the number of blocks or cylinders.
+
+## Other rules
+- One turn of the platter takes 60 / rpm seconds, rounded down to a nanosecond. A sector's start is rounded down too, without the errors adding up.
+- Factory defects can be given in any order, and repeats count once. They can leave a disk with no blocks.
+- Reporting a known defect again changes nothing, and isn't an error.
+- A spare is never freed or reused.
+- A zone that's all spares isn't staggered, and the next zone's stagger allows for the seek across it.
+- A transfer of no blocks takes no time, and doesn't move the arm.
