@@ -37,6 +37,4 @@ proof fn error_is_too_small(number: Int, value: Int, multiplier: Int, scale: Int
   claim number * multiplier / scale == number / value
 
   prove 0 <= number * (multiplier * value - scale) < scale
-  prove number / value * scale <= number * multiplier
-  prove number * multiplier < (number / value + 1) * scale
 }
