@@ -16,7 +16,13 @@ pub type Place = slot(Size) | spare(Size)
 
 // Sectors that are read one after another. `ticks` is how long that takes, in sectors that pass,
 // including those that pass while the head changes tracks.
-pub data Extent { first: Location, last: Location, count: Size, track_size: Size, ticks: i128 }
+pub data Extent {
+  first: Location,
+  last: Location,
+  count: Size where it > 0,
+  track_size: Size,
+  ticks: i128,
+}
 
 // Each Ranks has the first cylinder, slot or spare of every band.
 pub type Layout {
