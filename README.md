@@ -71,7 +71,7 @@ The benchmark peaks at about 200 MB, including its own inputs.
 These hold for every call that returns.
 - A new defect changes no block's location, apart from the block that `block_at` found there, which it reports as moved. The capacity stays the same, and a defect that's refused changes nothing.
 - `locate` has an answer for exactly the blocks from 0 to `block_count - 1`.
-- Given the factory defects' positions in the disk's order, the numbering avoids each of them, passes over no other position, keeps the blocks in order, and translates back exactly. Converting between those positions and cylinders, heads and sectors is only tested.
+- The arithmetic of slipping: given the factory defects' positions in the disk's order, it avoids each of them, passes over no other position, keeps the blocks in order, and translates back exactly. Turning positions into cylinders, heads and sectors, and counting the capacity, are only tested.
 - The fast division and the fast search of a sorted list give the plain answers.
 
 ## What's only tested
