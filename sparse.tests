@@ -1,0 +1,208 @@
+// A slow and obvious disk that can be of any size, since it lists only its defects. It divides
+// plainly, in 128 bits where that's needed, and calls none of the package's code.
+
+import ./platter { Arm, Contents, Geometry, Location, Move, Repair, Transfer, Zone }
+
+pub data SparseDisk {
+  geometry: Geometry,
+  zones: List<PlacedZone> = [],
+  cylinder_count: Int = 0,
+  block_count: Int = 0,
+  free_spare_count: Int = 0,
+  slipped: List<Int> = [],                   // The slots of the factory defects, in order.
+  changed: Map<Location, Contents> = Map(),  // The defects, and the spares that are in use.
+  moved: Map<Int, Location> = Map(),
+}
+
+// `room` is how many of a cylinder's sectors aren't spares.
+pub data PlacedZone {
+  zone: Zone,
+  room: Int,
+  first_cylinder: Int,
+  first_slot: Int,
+  first_sector: Int,
+}
+
+pub fn SparseDisk.new(geometry: Geometry, factory_defects: [Location] = []) -> SparseDisk {
+  cylinder_count = geometry.zones.sum(zone => zone.cylinders)
+  var disk = SparseDisk { geometry, cylinder_count }, first_cylinder = 0
+  for zone in geometry.zones {
+    room = geometry.heads * zone.sectors_per_track - zone.spares_per_cylinder
+    var first_sector = 0
+    if room > 0 and disk.block_count > 0 {
+      last = disk.locate_slot(disk.block_count - 1)
+      leaving_ns = i128(last.sector + 1) * disk.turn_ns() / disk.track_size(last.cylinder)
+      arrival_ns = leaving_ns + disk.seek_ns(first_cylinder - last.cylinder)
+      first_sector = disk.sector_after(zone.sectors_per_track, arrival_ns)
+    }
+
+    disk.zones.push(PlacedZone {
+      zone,
+      room,
+      first_cylinder,
+      first_slot: disk.block_count,
+      first_sector,
+    })
+
+    first_cylinder += zone.cylinders
+    disk.block_count += zone.cylinders * room
+    disk.free_spare_count += zone.cylinders * zone.spares_per_cylinder
+  }
+
+  for location in factory_defects {
+    if disk.changed.put(location, :factory_defect) is not none { continue }
+    if disk.slot_at(location) is some(slot) {
+      disk.slipped.push(slot)
+    } else {
+      disk.free_spare_count -= 1
+    }
+  }
+
+  disk.slipped.sort()
+  disk.block_count -= disk.slipped.size
+  disk
+}
+
+pub fn SparseDisk.locate(self, block: Int) -> Location { @moved.get(block) else @home(block) }
+
+fn SparseDisk.home(self, block: Int) -> Location {
+  @locate_slot(block + @slipped.size.partition_point(index => @slipped[index] - index <= block))
+}
+
+pub fn SparseDisk.contents(self, location: Location) -> Contents {
+  if @changed.get(location) is some(contents) { return contents }
+  slot = @slot_at(location) else return :free_spare
+  :block(slot - @slipped.partition_point(slipped => slipped < slot))
+}
+
+// Returns none if the defect is refused.
+pub fn SparseDisk.add_defect(edit self, location: Location) -> Repair? {
+  repair: Repair = match @contents(location) {
+    :factory_defect | :grown_defect => return :already_defective
+    :free_spare => :spare_retired
+    :block(block) => {
+      to = try @nearest_free_spare(@home(block).cylinder)
+      @changed[to] = :block(block)
+      @moved[block] = to
+      :moved(Move { block, to })
+    }
+  }
+
+  @changed[location] = :grown_defect
+  @free_spare_count -= 1
+  repair
+}
+
+// Each zone offers its nearest free spare on either side, and the outer of the nearest wins.
+fn SparseDisk.nearest_free_spare(self, home: Int) -> Location? {
+  var offers = List<Location>()
+  for placed in @zones {
+    if placed.zone.spares_per_cylinder == 0 { continue }
+    end = placed.first_cylinder + placed.zone.cylinders
+    for step in [-1, 1] {
+      var cylinder = home.clamp(placed.first_cylinder, end - 1)
+      while placed.first_cylinder <= cylinder < end {
+        if @first_free_spare(placed, cylinder) is some(spare) {
+          offers.push(spare)
+          break
+        }
+
+        cylinder += step
+      }
+    }
+  }
+
+  offers.min_by(spare => ((spare.cylinder - home).abs(), spare.cylinder))
+}
+
+fn SparseDisk.first_free_spare(self, placed: PlacedZone, cylinder: Int) -> Location? {
+  for position in placed.room..placed.room + placed.zone.spares_per_cylinder {
+    spare = @sector_in(placed, cylinder, position)
+    if not @changed.has(spare) { return spare }
+  }
+
+  none
+}
+
+// For each block in turn, it moves the head, waits for the sector, and lets that pass. Returns none
+// if the clock runs out.
+pub fn SparseDisk.transfer(self, start: Arm, first_block: Int, count: Int) -> Transfer? {
+  var arm = start, seek_ns = 0, latency_ns = 0
+  for block in first_block..first_block + count {
+    to = @locate(block)
+    var move_ns = @seek_ns((to.cylinder - arm.cylinder).abs())
+    if to.cylinder == arm.cylinder and to.head != arm.head { move_ns = @head_switch_ns() }
+
+    arrival_ns = i128(arm.time_ns) + move_ns
+    size = @track_size(to.cylinder)
+    sector_start_ns = i128(to.sector) * @turn_ns() / size
+    sector_end_ns = i128(to.sector + 1) * @turn_ns() / size
+    var turn_start_ns = arrival_ns - arrival_ns % @turn_ns()
+    if turn_start_ns + sector_start_ns < arrival_ns { turn_start_ns += @turn_ns() }
+    if block == first_block {
+      (seek_ns, latency_ns) = (move_ns, Int(turn_start_ns + sector_start_ns - arrival_ns))
+    }
+
+    arm = Arm {
+      cylinder: to.cylinder,
+      head: to.head,
+      time_ns: try Int.of(turn_start_ns + sector_end_ns),
+    }
+  }
+
+  media_ns = arm.time_ns - start.time_ns - seek_ns - latency_ns
+  Transfer { seek_ns, latency_ns, media_ns, end: arm }
+}
+
+pub fn SparseDisk.track_size(self, cylinder: Int) -> Int {
+  @zone_at(cylinder).zone.sectors_per_track
+}
+
+fn SparseDisk.zone_at(self, cylinder: Int) -> read PlacedZone {
+  @zones.last_where(placed => placed.first_cylinder <= cylinder) else panic("no such cylinder")
+}
+
+fn SparseDisk.locate_slot(self, slot: Int) -> Location {
+  placed = @zones.last_where(each_zone => each_zone.first_slot <= slot) else panic("no such slot")
+  slots_in = slot - placed.first_slot
+  @sector_in(placed, placed.first_cylinder + slots_in / placed.room, slots_in % placed.room)
+}
+
+// Returns none for a spare.
+fn SparseDisk.slot_at(self, location: Location) -> Int? {
+  placed = @zone_at(location.cylinder)
+  size = placed.zone.sectors_per_track
+  track_start = @sector_in(placed, location.cylinder, location.head * size).sector
+  position = location.head * size + (location.sector - track_start).floor_mod(size)
+  if position >= placed.room { return none }
+  placed.first_slot + (location.cylinder - placed.first_cylinder) * placed.room + position
+}
+
+// `position` counts a cylinder's sectors in the order that they're used.
+fn SparseDisk.sector_in(self, placed: PlacedZone, cylinder: Int, position: Int) -> Location {
+  size = placed.zone.sectors_per_track
+  head = position / size
+  if placed.room == 0 { return Location { cylinder, head, sector: position % size } }
+  per_head = i128(@sector_after(size, @head_switch_ns()))
+  per_cylinder =
+    placed.room + (placed.room - 1) / size * per_head + @sector_after(size, @seek_ns(1))
+  start = placed.first_sector + (cylinder - placed.first_cylinder) * per_cylinder + head * per_head
+  Location { cylinder, head, sector: Int((start + position) % size) }
+}
+
+// The first sector that begins no sooner than `time_ns`.
+fn SparseDisk.sector_after(self, track_size: Int, time_ns: i128) -> Int {
+  Int((time_ns * track_size + @turn_ns() - 1) / @turn_ns() % track_size)
+}
+
+fn SparseDisk.turn_ns(self) -> Int { 60_000_000_000 / @geometry.mechanics.rpm }
+
+fn SparseDisk.head_switch_ns(self) -> Int { @geometry.mechanics.head_switch.micros() * 1000 }
+
+fn SparseDisk.seek_ns(self, distance: Int) -> Int {
+  shortest = @geometry.mechanics.adjacent_seek.micros() * 1000
+  spread = @geometry.mechanics.full_seek.micros() * 1000 - shortest
+  if distance <= 1 { return distance * shortest }
+  share = (F64(distance - 1) / F64(@cylinder_count - 2)).sqrt()
+  shortest + min((F64(spread) * share).to_int() else panic("a seek's time is finite"), spread)
+}
