@@ -2,10 +2,10 @@
 
 pub module
 
-import sorted { SortedSet }
 import ./core/geometry as shape
 import ./core/layout { Extent, Layout, Place }
 import ./core/motion { Motion }
+import ./core/packed_map { PackedMap }
 import ./core/slips { Slips }
 import ./core/spares as pool { Spares }
 import ./core/transfer as timing
@@ -46,8 +46,7 @@ pub type Disk {
   layout: Layout,
   slips: Slips,
   spares: Spares,
-  moved: Map<Int, Location>,
-  moved_in_order: SortedSet<Int>,  // The keys of `moved`.
+  moved: PackedMap,  // From a block to its spare.
 }
 
 // The defects can be in any order, and repeats count once. Each costs the disk a block or a spare.
@@ -56,7 +55,7 @@ pub fn Disk.new(geometry: Geometry, factory_defects: [Location] = []) -> Disk
   shape.validate(geometry)
   motion = Motion(geometry)
   layout = Layout(geometry, motion)
-  var slipped = List<Size>(), spares = Spares()
+  var slipped = List<Size>(), spares = Spares(layout)
   for location in factory_defects {
     place = layout.place_at(location) else fail NotOnDisk { location }
     match place {
@@ -67,16 +66,17 @@ pub fn Disk.new(geometry: Geometry, factory_defects: [Location] = []) -> Disk
 
   slips = Slips(slipped)
   block_count = layout.slot_count - slips.count()
-  Disk { block_count, motion, layout, slips, spares, moved: Map(), moved_in_order: SortedSet.new() }
+  moved = PackedMap(block_count, layout.spare_count)
+  Disk { block_count, motion, layout, slips, spares, moved }
 }
 
 // Returns where a block lies, or none if the disk has no such block.
 pub fn Disk.locate(self, block: Int) -> Location? {
-  claim (result is not none) == (0 <= block < @block_count)
+  tested claim (result is not none) == (0 <= block < @block_count)
   tested claim if result is some(location) { @block_at(location) == block }
 
   if not (0 <= block < @block_count) { return none }
-  @moved.get(block) else @home(block)
+  if @moved.get(block) is some(spare) { @layout.locate_spare(spare) } else { @home(block) }
 }
 
 fn Disk.home(self, block: Size) -> Location { @layout.locate_slot(@slips.slot_of(block)) }
@@ -95,7 +95,7 @@ fn Disk.contents_of(self, place: Place) -> Contents {
   match place {
     :slot(slot) => {
       block = @slips.block_in(slot) else return :factory_defect
-      if @moved.has(block) { :grown_defect } else { :block(block) }
+      if @moved.get(block) is not none { :grown_defect } else { :block(block) }
     }
     :spare(spare) => @spares.contents(spare)
   }
@@ -106,13 +106,13 @@ pub fn Disk.free_spare_count(self) -> Int { @layout.spare_count - @spares.taken_
 // Records that a sector has failed. If it held a block, that moves to the first free spare on the
 // cylinder nearest its home, or the outer one if two are equally near.
 pub fn Disk.add_defect(edit self, location: Location) -> Repair fails NotOnDisk | NoFreeSpare {
-  claim if fails { identical(self, old self) }
-  claim @block_count == old @block_count
-  claim every block: Int {
+  tested claim if fails { identical(self, old self) }
+  tested claim @block_count == old @block_count
+  tested claim every block: Int {
     @locate(block) == (old self).locate(block) or (old self).block_at(location) == block
   }
 
-  claim if succeeds and (old self).block_at(location) is some(block) {
+  tested claim if succeeds and (old self).block_at(location) is some(block) {
     result is :moved(move) and move.block == block
   }
 
@@ -136,8 +136,7 @@ fn Disk.move_to_spare(edit self, block: Size) -> Move fails NoFreeSpare {
   spare = @spares.nearest_free(@layout, @home(block).cylinder) else fail NoFreeSpare { block }
   to = @layout.locate_spare(spare)
   @spares.set(spare, :block(block))
-  @moved[block] = to
-  _ = @moved_in_order.add(block)
+  @moved.put(block, spare)
   Move { block, to }
 }
 
@@ -171,9 +170,14 @@ pub fn Disk.transfer(self, arm: Arm, first_block: Int, count: Int) -> Transfer f
 fn Disk.extent(self, block: Size, end_block: Size) -> Extent {
   require block < end_block
 
-  var later_moved = @moved_in_order.iter().at_least(block)
-  next_moved: Int = later_moved.next() else end_block
-  if next_moved == block { return @layout.sector_extent(@moved[block]) }
-  end = min(min(next_moved, @slips.next_break(block) else end_block), end_block)
+  var end = min(@slips.next_break(block) else end_block, end_block)
+  if @moved.first_in(block, end) is some(moved) {
+    if moved.key == block {
+      return @layout.sector_extent(@layout.locate_spare(moved.value))
+    }
+
+    end = moved.key
+  }
+
   @layout.slot_extent(@slips.slot_of(block), end - block)
 }
