@@ -5,7 +5,7 @@ pub module
 import ./core/geometry as shape
 import ./core/layout { Extent, Layout, Place }
 import ./core/motion { Motion }
-import ./core/packed_map { PackedMap }
+import ./core/moves { Moves }
 import ./core/slips { Slips }
 import ./core/spares as pool { Spares }
 import ./core/transfer as timing
@@ -46,7 +46,7 @@ pub type Disk {
   layout: Layout,
   slips: Slips,
   spares: Spares,
-  moved: PackedMap,  // From a block to its spare.
+  moved: Moves,
 }
 
 // The defects can be in any order, and repeats count once. Each costs the disk a block or a spare.
@@ -66,7 +66,7 @@ pub fn Disk.new(geometry: Geometry, factory_defects: [Location] = []) -> Disk
 
   slips = Slips(slipped)
   block_count = layout.slot_count - slips.count()
-  moved = PackedMap(block_count, layout.spare_count)
+  moved = Moves(block_count, layout.spare_count)
   Disk { block_count, motion, layout, slips, spares, moved }
 }
 
@@ -76,7 +76,7 @@ pub fn Disk.locate(self, block: Int) -> Location? {
   tested claim if result is some(location) { @block_at(location) == block }
 
   if not (0 <= block < @block_count) { return none }
-  if @moved.get(block) is some(spare) { @layout.locate_spare(spare) } else { @home(block) }
+  if @moved.spare_of(block) is some(spare) { @layout.locate_spare(spare) } else { @home(block) }
 }
 
 fn Disk.home(self, block: Size) -> Location { @layout.locate_slot(@slips.slot_of(block)) }
@@ -95,7 +95,7 @@ fn Disk.contents_of(self, place: Place) -> Contents {
   match place {
     :slot(slot) => {
       block = @slips.block_in(slot) else return :factory_defect
-      if @moved.get(block) is not none { :grown_defect } else { :block(block) }
+      if @moved.spare_of(block) is not none { :grown_defect } else { :block(block) }
     }
     :spare(spare) => @spares.contents(spare)
   }
@@ -136,7 +136,7 @@ fn Disk.move_to_spare(edit self, block: Size) -> Move fails NoFreeSpare {
   spare = @spares.nearest_free(@layout, @home(block).cylinder) else fail NoFreeSpare { block }
   to = @layout.locate_spare(spare)
   @spares.set(spare, :block(block))
-  @moved.put(block, spare)
+  @moved.set(block, spare)
   Move { block, to }
 }
 
