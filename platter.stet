@@ -55,7 +55,7 @@ pub fn Disk.new(geometry: Geometry, factory_defects: [Location] = []) -> Disk
   shape.validate(geometry)
   motion = Motion(geometry)
   layout = Layout(geometry, motion)
-  var slipped = List<Size>(), spares = Spares(layout)
+  var slipped = List<Int>(), spares = Spares(layout)
   for location in factory_defects {
     place = layout.place_at(location) else fail NotOnDisk { location }
     match place {
@@ -64,8 +64,8 @@ pub fn Disk.new(geometry: Geometry, factory_defects: [Location] = []) -> Disk
     }
   }
 
-  slips = Slips(slipped)
-  block_count = layout.slot_count - slips.count()
+  slips = Slips(slipped, layout.slot_count)
+  block_count = layout.slot_count - slips.count
   moved = Moves(block_count, layout.spare_count)
   Disk { block_count, motion, layout, slips, spares, moved }
 }
@@ -170,7 +170,8 @@ pub fn Disk.transfer(self, arm: Arm, first_block: Int, count: Int) -> Transfer f
 fn Disk.extent(self, block: Size, end_block: Size) -> Extent {
   require block < end_block
 
-  var end = min(@slips.next_break(block) else end_block, end_block)
+  stretch = @slips.stretch(block, end_block)
+  var end = block + stretch.count
   if @moved.first_in(block, end) is some(moved) {
     if moved.key == block {
       return @layout.sector_extent(@layout.locate_spare(moved.value))
@@ -179,5 +180,5 @@ fn Disk.extent(self, block: Size, end_block: Size) -> Extent {
     end = moved.key
   }
 
-  @layout.slot_extent(@slips.slot_of(block), end - block)
+  @layout.slot_extent(stretch.slot, end - block)
 }

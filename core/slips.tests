@@ -1,5 +1,7 @@
+import random
+
 test "blocks take the slots that are left, in order" (defects: List<u8>) {
-  slips = Slips(defects.map(slot => Size(slot)))
+  slips = Slips(defects.map(slot => Int(slot)), 300)
   var block = 0
   for slot in 0..300 {
     if defects.any(defect => Int(defect) == slot) {
@@ -10,5 +12,37 @@ test "blocks take the slots that are left, in order" (defects: List<u8>) {
     }
   }
 
-  expect slips.count() == 300 - block
+  expect slips.count == 300 - block
+}
+
+test "it agrees with a search of a sorted list, however the slots are bunched" (seed: u64) {
+  var rng = random.new(seed), slots = List<Int>()
+  slot_count = rng.between(1, 1 << rng.between(0, 56))
+  for _ in 0..rng.below(40) {
+    first = rng.below(slot_count)
+    spread = rng.between(1, 1 << rng.between(0, slot_count.bit_width()))
+    for _ in 0..rng.below(1 << rng.below(9)) {
+      slots.push((first + rng.below(spread)) % slot_count)
+    }
+  }
+
+  slips = Slips(slots, slot_count)
+  slots = Set.of(slots).keys().sorted()
+  block_count = slot_count - slots.size
+  expect slips.count == slots.size
+  for _ in 0..100 {
+    reach = 1 << rng.between(0, slot_count.bit_width())
+    slot = ((rng.choice(slots) else 0) + rng.between(-reach, reach)).clamp(0, slot_count - 1)
+    passed = slots.partition_point(slipped => slipped < slot)
+    if slots.get(passed) == slot {
+      expect slips.block_in(slot) is none
+      continue
+    }
+
+    block = slot - passed
+    expect slips.block_in(slot) == block and slips.slot_of(block) == slot
+    wanted = min(rng.between(1, reach), block_count - block)
+    count = min(wanted, (slots.get(passed) else slot_count) - slot)
+    expect slips.stretch(block, block + wanted) == Stretch { slot, count }
+  }
 }
