@@ -79,7 +79,7 @@ pub fn Disk.locate(self, block: Int) -> Location? {
   if @moved.spare_of(block) is some(spare) { @layout.locate_spare(spare) } else { @home(block) }
 }
 
-fn Disk.home(self, block: Size) -> Location { @layout.locate_slot(@slips.slot_of(block)) }
+inline fn Disk.home(self, block: Size) -> Location { @layout.locate_slot(@slips.slot_of(block)) }
 
 // Returns the block that a sector holds, or none if it holds none or isn't on the disk.
 pub fn Disk.block_at(self, location: Location) -> Int? {
@@ -91,7 +91,7 @@ pub fn Disk.contents(self, location: Location) -> Contents? {
   @contents_of(try @layout.place_at(location))
 }
 
-fn Disk.contents_of(self, place: Place) -> Contents {
+inline fn Disk.contents_of(self, place: Place) -> Contents {
   match place {
     :slot(slot) => {
       block = @slips.block_in(slot) else return :factory_defect

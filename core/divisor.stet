@@ -1,40 +1,30 @@
 // Division by a number that's known ahead of time, done as a multiplication. Finding a block takes
 // three divisions in a row, and each of the processor's own takes several times as long.
 
+import hint
+
 pub type Natural = Int where it >= 0
 
-// The multiplier is 2^(63 + shift) / value, rounded up. The error is too small to change the
-// quotient of any number below 2^63 (Granlund and Montgomery, 1994).
-pub type Divisor { pub readonly value: Size, multiplier: u64, shift: Int where 0 <= it <= 56 }
-  claim 0 < @value <= 1 << @shift
-  claim 0 <= @multiplier * @value - (1 << (63 + @shift)) < @value
+pub data Division { quotient: Natural, remainder: Size }
+
+// The reciprocal is just under 2^64 / value.
+pub type Divisor { pub readonly value: Size where it > 0, reciprocal: u64 }
+  claim 0 < (1 << 64) - @reciprocal * @value <= @value
 
 pub fn Divisor.new(value: Size) -> Divisor {
   require value > 0
   claim result.value == value
 
-  shift = u64(value - 1).bit_width()
-  multiplier = ((i128(1) << (63 + shift)) + value - 1) / value
-  Divisor { value, multiplier: u64(multiplier), shift }
+  Divisor { value, reciprocal: u64.max_value() / u64(value) }
 }
 
-pub fn Divisor.quotient(self, number: Natural) -> Int {
-  claim result == number / @value
+pub inline fn Divisor.divide(self, number: Natural) -> Division {
+  claim result.quotient == number / @value and result.remainder == number % @value
 
-  proof error_is_too_small(number, @value, @multiplier, 1 << (63 + @shift))
-  Int(@multiplier.mul_high(u64(number) * 2) >> @shift)
-}
-
-pub fn Divisor.remainder(self, number: Natural) -> Int {
-  claim result == number % @value
-
-  number - @quotient(number) * @value
-}
-
-proof fn error_is_too_small(number: Int, value: Int, multiplier: Int, scale: Int) {
-  require number >= 0, value > 0, number * value < scale
-  require 0 <= multiplier * value - scale < value
-  claim number * multiplier / scale == number / value
-
-  prove 0 <= number * (multiplier * value - scale) < scale
+  // This is exact unless `number * value` is over 2^64, and then it's sometimes 1 too small.
+  quotient = Int((u64(number) + 1).mul_high(@reciprocal))
+  remainder = number - quotient * @value
+  if 0 <= remainder < @value { return Division { quotient, remainder } }
+  hint.cold_path()
+  Division { quotient: quotient + 1, remainder: remainder - @value }
 }

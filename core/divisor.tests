@@ -3,8 +3,8 @@ fn expect_exact(value: Size, number: Natural) {
   divisor = Divisor(value)
   multiple = number - number % value
   for each_number in [number, multiple, max(multiple - 1, 0)] {
-    expect divisor.quotient(each_number) == each_number / value
-    expect divisor.remainder(each_number) == each_number % value
+    expect divisor.divide(each_number).quotient == each_number / value
+    expect divisor.divide(each_number).remainder == each_number % value
   }
 }
 

@@ -97,9 +97,9 @@ pub fn Layout.new(geometry: Geometry, motion: Motion) -> Layout {
   Layout {
     heads: geometry.heads,
     bands,
-    first_cylinders: Ranks(bands.map(band => band.first_cylinder)),
-    first_slots: Ranks(bands.map(band => band.first_slot)),
-    first_spares: Ranks(bands.map(band => band.first_spare)),
+    first_cylinders: Ranks(bands.map(band => band.first_cylinder), cylinder_count),
+    first_slots: Ranks(bands.map(band => band.first_slot), slot_count),
+    first_spares: Ranks(bands.map(band => band.first_spare), spare_count),
     cylinder_count,
     slot_count,
     spare_count,
@@ -128,7 +128,7 @@ fn Band.departure(self, motion: Motion) -> Departure {
   Departure { cylinder: last.cylinder, time_ns }
 }
 
-pub fn Layout.locate_slot(self, slot: Size) -> Location {
+pub inline fn Layout.locate_slot(self, slot: Size) -> Location {
   require slot < @slot_count
 
   @band_with(slot).locate_slot(slot)
@@ -143,7 +143,8 @@ pub fn Layout.slot_extent(self, slot: Size, wanted: Size) -> Extent {
   first = band.locate_slot(slot)
   last = band.locate_slot(slot + count - 1)
   seeks = last.cylinder - first.cylinder
-  switches = seeks * band.track_size.quotient(band.slots_per_cylinder - 1) + last.head - first.head
+  switches =
+    seeks * band.track_size.divide(band.slots_per_cylinder - 1).quotient + last.head - first.head
   gaps = i128(switches) * band.stagger.switch_ticks + i128(seeks) * band.stagger.seek_ticks
   Extent { first, last, count, track_size: band.track_size.value, ticks: count + gaps }
 }
@@ -177,7 +178,7 @@ pub fn Layout.spares_outside(self, cylinder: Size) -> Size {
 }
 
 // Returns none if the disk has no such sector.
-pub fn Layout.place_at(self, location: Location) -> Place? {
+pub inline fn Layout.place_at(self, location: Location) -> Place? {
   if not @has_track(location.cylinder, location.head) { return none }
   band = @band_at(location.cylinder)
   size = band.track_size.value
@@ -195,27 +196,28 @@ pub fn Layout.place_at(self, location: Location) -> Place? {
 }
 
 // A band with no slots starts at the same slot as the next one, and so is passed over.
-fn Layout.band_with(self, slot: Size) -> read Band { @bands[@first_slots.count_at_most(slot) - 1] }
+inline fn Layout.band_with(self, slot: Size) -> read Band {
+  @bands[@first_slots.count_at_most(slot) - 1]
+}
 
-fn Layout.band_at(self, cylinder: Size) -> read Band {
+inline fn Layout.band_at(self, cylinder: Size) -> read Band {
   @bands[@first_cylinders.count_at_most(cylinder) - 1]
 }
 
-fn Band.locate_slot(self, slot: Size) -> Location {
-  slots_in = slot - @first_slot
-  cylinders_in = @slot_divisor.quotient(slots_in)
-  @locate(cylinders_in, slots_in - cylinders_in * @slots_per_cylinder)
+inline fn Band.locate_slot(self, slot: Size) -> Location {
+  cylinders = @slot_divisor.divide(slot - @first_slot)
+  @locate(cylinders.quotient, cylinders.remainder)
 }
 
 // `position` counts a cylinder's sectors in the order that they're used.
-fn Band.locate(self, cylinders_in: Size, position: Size) -> Location {
-  head = @track_size.quotient(position)
+inline fn Band.locate(self, cylinders_in: Int, position: Size) -> Location {
+  head = @track_size.divide(position).quotient
   sector = @sector(cylinders_in, head, position)
   Location { cylinder: @first_cylinder + cylinders_in, head, sector }
 }
 
 // The sector that's `steps` after the start of a track, going around as often as it takes.
-fn Band.sector(self, cylinders_in: Size, head: Size, steps: Size) -> Int {
+inline fn Band.sector(self, cylinders_in: Int, head: Int, steps: Size) -> Int {
   start = @stagger.first_sector + cylinders_in * @stagger.per_cylinder + head * @stagger.per_head
-  @track_size.remainder(start + steps)
+  @track_size.divide(start + steps).remainder
 }

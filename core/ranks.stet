@@ -1,49 +1,66 @@
 // A sorted list of numbers that can quickly say how many of them are at most a given one.
 //
-// The numbers' range is cut into equal buckets, about as many as there are numbers, and a search
-// looks in just one. That takes constant time if the numbers are spread out, and is a binary search
-// if they're bunched together.
+// The numbers' range is cut into equal buckets, and a search looks in just one. If the numbers are
+// spread out then no bucket has two of them, and that takes one comparison. If they're bunched
+// together, it's a binary search.
 
-// A number's bucket is `number >> shift`. `starts` has the position in `values` at which each
-// bucket begins, followed by the position at which the last one ends.
-pub type Ranks {
-  pub readonly values: List<Size>,
-  starts: List<Size>,
-  shift: Int where 0 <= it < 64,
-}
-  claim @values.is_sorted() and @starts.last() == @values.size
-  claim every bucket, start in @starts {
-    start <= @values.size
-      and every position, value in @values { (position < start) == ((value >> @shift) < bucket) }
-  }
+import hint
 
-pub fn Ranks.new(take values: List<Size>) -> Ranks {
+const max_buckets_per_value = 4
+
+// A number's bucket is `number >> shift`.
+pub type Ranks { values: List<Size>, buckets: List<Bucket>, shift: Int where 0 <= it < 64 }
+
+// `before` is how many values the earlier buckets have. `only` is this bucket's value, unless it
+// has none or several.
+data Bucket { before: Size, only: Int }
+
+const no_value = Int.max_value()
+const several_values = -1
+
+// It can be asked about the numbers up to `largest`.
+pub fn Ranks.new(take values: List<Size>, largest: Size) -> Ranks {
   require values.is_sorted()
-  claim result.values == old values
 
-  largest = values.last() else 0
-  shift = max(u64(largest).bit_width() - u64(values.size).bit_width(), 0)
-  var starts = List<Size>()
-  for position, value in values {
-    invariant starts.size == if position == 0 { 0 } else { (values[position - 1] >> shift) + 1 }
-    invariant every bucket, start in starts {
-      start <= position
-        and every at, other in values { (at < start) == ((other >> shift) < bucket) }
+  shift = bucket_width(values, largest).bit_width() - 1
+  var buckets = List<Bucket>(), before = 0
+  buckets.reserve_exact((largest >> shift) + 1)
+  for number in 0..=largest >> shift {
+    var end = before
+    while end < values.size and values[end] >> shift == number { end += 1 }
+    only = if end == before {
+      no_value
+    } else if end == before + 1 {
+      values[before]
+    } else {
+      several_values
     }
 
-    starts.grow_to((value >> shift) + 1, position)
+    buckets.push(Bucket { before, only })
+    before = end
   }
 
-  starts.push(values.size)
-  Ranks { values, starts, shift }
+  Ranks { values, buckets, shift }
 }
 
-pub fn Ranks.count_at_most(self, limit: Size) -> Size {
-  claim result <= @values.size
-  claim every position, value in @values { (position < result) == (value <= limit) }
+// The smallest gap between the values, unless that would make too many buckets.
+fn bucket_width(values: [Size], largest: Size) -> Int {
+  var gap = largest
+  for position in 1..values.size { gap = min(gap, values[position] - values[position - 1]) }
+  max(gap, 2 * largest / (max_buckets_per_value * (values.size + 1)) + 1)
+}
 
-  bucket = limit >> @shift
-  if bucket + 1 >= @starts.size { return @values.size }
-  start = @starts[bucket]
-  start + @values[start..@starts[bucket + 1]].partition_point(value => value <= limit)
+pub inline fn Ranks.count_at_most(self, limit: Size) -> Int {
+  bucket = @buckets[limit >> @shift]
+  if bucket.only != several_values { return bucket.before + Int(bucket.only <= limit) }
+  hint.cold_path()
+  @search(limit)
+}
+
+fn Ranks.search(self, limit: Size) -> Size {
+  hint.no_inline()
+  number = limit >> @shift
+  start = @buckets[number].before
+  end = @buckets.get(number + 1)?.before else @values.size
+  start + @values[start..end].partition_point(value => value <= limit)
 }
