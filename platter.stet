@@ -2,6 +2,7 @@
 
 pub module
 
+import hint
 import ./core/geometry as shape
 import ./core/layout { Extent, Layout, Place }
 import ./core/motion { Motion }
@@ -147,8 +148,22 @@ pub fn Disk.transfer(self, arm: Arm, first_block: Int, count: Int) -> Transfer f
   if not @layout.has_track(arm.cylinder, arm.head) { fail :arm_not_on_disk }
   if arm.time_ns < 0 { fail :time_out_of_range }
 
+  // Nearly every transfer is a single extent.
+  last_block = first_block + count - 1
+  if count > 0
+      and @moved.is_surely_clear(first_block, last_block)
+      and @slips.quick_count(first_block, last_block) is some(slipped) {
+    extent = @layout.slot_extent(first_block + slipped, count)
+    if extent.count == count { return timing.pass_over(extent, arm, @motion) }
+  }
+
+  @transfer_by_extents(arm, first_block, first_block + count)
+}
+
+fn Disk.transfer_by_extents(self, arm: Arm, first_block: Size, end_block: Size) -> Transfer
+    fails TransferError {
+  hint.no_inline()
   var whole = Transfer { end: arm }, block = first_block
-  end_block = first_block + count
   while block < end_block {
     decreases end_block - block
 

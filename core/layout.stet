@@ -7,6 +7,7 @@
 // Each track is staggered, so that its first sector comes around just after the head arrives from
 // the slot before. The arm doesn't wait for a cylinder's spares to pass before it moves on.
 
+import hint
 import ./divisor { Divisor }
 import ./geometry { Geometry, Location, Zone }
 import ./motion { Motion }
@@ -14,14 +15,15 @@ import ./ranks { Ranks }
 
 pub type Place = slot(Size) | spare(Size)
 
-// Sectors that are read one after another. `ticks` is how long that takes, in sectors that pass,
-// including those that pass while the head changes tracks.
+// Sectors that are read one after another. If the first one starts at the tick of its own number,
+// the last one ends at `end_tick`, which allows for those that pass while the head changes tracks.
 pub data Extent {
   first: Location,
-  last: Location,
-  count: Size where it > 0,
-  track_size: Size,
-  ticks: i128,
+  last_cylinder: Int,
+  last_head: Int,
+  count: Int where it > 0,
+  track_size: Divisor,
+  end_tick: i128,
 }
 
 // Each Ranks has the first cylinder, slot or spare of every band.
@@ -59,6 +61,7 @@ type Stagger {
   // How many sectors pass during a head switch, and during a seek to the next cylinder.
   switch_ticks: Size = 0,
   seek_ticks: Size = 0,
+  switches_per_cylinder: Size = 0,
 }
 
 // A cylinder, and how long after sector 0 its last slot ends.
@@ -119,12 +122,13 @@ fn plan_stagger(zone: Zone, slots_per_cylinder: Size, arrival_ns: Int, motion: M
     per_cylinder: (slots_per_cylinder + head_switches * per_head + seek_ticks) % size,
     switch_ticks,
     seek_ticks,
+    switches_per_cylinder: head_switches,
   }
 }
 
 fn Band.departure(self, motion: Motion) -> Departure {
   last = @locate_slot(@end_slot - 1)
-  time_ns = motion.tick_ns(@track_size.value, last.sector + 1) else panic("a turn's time fits")
+  time_ns = motion.tick_ns(@track_size, last.sector + 1) else panic("a turn's time fits")
   Departure { cylinder: last.cylinder, time_ns }
 }
 
@@ -135,25 +139,39 @@ pub inline fn Layout.locate_slot(self, slot: Size) -> Location {
 }
 
 // Up to `wanted` slots from `slot` on. It stops at the end of a zone, where the ticks change size.
-pub fn Layout.slot_extent(self, slot: Size, wanted: Size) -> Extent {
+pub inline fn Layout.slot_extent(self, slot: Size, wanted: Size) -> Extent {
   require slot < @slot_count, wanted > 0
 
   band = @band_with(slot)
   count = min(wanted, band.end_slot - slot)
-  first = band.locate_slot(slot)
-  last = band.locate_slot(slot + count - 1)
-  seeks = last.cylinder - first.cylinder
-  switches =
-    seeks * band.track_size.divide(band.slots_per_cylinder - 1).quotient + last.head - first.head
+  start = band.slot_divisor.divide(slot - band.first_slot)
+  first = band.locate(start.quotient, start.remainder)
+  end = band.slot_divisor.divide(start.remainder + count - 1)
+  seeks = end.quotient
+  last_head = band.track_size.divide(end.remainder).quotient
+  switches = seeks * band.stagger.switches_per_cylinder + last_head - first.head
   gaps = i128(switches) * band.stagger.switch_ticks + i128(seeks) * band.stagger.seek_ticks
-  Extent { first, last, count, track_size: band.track_size.value, ticks: count + gaps }
+  Extent {
+    first,
+    last_cylinder: first.cylinder + seeks,
+    last_head,
+    count,
+    track_size: band.track_size,
+    end_tick: first.sector + count + gaps,
+  }
 }
 
 pub fn Layout.sector_extent(self, location: Location) -> Extent {
   require @has_track(location.cylinder, location.head)
 
-  track_size = @band_at(location.cylinder).track_size.value
-  Extent { first: location, last: location, count: 1, track_size, ticks: 1 }
+  Extent {
+    first: location,
+    last_cylinder: location.cylinder,
+    last_head: location.head,
+    count: 1,
+    track_size: @band_at(location.cylinder).track_size,
+    end_tick: location.sector + 1,
+  }
 }
 
 pub fn Layout.has_track(self, cylinder: Int, head: Int) -> Bool {
@@ -163,6 +181,7 @@ pub fn Layout.has_track(self, cylinder: Int, head: Int) -> Bool {
 pub fn Layout.locate_spare(self, spare: Size) -> Location {
   require spare < @spare_count
 
+  hint.no_inline()
   band = @bands[@first_spares.count_at_most(spare) - 1]
   spares_in = spare - band.first_spare
   position = band.slots_per_cylinder + spares_in % band.spares_per_cylinder

@@ -4,49 +4,58 @@
 // counts the sectors that have passed since then, so tick t is the start of sector t % n. Times are
 // worked out from ticks and then rounded down, so rounding errors never add up.
 
-import ./divisor { Natural }
+import hint
+import ./divisor { Divisor, Natural }
 import ./geometry { Geometry, revolution_ns }
 
 pub type Motion {
-  revolution_ns: Size where it > 0,
+  revolution_ns: Divisor,
   pub readonly head_switch_ns: Size,
   adjacent_seek_ns: Size,
-  full_seek_ns: Size,
-  longest_seek: Size,  // In cylinders.
-} where adjacent_seek_ns <= full_seek_ns
+  seek_spread_ns: Size,  // How much longer a full seek takes.
+  distance_spread: F64,  // How many more cylinders it crosses, or 1 if that's none.
+}
 
 // The geometry has to have passed `validate`.
 pub fn Motion.new(geometry: Geometry) -> Motion {
   mechanics = geometry.mechanics
   Motion {
-    revolution_ns: revolution_ns(mechanics.rpm),
+    revolution_ns: Divisor(revolution_ns(mechanics.rpm)),
     head_switch_ns: mechanics.head_switch.micros() * 1000,
     adjacent_seek_ns: mechanics.adjacent_seek.micros() * 1000,
-    full_seek_ns: mechanics.full_seek.micros() * 1000,
-    longest_seek: geometry.zones.sum(zone => zone.cylinders) - 1,
+    seek_spread_ns: (mechanics.full_seek - mechanics.adjacent_seek).micros() * 1000,
+    distance_spread: F64(max(geometry.zones.sum(zone => zone.cylinders) - 2, 1)),
   }
 }
 
 // An arm speeds up for half of its way and brakes for the rest, so the time grows with the square
 // root of the distance.
-pub fn Motion.seek_ns(self, distance: Size) -> Size {
-  if distance == 0 { return 0 }
-  if distance == 1 { return @adjacent_seek_ns }
-  spread = @full_seek_ns - @adjacent_seek_ns
-  share = (F64(distance - 1) / F64(@longest_seek - 1)).sqrt()
-  @adjacent_seek_ns + (F64(spread) * share).to_int_clamped(0, spread)
+pub inline fn Motion.seek_ns(self, distance: Natural) -> Natural {
+  // This has no branch, since a trace mixes seeks with requests that need none.
+  share = (F64(max(distance - 1, 0)) / @distance_spread).sqrt()
+  extra_ns = (F64(@seek_spread_ns) * share).to_int_clamped(0, @seek_spread_ns)
+  @adjacent_seek_ns * Int(distance > 0) + extra_ns
+}
+
+// How long it is from `time_ns` until the platter is next `angle_ns` into a turn.
+pub inline fn Motion.wait_ns(self, time_ns: Natural, angle_ns: Natural) -> Int {
+  ahead_ns = angle_ns - @revolution_ns.divide(time_ns).remainder
+  ahead_ns + @revolution_ns.value * Int(ahead_ns < 0)
 }
 
 // The first tick that isn't before `time_ns`.
 pub fn Motion.next_tick(self, track_size: Size, time_ns: Natural) -> Natural {
-  require track_size <= @revolution_ns
+  require track_size <= @revolution_ns.value
 
-  time_ns.mul_div(track_size, @revolution_ns, :ceiling) else never
+  time_ns.mul_div(track_size, @revolution_ns.value, :ceiling) else never
 }
 
 // When a tick comes, or none if that's too late for an Int.
-pub fn Motion.tick_ns(self, track_size: Size, tick: Natural) -> Int? {
-  require track_size > 0
+pub inline fn Motion.tick_ns(self, track_size: Divisor, tick: Natural) -> Natural? {
+  if tick.checked_mul(@revolution_ns.value) is some(product) {
+    return track_size.divide(product).quotient
+  }
 
-  tick.mul_div(@revolution_ns, track_size, :floor)
+  hint.cold_path()
+  try tick.mul_div(@revolution_ns.value, track_size.value, :floor)
 }

@@ -18,17 +18,17 @@ test "a seek's time grows with the square root of its distance" {
 }
 
 test "rounding doesn't add up over many turns" {
-  expect sample().tick_ns(3, 1) == 3_333_333
-  expect sample().tick_ns(3, 3_000_000_002) == 10_000_000_006_666_666
-  expect sample().tick_ns(3, Int.max_value()) is none
+  expect sample().tick_ns(Divisor(3), 1) == 3_333_333
+  expect sample().tick_ns(Divisor(3), 3_000_000_002) == 10_000_000_006_666_666
+  expect sample().tick_ns(Divisor(3), Int.max_value()) is none
 }
 
 test "the next tick is the first that the head isn't late for" (size: u16, time_ns: Size) {
   motion = sample()
   track_size = Int(size) + 1
   tick = motion.next_tick(track_size, time_ns)
-  expect motion.tick_ns(track_size, tick) is some(start) and start >= time_ns
+  expect motion.tick_ns(Divisor(track_size), tick) is some(start) and start >= time_ns
   if tick > 0 {
-    expect motion.tick_ns(track_size, tick - 1) is some(missed) and missed < time_ns
+    expect motion.tick_ns(Divisor(track_size), tick - 1) is some(missed) and missed < time_ns
   }
 }

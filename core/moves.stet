@@ -4,6 +4,7 @@
 // most questions. Each of its words covers a stretch of blocks, which is cut into 1,024 *grains*. A
 // moved block sets its grain's pattern of bits in that word.
 
+import hint
 import ./packed_map { Entry, PackedMap }
 
 const grain_bits = 10
@@ -37,7 +38,19 @@ pub fn Moves.set(edit self, block: Size, spare: Size) {
 }
 
 pub inline fn Moves.spare_of(self, block: Size) -> Int? {
-  if @filter.may_have(block) { @spares.get(block) } else { none }
+  if @filter.may_have(block) { @look_up(block) } else { none }
+}
+
+fn Moves.look_up(self, block: Size) -> Int? {
+  hint.no_inline()
+  @spares.get(block)
+}
+
+// True if it's quick to tell that none of the blocks from `first` to `last` has moved.
+pub inline fn Moves.is_surely_clear(self, first: Size, last: Size) -> Bool {
+  (last - first) >> @filter.grain_shift == 0
+    and not @filter.may_have(first)
+    and not @filter.may_have(last)
 }
 
 // The first block in `from..end` that has moved, and its spare.

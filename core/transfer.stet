@@ -1,5 +1,6 @@
 // Follows the arm through a transfer, one extent at a time.
 
+import ./divisor { Divisor }
 import ./layout { Extent }
 import ./motion { Motion }
 
@@ -30,31 +31,29 @@ TransferError is Shown {
 }
 
 // The arm has to be on the disk, at a time that isn't negative.
-pub fn pass_over(extent: Extent, arm: Arm, motion: Motion) -> Transfer fails TransferError {
-  seek_ns = if extent.first.cylinder != arm.cylinder {
-    motion.seek_ns((extent.first.cylinder - arm.cylinder).abs())
-  } else if extent.first.head != arm.head {
-    motion.head_switch_ns
-  } else {
-    0
-  }
+pub inline fn pass_over(extent: Extent, arm: Arm, motion: Motion) -> Transfer fails TransferError {
+  distance = (extent.first.cylinder - arm.cylinder).abs()
+  is_head_switch = (distance == 0) & (extent.first.head != arm.head)
+  seek_ns = motion.seek_ns(distance) + motion.head_switch_ns * Int(is_head_switch)
+  arrival_ns = later(arm.time_ns, seek_ns)
 
-  size = extent.track_size
-  arrival_ns = arm.time_ns.checked_add(seek_ns) else fail :time_out_of_range
-  arrival = motion.next_tick(size, arrival_ns)
-  start = i128(arrival) + (extent.first.sector - arrival).floor_mod(size)
-  start_ns = time_of(start, size, motion)
-  end_ns = time_of(start + extent.ticks, size, motion)
-  Transfer {
-    seek_ns,
-    latency_ns: start_ns - arrival_ns,
-    media_ns: end_ns - start_ns,
-    end: Arm { cylinder: extent.last.cylinder, head: extent.last.head, time_ns: end_ns },
-  }
+  // These are measured from the start of the turn in which the first sector passes.
+  start_ns = time_of(extent.first.sector, extent.track_size, motion)
+  end_ns = time_of(extent.end_tick, extent.track_size, motion)
+
+  latency_ns = motion.wait_ns(arrival_ns, start_ns)
+  media_ns = end_ns - start_ns
+  time_ns = later(later(arrival_ns, latency_ns), media_ns)
+  end = Arm { cylinder: extent.last_cylinder, head: extent.last_head, time_ns }
+  Transfer { seek_ns, latency_ns, media_ns, end }
+}
+
+inline fn later(time_ns: Int, by_ns: Int) -> Int fails TransferError {
+  time_ns.checked_add(by_ns) else fail :time_out_of_range
 }
 
 // A tick takes at least 1 ns, so if one doesn't fit in an Int then nor does its time.
-fn time_of(tick: i128, track_size: Size, motion: Motion) -> Int fails TransferError {
+inline fn time_of(tick: i128, track_size: Divisor, motion: Motion) -> Int fails TransferError {
   narrow_tick = Int.of(tick) else fail :time_out_of_range
   motion.tick_ns(track_size, narrow_tick) else fail :time_out_of_range
 }
