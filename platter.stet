@@ -3,11 +3,10 @@
 pub module
 
 import hint
+import ./core/blocks { Blocks }
 import ./core/geometry as shape
 import ./core/layout { Extent, Layout, Place }
 import ./core/motion { Motion }
-import ./core/moves { Moves }
-import ./core/slips { Slips }
 import ./core/spares as pool { Spares }
 import ./core/transfer as timing
 
@@ -40,14 +39,13 @@ NoFreeSpare is Shown {
 }
 
 // Blocks are numbered from 0 to `block_count - 1`. A block's *home* is the slot where it was first
-// laid out. It's there unless `moved` has it, and then its home is a grown defect.
+// laid out. It's there unless it has moved, and then its home is a grown defect.
 pub type Disk {
   pub readonly block_count: Size,
   motion: Motion,
   layout: Layout,
-  slips: Slips,
+  blocks: Blocks,
   spares: Spares,
-  moved: Moves,
 }
 
 // The defects can be in any order, and repeats count once. Each costs the disk a block or a spare.
@@ -65,10 +63,8 @@ pub fn Disk.new(geometry: Geometry, factory_defects: [Location] = []) -> Disk
     }
   }
 
-  slips = Slips(slipped, layout.slot_count)
-  block_count = layout.slot_count - slips.count
-  moved = Moves(block_count, layout.spare_count)
-  Disk { block_count, motion, layout, slips, spares, moved }
+  blocks = Blocks(slipped, layout.slot_count, layout.spare_count)
+  Disk { block_count: blocks.count, motion, layout, blocks, spares }
 }
 
 // Returns where a block lies, or none if the disk has no such block.
@@ -77,10 +73,19 @@ pub fn Disk.locate(self, block: Int) -> Location? {
   tested claim if result is some(location) { @block_at(location) == block }
 
   if not (0 <= block < @block_count) { return none }
-  if @moved.spare_of(block) is some(spare) { @layout.locate_spare(spare) } else { @home(block) }
+  if @blocks.index.count_if_plain(block, 0) is some(slipped) {
+    return @layout.locate_slot(block + slipped)
+  }
+
+  @search_for_block(block)
 }
 
-inline fn Disk.home(self, block: Size) -> Location { @layout.locate_slot(@slips.slot_of(block)) }
+fn Disk.search_for_block(self, block: Size) -> Location {
+  hint.no_inline()
+  if @blocks.spare_of(block) is some(spare) { @layout.locate_spare(spare) } else { @home(block) }
+}
+
+fn Disk.home(self, block: Size) -> Location { @layout.locate_slot(@blocks.home_of(block)) }
 
 // Returns the block that a sector holds, or none if it holds none or isn't on the disk.
 pub fn Disk.block_at(self, location: Location) -> Int? {
@@ -93,10 +98,19 @@ pub fn Disk.contents(self, location: Location) -> Contents? {
 }
 
 inline fn Disk.contents_of(self, place: Place) -> Contents {
+  if place is :slot(slot) and @blocks.index.block_if_plain(slot) is some(block) {
+    return :block(block)
+  }
+
+  @search_for_contents(place)
+}
+
+fn Disk.search_for_contents(self, place: Place) -> Contents {
+  hint.no_inline()
   match place {
     :slot(slot) => {
-      block = @slips.block_in(slot) else return :factory_defect
-      if @moved.spare_of(block) is not none { :grown_defect } else { :block(block) }
+      block = @blocks.at_home_in(slot) else return :factory_defect
+      if @blocks.spare_of(block) is not none { :grown_defect } else { :block(block) }
     }
     :spare(spare) => @spares.contents(spare)
   }
@@ -137,7 +151,7 @@ fn Disk.move_to_spare(edit self, block: Size) -> Move fails NoFreeSpare {
   spare = @spares.nearest_free(@layout, @home(block).cylinder) else fail NoFreeSpare { block }
   to = @layout.locate_spare(spare)
   @spares.set(spare, :block(block))
-  @moved.set(block, spare)
+  @blocks.move(block, spare)
   Move { block, to }
 }
 
@@ -149,10 +163,7 @@ pub fn Disk.transfer(self, arm: Arm, first_block: Int, count: Int) -> Transfer f
   if arm.time_ns < 0 { fail :time_out_of_range }
 
   // Nearly every transfer is a single extent.
-  last_block = first_block + count - 1
-  if count > 0
-      and @moved.is_surely_clear(first_block, last_block)
-      and @slips.quick_count(first_block, last_block) is some(slipped) {
+  if count > 0 and @blocks.index.count_if_plain(first_block, count - 1) is some(slipped) {
     extent = @layout.slot_extent(first_block + slipped, count)
     if extent.count == count { return timing.pass_over(extent, arm, @motion) }
   }
@@ -183,17 +194,9 @@ fn Disk.transfer_by_extents(self, arm: Arm, first_block: Size, end_block: Size) 
 
 // The blocks from `block` on that lie one after another, stopping before `end_block`.
 fn Disk.extent(self, block: Size, end_block: Size) -> Extent {
-  require block < end_block
-
-  stretch = @slips.stretch(block, end_block)
-  var end = block + stretch.count
-  if @moved.first_in(block, end) is some(moved) {
-    if moved.key == block {
-      return @layout.sector_extent(@layout.locate_spare(moved.value))
-    }
-
-    end = moved.key
+  stretch = @blocks.stretch(block, end_block)
+  match stretch.place {
+    :slot(slot) => @layout.slot_extent(slot, stretch.count)
+    :spare(spare) => @layout.sector_extent(@layout.locate_spare(spare))
   }
-
-  @layout.slot_extent(stretch.slot, end - block)
 }

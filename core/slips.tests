@@ -1,7 +1,7 @@
 import random
 
 test "blocks take the slots that are left, in order" (defects: List<u8>) {
-  slips = Slips(defects.map(slot => Int(slot)), 300)
+  slips = Slips(breaks_of(defects.map(slot => Int(slot))), 300)
   var block = 0
   for slot in 0..300 {
     if defects.any(defect => Int(defect) == slot) {
@@ -26,10 +26,11 @@ test "it agrees with a search of a sorted list, however the slots are bunched" (
     }
   }
 
-  slips = Slips(slots, slot_count)
+  breaks = breaks_of(slots)
+  slips = Slips(breaks, slot_count)
   slots = Set.of(slots).keys().sorted()
   block_count = slot_count - slots.size
-  expect slips.count == slots.size
+  expect slips.count == slots.size and slips.breaks() == breaks
   for _ in 0..100 {
     reach = 1 << rng.between(0, slot_count.bit_width())
     slot = ((rng.choice(slots) else 0) + rng.between(-reach, reach)).clamp(0, slot_count - 1)
@@ -43,6 +44,6 @@ test "it agrees with a search of a sorted list, however the slots are bunched" (
     expect slips.block_in(slot) == block and slips.slot_of(block) == slot
     wanted = min(rng.between(1, reach), block_count - block)
     count = min(wanted, (slots.get(passed) else slot_count) - slot)
-    expect slips.stretch(block, block + wanted) == Stretch { slot, count }
+    expect slips.next_break(block, passed, block + wanted) == block + count
   }
 }
