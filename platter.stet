@@ -68,13 +68,13 @@ pub fn Disk.new(geometry: Geometry, factory_defects: [Location] = []) -> Disk
 }
 
 // Returns where a block lies, or none if the disk has no such block.
-pub fn Disk.locate(self, block: Int) -> Location? {
+pub simd fn Disk.locate(self, block: Int) -> Location? {
   tested claim (result is not none) == (0 <= block < @block_count)
   tested claim if result is some(location) { @block_at(location) == block }
 
   if not (0 <= block < @block_count) { return none }
   if @blocks.index.count_if_plain(block, 0) is some(slipped) {
-    return @layout.locate_slot(block + slipped)
+    return @layout.locate_slot(block, slipped)
   }
 
   @search_for_block(block)
@@ -85,15 +85,15 @@ fn Disk.search_for_block(self, block: Size) -> Location {
   if @blocks.spare_of(block) is some(spare) { @layout.locate_spare(spare) } else { @home(block) }
 }
 
-fn Disk.home(self, block: Size) -> Location { @layout.locate_slot(@blocks.home_of(block)) }
+fn Disk.home(self, block: Size) -> Location { @layout.locate_slot(@blocks.home_of(block), 0) }
 
 // Returns the block that a sector holds, or none if it holds none or isn't on the disk.
-pub fn Disk.block_at(self, location: Location) -> Int? {
+pub simd fn Disk.block_at(self, location: Location) -> Int? {
   if @contents(location) is some(:block(block)) { block } else { none }
 }
 
 // Returns what a sector is used for, or none if it isn't on the disk.
-pub fn Disk.contents(self, location: Location) -> Contents? {
+pub inline fn Disk.contents(self, location: Location) -> Contents? {
   @contents_of(try @layout.place_at(location))
 }
 
@@ -157,14 +157,15 @@ fn Disk.move_to_spare(edit self, block: Size) -> Move fails NoFreeSpare {
 
 // Estimates how long it takes to read or write `count` blocks in order, starting from `arm`. The
 // work grows with the zones and defects that it crosses, and not with `count`.
-pub fn Disk.transfer(self, arm: Arm, first_block: Int, count: Int) -> Transfer fails TransferError {
+pub simd fn Disk.transfer(self, arm: Arm, first_block: Int, count: Int) -> Transfer
+    fails TransferError {
   if first_block < 0 or count < 0 or count > @block_count - first_block { fail :blocks_not_on_disk }
   if not @layout.has_track(arm.cylinder, arm.head) { fail :arm_not_on_disk }
   if arm.time_ns < 0 { fail :time_out_of_range }
 
   // Nearly every transfer is a single extent.
   if count > 0 and @blocks.index.count_if_plain(first_block, count - 1) is some(slipped) {
-    extent = @layout.slot_extent(first_block + slipped, count)
+    extent = @layout.slot_extent(first_block, slipped, count)
     if extent.count == count { return timing.pass_over(extent, arm, @motion) }
   }
 
@@ -196,7 +197,7 @@ fn Disk.transfer_by_extents(self, arm: Arm, first_block: Size, end_block: Size) 
 fn Disk.extent(self, block: Size, end_block: Size) -> Extent {
   stretch = @blocks.stretch(block, end_block)
   match stretch.place {
-    :slot(slot) => @layout.slot_extent(slot, stretch.count)
+    :slot(slot) => @layout.slot_extent(slot, 0, stretch.count)
     :spare(spare) => @layout.sector_extent(@layout.locate_spare(spare))
   }
 }

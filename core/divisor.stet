@@ -21,10 +21,18 @@ pub fn Divisor.new(value: Size) -> Divisor {
 pub inline fn Divisor.divide(self, number: Natural) -> Division {
   claim result.quotient == number / @value and result.remainder == number % @value
 
-  // This is exact unless `number * value` is over 2^64, and then it's sometimes 1 too small.
-  quotient = Int((u64(number) + 1).mul_high(@reciprocal))
-  remainder = number - quotient * @value
-  if 0 <= remainder < @value { return Division { quotient, remainder } }
-  hint.cold_path()
-  Division { quotient: quotient + 1, remainder: remainder - @value }
+  // The reciprocal is only precise enough while `number * value` is under 2^64.
+  if u64(number) >= @reciprocal {
+    hint.cold_path()
+    return Division { quotient: number / @value, remainder: number % @value }
+  }
+
+  // The product's high half is the quotient, and its low half is the fraction that's left over
+  // (Lemire, Kaser and Kurz, 2019).
+  next = u64(number) + 1
+  fraction = next *% @reciprocal
+  Division {
+    quotient: Int(next.mul_high(@reciprocal)),
+    remainder: Int(fraction.mul_high(u64(@value))),
+  }
 }

@@ -8,7 +8,7 @@
 // the slot before. The arm doesn't wait for a cylinder's spares to pass before it moves on.
 
 import hint
-import ./divisor { Divisor }
+import ./divisor { Divisor, Natural }
 import ./geometry { Geometry, Location, Zone }
 import ./motion { Motion }
 import ./ranks { Ranks }
@@ -132,17 +132,18 @@ fn Band.departure(self, motion: Motion) -> Departure {
   Departure { cylinder: last.cylinder, time_ns }
 }
 
-pub inline fn Layout.locate_slot(self, slot: Size) -> Location {
-  require slot < @slot_count
-
-  @band_with(slot).locate_slot(slot)
+// It's `ahead` slots after `from`, which may be known sooner (see `band_with`).
+pub inline fn Layout.locate_slot(self, from: Size, ahead: Natural) -> Location {
+  @band_with(from, ahead).locate_slot(from + ahead)
 }
 
-// Up to `wanted` slots from `slot` on. It stops at the end of a zone, where the ticks change size.
-pub inline fn Layout.slot_extent(self, slot: Size, wanted: Size) -> Extent {
-  require slot < @slot_count, wanted > 0
+// Up to `wanted` slots from `from + ahead` on. It stops at the end of a zone, where the ticks
+// change size.
+pub inline fn Layout.slot_extent(self, from: Size, ahead: Natural, wanted: Size) -> Extent {
+  require wanted > 0
 
-  band = @band_with(slot)
+  slot = from + ahead
+  band = @band_with(from, ahead)
   count = min(wanted, band.end_slot - slot)
   start = band.slot_divisor.divide(slot - band.first_slot)
   first = band.locate(start.quotient, start.remainder)
@@ -214,16 +215,24 @@ pub inline fn Layout.place_at(self, location: Location) -> Place? {
   }
 }
 
-// A band with no slots starts at the same slot as the next one, and so is passed over.
-inline fn Layout.band_with(self, slot: Size) -> read Band {
-  @bands[@first_slots.count_at_most(slot) - 1]
+// The band that has the slot `from + ahead`. That's nearly always the one that has `from`, which
+// the processor can find while it's still waiting for `ahead` to come from memory. A band with no
+// slots starts at the same slot as the next one, and so is passed over.
+inline fn Layout.band_with(self, from: Size, ahead: Natural) -> read Band {
+  var number = @first_slots.count_at_most(from) - 1
+  if from + ahead >= @bands[number].end_slot {
+    hint.cold_path()
+    number = @first_slots.search(from + ahead) - 1
+  }
+
+  @bands[number]
 }
 
 inline fn Layout.band_at(self, cylinder: Size) -> read Band {
   @bands[@first_cylinders.count_at_most(cylinder) - 1]
 }
 
-inline fn Band.locate_slot(self, slot: Size) -> Location {
+inline fn Band.locate_slot(self, slot: Int) -> Location {
   cylinders = @slot_divisor.divide(slot - @first_slot)
   @locate(cylinders.quotient, cylinders.remainder)
 }

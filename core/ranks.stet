@@ -57,7 +57,8 @@ pub inline fn Ranks.count_at_most(self, limit: Size) -> Int {
   @search(limit)
 }
 
-fn Ranks.search(self, limit: Size) -> Size {
+// Gives the same answer, with less code in the caller.
+pub fn Ranks.search(self, limit: Size) -> Size {
   hint.no_inline()
   number = limit >> @shift
   start = @buckets[number].before
