@@ -19,7 +19,7 @@ const min_lines_per_bucket = 2
 const buckets_per_estimate = 16
 
 // A bucket whose breaks are bunched gets no more than one line for this many of them.
-const min_breaks_per_line = 4
+const min_breaks_per_line = 8
 
 const row_size = 24
 const cell_bits = 16
@@ -45,8 +45,8 @@ pub type Index {
   mark_room: Int,
 }
 
-// Where a block lies in the index.
-type Spot { position: u64, line_count: u32, line: Int, cell: i16 }
+// Where a block lies in the index. `cell` counts from the start of its bucket.
+type Spot { bucket: Int, position: u64, line_count: u32, line: Int, cell: Int }
 
 // It covers the blocks from 0 to `largest`, and has room for about `mark_room` marks.
 pub fn Index.new(breaks: [Int], largest: Size, mark_room: Size) -> Index {
@@ -119,7 +119,7 @@ fn Index.fill_lines(edit self, breaks: [Int]) {
 
     edit line = @lines[spot.line]
     lane = number - line.breaks_before
-    if lane < row_size { line.cells[lane] = spot.cell }
+    if lane < row_size { line.cells[lane] = in_line(spot.cell) }
   }
 }
 
@@ -137,15 +137,17 @@ pub inline fn Index.count_if_plain(self, first: Size, span: Size) -> Int? {
 // The block whose home is a slot, if that's quick to tell and the block hasn't moved.
 pub inline fn Index.block_if_plain(self, slot: Size) -> Int? {
   guess = max(slot - @estimates[@bucket_of(slot) / buckets_per_estimate], 0)
-
-  // If the block is in the guess's line then it's in this range, and one count may hold for it all.
-  first = slot - @lines[@spot(guess).line].breaks_before - row_size
-  if first < 0 { return none }
-  spot = @spot(first)
+  spot = @spot(guess)
   line = @lines[spot.line]
-  block = slot - try line.count(spot.cell, @reach(spot, row_size))
-  if not (0 <= block - first <= row_size) or line.has_mark(u64(block) *% @scale) { return none }
-  block
+
+  // If the block is in that line then it's at most a row after this, and one count may hold for
+  // all.
+  first = slot - line.breaks_before - row_size
+  if first < 0 or @bucket_of(first) != spot.bucket { return none }
+  cell = cell_in_bucket(u64(first) *% @scale, spot.line_count)
+  if cell >> cell_bits != spot.cell >> cell_bits { return none }
+  block = slot - try line.count(cell, @reach(spot, row_size))
+  if line.has_mark(u64(block) *% @scale) { none } else { block }
 }
 
 // The count of breaks up to `first`, if it's quick to tell that `last` has the same.
@@ -153,7 +155,7 @@ pub fn Index.count(self, first: Size, last: Size) -> Int? {
   from = @spot(first)
   to = @spot(last)
   if from.line != to.line { return none }
-  @lines[from.line].count(from.cell, Int(to.cell) - from.cell)
+  @lines[from.line].count(from.cell, to.cell - from.cell)
 }
 
 // False if none of the blocks from `first` to `last` has moved.
@@ -188,13 +190,10 @@ inline fn Index.spot(self, block: Size) -> Spot {
   position = u64(block) *% @scale
   line_count = end_line - first_line
   cell = cell_in_bucket(position, line_count)
-  Spot {
-    position,
-    line_count,
-    line: first_line + (cell >> cell_bits),
-    cell: i16.wrap(cell ^ 0x8000),
-  }
+  Spot { bucket, position, line_count, line: first_line + (cell >> cell_bits), cell }
 }
+
+inline fn in_line(cell: Int) -> i16 { i16.wrap(cell ^ 0x8000) }
 
 inline fn cell_in_bucket(position: u64, line_count: u32) -> Int {
   Int(((position >> 32) * u64(line_count)) >> (32 - cell_bits))
@@ -208,7 +207,9 @@ inline fn Index.reach(self, spot: Spot, span: Size) -> Int {
 }
 
 // The count of breaks before a cell, if there's none in it or the `reach` cells after it.
-inline fn Line.count(self, cell: i16, reach: Int) -> Int? {
+inline fn Line.count(self, from_cell: Int, reach: Int) -> Int? {
+  cell = in_line(from_cell)
+
   // The two halves overlap, so that each is a whole vector.
   early = u32(masks.bitmask_x16(lane => @cells[lane] < cell))
   late = u32(masks.bitmask_x16(lane => @cells[row_size - 16 + lane] < cell)) << (row_size - 16)

@@ -23,7 +23,7 @@ pub data Extent {
   last_head: Int,
   count: Int where it > 0,
   track_size: Divisor,
-  end_tick: i128,
+  end_tick: Int?,  // None if it's too large for an Int.
 }
 
 // Each Ranks has the first cylinder, slot or spare of every band.
@@ -151,15 +151,20 @@ pub inline fn Layout.slot_extent(self, from: Size, ahead: Natural, wanted: Size)
   seeks = end.quotient
   last_head = band.track_size.divide(end.remainder).quotient
   switches = seeks * band.stagger.switches_per_cylinder + last_head - first.head
-  gaps = i128(switches) * band.stagger.switch_ticks + i128(seeks) * band.stagger.seek_ticks
   Extent {
     first,
     last_cylinder: first.cylinder + seeks,
     last_head,
     count,
     track_size: band.track_size,
-    end_tick: first.sector + count + gaps,
+    end_tick: band.stagger.with_gaps(first.sector + count, switches, seeks),
   }
+}
+
+inline fn Stagger.with_gaps(self, ticks: Int, switches: Int, seeks: Int) -> Int? {
+  switching = try switches.checked_mul(@switch_ticks)
+  seeking = try seeks.checked_mul(@seek_ticks)
+  ticks.checked_add(try switching.checked_add(seeking))
 }
 
 pub fn Layout.sector_extent(self, location: Location) -> Extent {

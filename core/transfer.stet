@@ -53,7 +53,7 @@ inline fn later(time_ns: Int, by_ns: Int) -> Int fails TransferError {
 }
 
 // A tick takes at least 1 ns, so if one doesn't fit in an Int then nor does its time.
-inline fn time_of(tick: i128, track_size: Divisor, motion: Motion) -> Int fails TransferError {
-  narrow_tick = Int.of(tick) else fail :time_out_of_range
+inline fn time_of(tick: Int?, track_size: Divisor, motion: Motion) -> Int fails TransferError {
+  narrow_tick = tick else fail :time_out_of_range
   motion.tick_ns(track_size, narrow_tick) else fail :time_out_of_range
 }
