@@ -34,7 +34,9 @@ pub fn Blocks.home_of(self, block: Size) -> Int {
 }
 
 // The block whose home is a slot, or none if the slot is slipped.
-pub fn Blocks.at_home_in(self, slot: Size) -> Int? { @slips.block_in(slot) }
+pub fn Blocks.at_home_in(self, slot: Size) -> Int? {
+  @index.block_in(slot) else @slips.block_in(slot)
+}
 
 pub fn Blocks.spare_of(self, block: Size) -> Int? {
   if @index.may_have_moved(block, block) { @moved.get(block) } else { none }

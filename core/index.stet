@@ -41,8 +41,9 @@ pub type Index {
   grain_span: Size,  // Two blocks that are no further apart are in the same grain, or neighbors.
   first_lines: List<u32>,  // For each bucket, and then for the end.
   lines: List<Line>,
-  estimates: List<Size>,  // About how many breaks come before each few buckets.
+  estimates: List<Size>,  // By a slot's bucket, about how many slots are slipped before it.
   mark_room: Int,
+  is_flawless: Bool,  // It has no breaks or marks, and so there's nothing to look up.
 }
 
 // Where a block lies in the index. `cell` counts from the start of its bucket.
@@ -58,8 +59,9 @@ pub fn Index.new(breaks: [Int], largest: Size, mark_room: Size) -> Index {
     grain_span: Int((u64(1) << (64 - grain_bits)) / scale),
     first_lines: List.filled(bucket_count + 1, u32(0)),
     lines: [],
-    estimates: List.filled(bucket_count.ceil_div(buckets_per_estimate), Size(0)),
+    estimates: estimate_counts(breaks, scale, bucket_count),
     mark_room: bucket_count * marks_per_bucket,
+    is_flawless: breaks.is_empty(),
   }
 
   var start = 0
@@ -68,15 +70,20 @@ pub fn Index.new(breaks: [Int], largest: Size, mark_room: Size) -> Index {
     line_count =
       min(lines_for(breaks[start..start + size], scale), Int(u32.max_value()) / bucket_count)
     index.first_lines[bucket + 1] = index.first_lines[bucket] + u32(line_count)
-    if bucket % buckets_per_estimate <= buckets_per_estimate / 2 {
-      index.estimates[bucket / buckets_per_estimate] = start
-    }
-
     start += size
   }
 
   index.fill_lines(breaks)
   index
+}
+
+// Each is the count for the middle of its buckets.
+fn estimate_counts(breaks: [Int], scale: u64, bucket_count: Size) -> List<Size> {
+  List.filled_by(bucket_count.ceil_div(buckets_per_estimate), number => {
+    first = number * buckets_per_estimate
+    middle = (first + min(first + buckets_per_estimate, bucket_count)) / 2
+    breaks.size.partition_point(index => Int(u64(breaks[index] + index).mul_high(scale)) < middle)
+  })
 }
 
 // Enough lines for each to have room left, unless the breaks are too bunched for that.
@@ -126,6 +133,7 @@ fn Index.fill_lines(edit self, breaks: [Int]) {
 // The count of breaks up to `first`, if it's quick to tell that the `span` blocks after it have the
 // same, and that none of them all has moved.
 pub inline fn Index.count_if_plain(self, first: Size, span: Size) -> Int? {
+  if @is_flawless { return 0 }
   if span > @grain_span { return none }
   spot = @spot(first)
   line = @lines[spot.line]
@@ -136,6 +144,14 @@ pub inline fn Index.count_if_plain(self, first: Size, span: Size) -> Int? {
 
 // The block whose home is a slot, if that's quick to tell and the block hasn't moved.
 pub inline fn Index.block_if_plain(self, slot: Size) -> Int? {
+  @find_block(slot, may_be_marked: false)
+}
+
+// The block whose home is a slot, if that's quick to tell.
+pub fn Index.block_in(self, slot: Size) -> Int? { @find_block(slot, may_be_marked: true) }
+
+inline fn Index.find_block(self, slot: Size, may_be_marked: Bool) -> Int? {
+  if @is_flawless { return slot }
   guess = max(slot - @estimates[@bucket_of(slot) / buckets_per_estimate], 0)
   spot = @spot(guess)
   line = @lines[spot.line]
@@ -147,7 +163,7 @@ pub inline fn Index.block_if_plain(self, slot: Size) -> Int? {
   cell = cell_in_bucket(u64(first) *% @scale, spot.line_count)
   if cell >> cell_bits != spot.cell >> cell_bits { return none }
   block = slot - try line.count(cell, @reach(spot, row_size))
-  if line.has_mark(u64(block) *% @scale) { none } else { block }
+  if may_be_marked or not line.has_mark(u64(block) *% @scale) { block } else { none }
 }
 
 // The count of breaks up to `first`, if it's quick to tell that `last` has the same.
@@ -176,6 +192,7 @@ pub fn Index.mark_moved(edit self, block: Size) {
   edit line = @lines[spot.line]
   @mark_room -= Int(not line.has_mark(spot.position))
   line.marks |= pattern(spot.position)
+  @is_flawless = false
 }
 
 // True if it has so many marks that a larger index would be quicker.

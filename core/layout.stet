@@ -71,6 +71,7 @@ type Departure { cylinder: Size, time_ns: Size }
 pub fn Layout.new(geometry: Geometry, motion: Motion) -> Layout {
   var bands = List<Band>(), cylinder_count = 0, slot_count = 0, spare_count = 0
   var departure: Departure? = none
+  bands.reserve_exact(geometry.zones.size)
   for zone in geometry.zones {
     slots = geometry.heads * zone.sectors_per_track - zone.spares_per_cylinder
     arrival_ns = match departure {

@@ -6,7 +6,7 @@
 
 import hint
 
-const max_buckets_per_value = 4
+const max_buckets_per_value = 2
 
 // A number's bucket is `number >> shift`.
 pub type Ranks { values: List<Size>, buckets: List<Bucket>, shift: Int where 0 <= it < 64 }

@@ -1,7 +1,7 @@
 fn expect_counts(values: [Size], limit: Size) {
   ranks = Ranks(values.sorted(), max(values.max() else 0, limit))
   expect ranks.count_at_most(limit) == values.count(value => value <= limit)
-  expect ranks.buckets.size <= 4 * (values.size + 1)
+  expect ranks.buckets.size <= 2 * (values.size + 1)
 }
 
 test "it counts small numbers, with repeats" (values: List<u8>) {

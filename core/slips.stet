@@ -8,15 +8,18 @@ import sorted/numbers
 import ./packed_list { PackedList }
 
 const max_mean_bucket_size = 16
+const buckets_per_group = 4
 
 // A block's bucket is `block >> shift`. `starts` has how many breaks come before each bucket, and
-// then how many there are.
+// then how many there are. The slots are cut into groups that are a few buckets wide, and
+// `first_buckets` has the bucket in which each begins.
 pub type Slips {
   pub readonly count: Size,
   shift: Int where 0 <= it <= 57,
   bucket_count: Size,
   starts: PackedList,
   offsets: PackedList,
+  first_buckets: PackedList,
 }
 
 // The slots can be in any order, and repeats count once.
@@ -32,13 +35,24 @@ pub fn Slips.new(breaks: [Int], slot_count: Size) -> Slips {
   shift = max((slot_count / (count / max_mean_bucket_size + 1)).bit_width() - 1, 0)
   bucket_count = (slot_count >> shift) + 1
   var passed = 0
-  starts = PackedList(bucket_count + 1, count.bit_width(), bucket => {
-    while passed < count and breaks[passed] >> shift < bucket { passed += 1 }
+  starts = PackedList(bucket_count + 1, count.bit_width(), number => {
+    while passed < count and breaks[passed] >> shift < number { passed += 1 }
     passed
   })
 
   offsets = PackedList(count, shift, index => breaks[index] & ((1 << shift) - 1))
-  Slips { count, shift, bucket_count, starts, offsets }
+  var bucket = 0
+  first_buckets = PackedList(
+    bucket_count.ceil_div(buckets_per_group),
+    bucket_count.bit_width(),
+    group => {
+      slot = (group * buckets_per_group) << shift
+      while ((bucket + 1) << shift) + starts.get(bucket + 1) <= slot { bucket += 1 }
+      bucket
+    },
+  )
+
+  Slips { count, shift, bucket_count, starts, offsets, first_buckets }
 }
 
 pub fn Slips.breaks(self) -> List<Int> {
@@ -83,10 +97,10 @@ pub fn Slips.next_break(self, block: Size, passed: Size, end_block: Size) -> Int
 }
 
 fn Slips.bucket_with_slot(self, slot: Size) -> Int {
-  // The block is less than the slot by about the count of breaks before a block of that number.
-  guess = max(slot - @starts.get(slot >> @shift), 0) >> @shift
-  if @first_slot(guess) <= slot < @first_slot(guess + 1) { return guess }
-  @bucket_count.partition_point(bucket => @first_slot(bucket) <= slot) - 1
+  group = (slot >> @shift) / buckets_per_group
+  first = @first_buckets.get(group)
+  later = min(buckets_per_group, @bucket_count - 1 - first)
+  first + later.partition_point(step => @first_slot(first + step + 1) <= slot)
 }
 
 fn Slips.first_slot(self, bucket: Size) -> Int { (bucket << @shift) + @starts.get(bucket) }
