@@ -69,7 +69,7 @@ pub fn Disk.new(geometry: Geometry, factory_defects: [Location] = []) -> Disk
 
 // Returns where a block lies, or none if the disk has no such block.
 pub simd fn Disk.locate(self, block: Int) -> Location? {
-  tested claim (result is not none) == (0 <= block < @block_count)
+  claim (result is not none) == (0 <= block < @block_count)
   tested claim if result is some(location) { @block_at(location) == block }
 
   if not (0 <= block < @block_count) { return none }
@@ -121,13 +121,13 @@ pub fn Disk.free_spare_count(self) -> Int { @layout.spare_count - @spares.taken_
 // Records that a sector has failed. If it held a block, that moves to the first free spare on the
 // cylinder nearest its home, or the outer one if two are equally near.
 pub fn Disk.add_defect(edit self, location: Location) -> Repair fails NotOnDisk | NoFreeSpare {
-  tested claim if fails { identical(self, old self) }
-  tested claim @block_count == old @block_count
+  claim if fails { identical(self, old self) }
+  claim @block_count == old @block_count
   tested claim every block: Int {
     @locate(block) == (old self).locate(block) or (old self).block_at(location) == block
   }
 
-  tested claim if succeeds and (old self).block_at(location) is some(block) {
+  claim if succeeds and (old self).block_at(location) is some(block) {
     result is :moved(move) and move.block == block
   }
 

@@ -31,8 +31,25 @@ pub inline fn Divisor.divide(self, number: Natural) -> Division {
   // (Lemire, Kaser and Kurz, 2019).
   next = u64(number) + 1
   fraction = next *% @reciprocal
+  proof halves_are_exact(number, @value, @reciprocal)
   Division {
     quotient: Int(next.mul_high(@reciprocal)),
     remainder: Int(fraction.mul_high(u64(@value))),
   }
+}
+
+proof fn halves_are_exact(number: Int, value: Int, reciprocal: Int) {
+  require 0 <= number < reciprocal, value > 0, 0 < (1 << 64) - reciprocal * value <= value
+
+  spec product = (number + 1) * reciprocal
+  claim product / (1 << 64) == number / value
+  claim product % (1 << 64) * value / (1 << 64) == number % value
+
+  spec error = (number + 1) * ((1 << 64) - reciprocal * value)
+  prove 0 < error <= reciprocal * value
+  spec fraction = product - number / value * (1 << 64)
+  prove fraction * value == (number % value + 1) * (1 << 64) - error
+  prove 0 <= fraction * value < (1 << 64) * value
+  prove 0 <= fraction < 1 << 64
+  prove product % (1 << 64) == fraction
 }

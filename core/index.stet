@@ -131,13 +131,13 @@ fn Index.fill_lines(edit self, breaks: [Int]) {
 }
 
 // The count of breaks up to `first`, if it's quick to tell that the `span` blocks after it have the
-// same, and that none of them all has moved.
+// same, and that neither it nor they have moved.
 pub inline fn Index.count_if_plain(self, first: Size, span: Size) -> Int? {
   if @is_flawless { return 0 }
   if span > @grain_span { return none }
   spot = @spot(first)
   line = @lines[spot.line]
-  last_position = spot.position +% u64(span) *% @scale
+  last_position = spot.position +% u64(span) * @scale
   if line.has_mark(spot.position) or line.has_mark(last_position) { return none }
   line.count(spot.cell, @reach(spot, span))
 }
@@ -156,8 +156,7 @@ inline fn Index.find_block(self, slot: Size, may_be_marked: Bool) -> Int? {
   spot = @spot(guess)
   line = @lines[spot.line]
 
-  // If the block is in that line then it's at most a row after this, and one count may hold for
-  // all.
+  // If the block is in that line, it's at most a row after this. One count may hold for all those.
   first = slot - line.breaks_before - row_size
   if first < 0 or @bucket_of(first) != spot.bucket { return none }
   cell = cell_in_bucket(u64(first) *% @scale, spot.line_count)

@@ -10,24 +10,52 @@ const max_buckets_per_value = 2
 
 // A number's bucket is `number >> shift`.
 pub type Ranks { values: List<Size>, buckets: List<Bucket>, shift: Int where 0 <= it < 64 }
+  claim every value in @values { value >> @shift < @buckets.size }
+  claim @values.is_sorted()
+  claim every number, bucket in @buckets { bucket.describes(@values, @shift, number) }
 
 // `before` is how many values the earlier buckets have. `only` is this bucket's value, unless it
 // has none or several.
 data Bucket { before: Size, only: Int }
+
+spec fn Bucket.describes(self, values: [Size], shift: Int, number: Int) -> Bool {
+  @before <= values.size
+    and (every position, value in values { (position < @before) == ((value >> shift) < number) })
+    and (if @only == no_value {
+      every value in values { value >> shift != number }
+    })
+    and (if @only != no_value and @only != several_values {
+      @before < values.size
+        and values[@before] == @only
+        and @only >> shift == number
+        and (@before + 1 == values.size or values[@before + 1] >> shift > number)
+    })
+}
 
 const no_value = Int.max_value()
 const several_values = -1
 
 // It can be asked about the numbers up to `largest`.
 pub fn Ranks.new(take values: List<Size>, largest: Size) -> Ranks {
-  require values.is_sorted()
+  require values.is_sorted(), values.all(value => value <= largest)
+  claim result.values == old values
 
   shift = bucket_width(values, largest).bit_width() - 1
   var buckets = List<Bucket>(), before = 0
   buckets.reserve_exact((largest >> shift) + 1)
-  for number in 0..=largest >> shift {
+  for number in 0..(largest >> shift) + 1 {
+    invariant buckets.size == number and 0 <= before <= values.size
+    invariant every position, value in values { (position < before) == ((value >> shift) < number) }
+    invariant every earlier, bucket in buckets { bucket.describes(values, shift, earlier) }
+
     var end = before
-    while end < values.size and values[end] >> shift == number { end += 1 }
+    while end < values.size and values[end] >> shift == number {
+      invariant before <= end <= values.size
+      invariant every position in before..end { values[position] >> shift == number }
+
+      end += 1
+    }
+
     only = if end == before {
       no_value
     } else if end == before + 1 {
@@ -51,6 +79,9 @@ fn bucket_width(values: [Size], largest: Size) -> Int {
 }
 
 pub inline fn Ranks.count_at_most(self, limit: Size) -> Int {
+  claim 0 <= result <= @values.size
+  claim every position, value in @values { (position < result) == (value <= limit) }
+
   bucket = @buckets[limit >> @shift]
   if bucket.only != several_values { return bucket.before + Int(bucket.only <= limit) }
   hint.cold_path()
@@ -59,6 +90,9 @@ pub inline fn Ranks.count_at_most(self, limit: Size) -> Int {
 
 // Gives the same answer, with less code in the caller.
 pub fn Ranks.search(self, limit: Size) -> Size {
+  claim result <= @values.size
+  claim every position, value in @values { (position < result) == (value <= limit) }
+
   hint.no_inline()
   number = limit >> @shift
   start = @buckets[number].before

@@ -31,6 +31,15 @@ pub fn breaks_of(take slots: List<Int>) -> List<Int> {
 }
 
 pub fn Slips.new(breaks: [Int], slot_count: Size) -> Slips {
+  require breaks.is_sorted(), breaks.all(block => 0 <= block <= slot_count - breaks.size)
+
+  // It keeps just the breaks that it's given, and translates both ways around their slots.
+  tested claim result.breaks() == breaks
+  tested claim every index, block in breaks { result.block_in(block + index) is none }
+  tested claim every block in breaks {
+    block == slot_count - breaks.size or result.block_in(result.slot_of(block)) == block
+  }
+
   count = breaks.size
   shift = max((slot_count / (count / max_mean_bucket_size + 1)).bit_width() - 1, 0)
   bucket_count = (slot_count >> shift) + 1
