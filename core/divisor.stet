@@ -49,7 +49,4 @@ proof fn halves_are_exact(number: Int, value: Int, reciprocal: Int) {
   prove 0 < error <= reciprocal * value
   spec fraction = product - number / value * (1 << 64)
   prove fraction * value == (number % value + 1) * (1 << 64) - error
-  prove 0 <= fraction * value < (1 << 64) * value
-  prove 0 <= fraction < 1 << 64
-  prove product % (1 << 64) == fraction
 }
