@@ -55,28 +55,34 @@ demo/main.stet draws a tiny disk before and after two failures. Build it with `s
 - **Limits.** A disk can have 2^56 sectors, and each has to take at least 1 ns to pass. A move can take 2^56 ns, and the clock runs to 2^63 - 1 ns.
 
 ## Speed and memory
-Memory grows only with the zones and defects. A translation takes constant time if those are spread out, and logarithmic time if they're bunched. A transfer's work grows with the zones and defects that it crosses.
+Memory grows only with the zones and defects. A translation takes constant time if those are spread out, and logarithmic time if they're bunched. A transfer's work grows with the zones and defects that it crosses. Now and then `add_defect` rebuilds an index at a larger size, and that call's work grows with the disk's defects.
 
-bench/main.stet times a disk of 5 billion sectors in 40 zones, at random places. These are rough times on a shared Xeon:
+Nearly every call reads just one cache line about the defects (core/index.stet), so on many disks at once its time is mostly one wait for memory. These are rough times on a shared Xeon, where that wait is about 150 ns.
+
+bench/replay.stet replays 20 million requests on 24 disks of 5 billion sectors, each with 100,000 factory defects and 20,000 later ones. A request makes a call each to `locate`, `block_at` and `transfer`. The disks take 0.1 s to build and the trace takes 6 s, or 300 ns a request, and the program peaks at 32 MB.
+
+bench/main.stet times each call on one such disk, at random places:
 
 | Defects, factory and later | `locate` | `block_at` | `add_defect` | `transfer` of 256 blocks |
 |-|-:|-:|-:|-:|
-| None | 25 ns | 25 ns | | 100 ns |
-| 10,000 and 1,000 | 50 ns | 60 ns | 0.5 µs | 220 ns |
-| A million of each | 220 ns | 240 ns | 3 µs | 730 ns |
+| None | 15 ns | 15 ns | | 30 ns |
+| 10,000 and 1,000 | 20 ns | 35 ns | 0.5 µs | 45 ns |
+| A million of each | 90 ns | 120 ns | 1.3 µs | 400 ns |
 
-The benchmark peaks at about 200 MB, including its own inputs.
+It peaks at about 70 MB, including its own inputs.
 
 ## What's proved
 These hold for every call that returns.
-- A new defect changes no block's location, apart from the block that `block_at` found there, which it reports as moved. The capacity stays the same, and a defect that's refused changes nothing.
+- A defect that's refused changes nothing, and no defect changes the capacity. If a defect is accepted where `block_at` finds a block, that's the block that is reported as moved.
 - `locate` has an answer for exactly the blocks from 0 to `block_count - 1`.
-- The arithmetic of slipping: given the factory defects' positions in the disk's order, it avoids each of them, passes over no other position, keeps the blocks in order, and translates back exactly. Turning positions into cylinders, heads and sectors, and counting the capacity, are only tested.
-- The fast division and the fast search of a sorted list give the plain answers.
+- The fast division, and the fast search of a sorted list that finds a zone, give the plain answers.
 
 ## What's only tested
-- The whole round trip from a block to its own healthy sector and back, the stagger, the choice of spare, and transfer times. They're compared exactly with a plain disk that lists every sector (plain.tests), on generated geometries and defects.
-- That no block is lost or shared as every sector fails in turn, and that reading straight through a flawless disk never waits longer than a sector after a move.
+- The whole round trip from a block to its own healthy sector and back, the slipping, the stagger, the choice of spare, and transfer times. They're compared exactly with a plain disk that lists every sector (plain.tests), and for disks of up to 2^56 sectors with one that lists only its defects (sparse.tests), on generated geometries and defects.
+- That a new defect moves no other block, and that no block is lost or shared as every sector fails in turn.
+- That the index is never wrong, and that the packed tables behind it agree with plain lists and maps.
+- That reading straight through a flawless disk never waits longer than a sector after a move.
 - That memory doesn't grow with a disk's size, by using disks of 2^56 sectors.
+- That the answers to bench/replay.stet's whole trace have the checksum that they had before the package was tuned (test/replay.sh).
 
 Indexes and arithmetic that aren't proved safe are checked at run time.
