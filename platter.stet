@@ -2,7 +2,6 @@
 
 pub module
 
-import hint
 import ./core/blocks { Blocks }
 import ./core/geometry as shape
 import ./core/layout { Extent, Layout, Place }
@@ -81,7 +80,6 @@ pub simd fn Disk.locate(self, block: Int) -> Location? {
 }
 
 fn Disk.search_for_block(self, block: Size) -> Location {
-  hint.no_inline()
   if @blocks.spare_of(block) is some(spare) { @layout.locate_spare(spare) } else { @home(block) }
 }
 
@@ -106,7 +104,6 @@ inline fn Disk.contents_of(self, place: Place) -> Contents {
 }
 
 fn Disk.search_for_contents(self, place: Place) -> Contents {
-  hint.no_inline()
   match place {
     :slot(slot) => {
       block = @blocks.at_home_in(slot) else return :factory_defect
@@ -174,7 +171,6 @@ pub simd fn Disk.transfer(self, arm: Arm, first_block: Int, count: Int) -> Trans
 
 fn Disk.transfer_by_extents(self, arm: Arm, first_block: Size, end_block: Size) -> Transfer
     fails TransferError {
-  hint.no_inline()
   var whole = Transfer { end: arm }, block = first_block
   while block < end_block {
     decreases end_block - block

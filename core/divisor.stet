@@ -1,8 +1,6 @@
 // Division by a number that's known ahead of time, done as a multiplication. Finding a block takes
 // three divisions in a row, and each of the processor's own takes several times as long.
 
-import hint
-
 pub type Natural = Int where it >= 0
 
 pub data Division { quotient: Natural, remainder: Size }
@@ -23,7 +21,6 @@ pub inline fn Divisor.divide(self, number: Natural) -> Division {
 
   // The reciprocal is only precise enough while `number * value` is under 2^64.
   if u64(number) >= @reciprocal {
-    hint.cold_path()
     return Division { quotient: number / @value, remainder: number % @value }
   }
 

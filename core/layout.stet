@@ -7,7 +7,6 @@
 // Each track is staggered, so that its first sector comes around just after the head arrives from
 // the slot before. The arm doesn't wait for a cylinder's spares to pass before it moves on.
 
-import hint
 import ./divisor { Divisor, Natural }
 import ./geometry { Geometry, Location, Zone }
 import ./motion { Motion }
@@ -188,7 +187,6 @@ pub fn Layout.has_track(self, cylinder: Int, head: Int) -> Bool {
 pub fn Layout.locate_spare(self, spare: Size) -> Location {
   require spare < @spare_count
 
-  hint.no_inline()
   band = @bands[@first_spares.count_at_most(spare) - 1]
   spares_in = spare - band.first_spare
   position = band.slots_per_cylinder + spares_in % band.spares_per_cylinder
@@ -226,10 +224,7 @@ pub inline fn Layout.place_at(self, location: Location) -> Place? {
 // slots starts at the same slot as the next one, and so is passed over.
 inline fn Layout.band_with(self, from: Size, ahead: Natural) -> read Band {
   var number = @first_slots.count_at_most(from) - 1
-  if from + ahead >= @bands[number].end_slot {
-    hint.cold_path()
-    number = @first_slots.search(from + ahead) - 1
-  }
+  if from + ahead >= @bands[number].end_slot { number = @first_slots.search(from + ahead) - 1 }
 
   @bands[number]
 }

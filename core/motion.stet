@@ -4,7 +4,6 @@
 // counts the sectors that have passed since then, so tick t is the start of sector t % n. Times are
 // worked out from ticks and then rounded down, so rounding errors never add up.
 
-import hint
 import ./divisor { Divisor, Natural }
 import ./geometry { Geometry, revolution_ns }
 
@@ -56,6 +55,5 @@ pub inline fn Motion.tick_ns(self, track_size: Divisor, tick: Natural) -> Natura
     return track_size.divide(product).quotient
   }
 
-  hint.cold_path()
   try tick.mul_div(@revolution_ns.value, track_size.value, :floor)
 }

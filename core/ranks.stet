@@ -4,8 +4,6 @@
 // spread out then no bucket has two of them, and that takes one comparison. If they're bunched
 // together, it's a binary search.
 
-import hint
-
 const max_buckets_per_value = 2
 
 // A number's bucket is `number >> shift`.
@@ -84,16 +82,14 @@ pub inline fn Ranks.count_at_most(self, limit: Size) -> Int {
 
   bucket = @buckets[limit >> @shift]
   if bucket.only != several_values { return bucket.before + Int(bucket.only <= limit) }
-  hint.cold_path()
   @search(limit)
 }
 
-// Gives the same answer, with less code in the caller.
+// Gives the same answer by a binary search of one bucket.
 pub fn Ranks.search(self, limit: Size) -> Size {
   claim result <= @values.size
   claim every position, value in @values { (position < result) == (value <= limit) }
 
-  hint.no_inline()
   number = limit >> @shift
   start = @buckets[number].before
   end = @buckets.get(number + 1)?.before else @values.size
