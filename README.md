@@ -65,9 +65,9 @@ bench/main.stet times each call on one such disk, at random places:
 
 | Defects, factory and later | `locate` | `block_at` | `add_defect` | `transfer` of 256 blocks |
 |-|-:|-:|-:|-:|
-| None | 15 ns | 15 ns | | 30 ns |
-| 10,000 and 1,000 | 20 ns | 35 ns | 0.5 µs | 45 ns |
-| A million of each | 90 ns | 120 ns | 1.3 µs | 400 ns |
+| None | 10 ns | 10 ns | | 50 ns |
+| 10,000 and 1,000 | 15 ns | 30 ns | 0.5 µs | 50 ns |
+| A million of each | 90 ns | 120 ns | 1.3 µs | 470 ns |
 
 It peaks at about 70 MB, including its own inputs.
 
