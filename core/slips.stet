@@ -43,23 +43,22 @@ pub fn Slips.new(breaks: [Int], slot_count: Size) -> Slips {
   count = breaks.size
   shift = max((slot_count / (count / max_mean_bucket_size + 1)).bit_width() - 1, 0)
   bucket_count = (slot_count >> shift) + 1
-  var passed = 0
-  starts = PackedList(bucket_count + 1, count.bit_width(), number => {
-    while passed < count and breaks[passed] >> shift < number { passed += 1 }
-    passed
-  })
+  var starts = PackedList(bucket_count + 1, count.bit_width()), passed = 0
+  for bucket in 0..bucket_count + 1 {
+    while passed < count and breaks[passed] >> shift < bucket { passed += 1 }
+    starts.push(passed)
+  }
 
-  offsets = PackedList(count, shift, index => breaks[index] & ((1 << shift) - 1))
-  var bucket = 0
-  first_buckets = PackedList(
-    bucket_count.ceil_div(buckets_per_group),
-    bucket_count.bit_width(),
-    group => {
-      slot = (group * buckets_per_group) << shift
-      while ((bucket + 1) << shift) + starts.get(bucket + 1) <= slot { bucket += 1 }
-      bucket
-    },
-  )
+  var offsets = PackedList(count, shift)
+  for block in breaks { offsets.push(block & ((1 << shift) - 1)) }
+
+  group_count = bucket_count.ceil_div(buckets_per_group)
+  var first_buckets = PackedList(group_count, bucket_count.bit_width()), bucket = 0
+  for group in 0..group_count {
+    slot = (group * buckets_per_group) << shift
+    while ((bucket + 1) << shift) + starts.get(bucket + 1) <= slot { bucket += 1 }
+    first_buckets.push(bucket)
+  }
 
   Slips { count, shift, bucket_count, starts, offsets, first_buckets }
 }
