@@ -2,10 +2,11 @@
 //
 // `slips` and `moved` have the whole truth, and are only asked what `index` can't tell.
 
+import ./breaks as slipping
 import ./index { Index }
 import ./layout { Place }
 import ./packed_map { PackedMap }
-import ./slips as slipping { Slips }
+import ./slips { Slips }
 
 pub type Blocks {
   pub readonly count: Size,
@@ -19,7 +20,7 @@ pub data Stretch { place: Place, count: Size }
 
 // The slipped slots can be in any order, and repeats count once.
 pub fn Blocks.new(take slipped: List<Int>, slot_count: Size, spare_count: Size) -> Blocks {
-  breaks = slipping.breaks_of(slipped)
+  breaks = slipping.breaks_of(slipped, proof_only(slot_count))
   count = slot_count - breaks.size
   Blocks {
     count,
@@ -66,7 +67,7 @@ pub fn Blocks.move(edit self, block: Size, spare: Size) {
   @moved.put(block, spare)
   @index.mark_moved(block)
   if @index.is_crowded() {
-    var larger = Index(@slips.breaks(), @count + @slips.count, mark_room: 2 * @moved.size())
+    var larger = Index(@slips.unpack(), @count + @slips.count, mark_room: 2 * @moved.size())
     @moved.each_key(moved => larger.mark_moved(moved))
     @index = larger
   }

@@ -1,7 +1,8 @@
 import random
+import ./breaks { breaks_of }
 
 test "blocks take the slots that are left, in order" (defects: List<u8>) {
-  slips = Slips(breaks_of(defects.map(slot => Int(slot))), 300)
+  slips = Slips(breaks_of(defects.map(slot => Int(slot)), proof_only(300)), 300)
   var block = 0
   for slot in 0..300 {
     if defects.any(defect => Int(defect) == slot) {
@@ -26,11 +27,11 @@ test "it agrees with a search of a sorted list, however the slots are bunched" (
     }
   }
 
-  breaks = breaks_of(slots)
+  breaks = breaks_of(slots, proof_only(slot_count))
   slips = Slips(breaks, slot_count)
   slots = Set.of(slots).keys().sorted()
   block_count = slot_count - slots.size
-  expect slips.count == slots.size and slips.breaks() == breaks
+  expect slips.count == slots.size and slips.unpack() == breaks
   for _ in 0..100 {
     reach = 1 << rng.between(0, slot_count.bit_width())
     slot = ((rng.choice(slots) else 0) + rng.between(-reach, reach)).clamp(0, slot_count - 1)
