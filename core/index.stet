@@ -5,80 +5,121 @@
 // and so it may answer that it can't tell, but it's never wrong.
 //
 // The blocks are cut into equal *buckets*, whose directory is small enough to stay in the cache.
-// Each bucket is cut into as many equal *lines* as its breaks need (see slips.stet for breaks), and
-// each line into 65,536 *cells*. A line lists the cells that have breaks.
+// Each bucket is cut into as many equal *lines* as its breaks need (see breaks.stet for breaks),
+// and each line into 65,536 *cells*. A line lists the cells that have breaks.
 //
 // A bucket is also cut into 4,096 *grains*. A block that moves sets its grain's pattern of bits in
 // its line's `marks`, which is a Bloom filter.
 
-import masks
+must not panic
+
+import ./breaks as slipping { are_breaks, home, passed }
+import ./divisor { Natural }
+import ./grid as cutting { Grid, cell_bits, cells_per_line, position_of, row_size }
+import ./line as lanes { Line, grain_bits, grain_of, has_grain }
 
 const breaks_per_bucket = 80
 const marks_per_bucket = 12
-const min_lines_per_bucket = 2
 const buckets_per_estimate = 16
-
-// A bucket whose breaks are bunched gets no more than one line for this many of them.
-const min_breaks_per_line = 8
-
-const row_size = 24
-const cell_bits = 16
-const grain_bits = 12
-const pattern_count = 1024
-const patterns: [u64; pattern_count] = make_patterns()
 
 // For a range of more grains than this, a line with any mark is taken to have one in the range.
 const max_grains_tried = 32
 
-// It takes 64 bytes. `cells` has those of its first breaks, in order, and is filled out with the
-// last cell. They count from -32,768, since vectors compare signed numbers more quickly.
-type Line { breaks_before: Size, marks: u64, cells: [i16; row_size] }
-
-// `block * scale` is a fixed-point number. Its high 64 bits are the block's bucket, and its low
-// ones are its *position*, or how far it is through that bucket.
 pub type Index {
-  scale: u64,
+  grid: Grid,
   grain_span: Size,  // Two blocks that are no further apart are in the same grain, or neighbors.
-  first_lines: List<u32>,  // For each bucket, and then for the end.
   lines: List<Line>,
   estimates: List<Size>,  // By a slot's bucket, about how many slots are slipped before it.
   mark_room: Int,
   is_flawless: Bool,  // It has no breaks or marks, and so there's nothing to look up.
+  pub readonly breaks: ProofOnly<List<Int>>,
+  pub readonly marked: ProofOnly<SpecSet<Int>>,
+}
+  claim are_breaks(@breaks, @grid.largest) and @grain_span * @grid.scale <= 1 << (64 - grain_bits)
+  claim @estimates.size * buckets_per_estimate >= @grid.first_lines.size - 1
+  claim @lines.size == @grid.line_count()
+  claim every number, line in @lines {
+    lists(line.breaks_before, line.cells, number, addresses(@grid, @breaks))
+  }
+  claim every block: Int {
+    if @marked.has(block) { not @is_flawless and is_marked(@lines, @grid, block) }
+  }
+  claim if @is_flawless { @breaks.is_empty() }
+
+pub spec fn Index.largest(self) -> Int { @grid.largest }
+
+spec fn addresses(grid: Grid, breaks: [Int]) -> [Int] {
+  opaque
+
+  claim result.size == breaks.size
+  claim every at, address in result { address == grid.address(breaks[at]) }
+
+  breaks.map(block => grid.address(block))
 }
 
-// Where a block lies in the index. `cell` counts from the start of its bucket.
-type Spot { bucket: Int, position: u64, line_count: u32, line: Int, cell: Int }
+// True if a line has the right count and cells for the breaks at these addresses.
+spec fn lists(before: Int, cells: [i16; row_size], number: Int, addresses: [Int]) -> Bool {
+  opaque
+  starts_at(before, number, addresses)
+    and has_cells(cells, before, number, addresses, addresses.size)
+}
+
+spec fn starts_at(before: Int, number: Int, addresses: [Int]) -> Bool {
+  0 <= before <= addresses.size
+    and (before == 0 or addresses[before - 1] < number * cells_per_line)
+    and (before == addresses.size or addresses[before] >= number * cells_per_line)
+}
+
+// Only the breaks before `end` count.
+spec fn has_cells(
+  cells: [i16; row_size],
+  before: Int,
+  number: Int,
+  addresses: [Int],
+  end: Int,
+) -> Bool {
+  every lane in 0..row_size {
+    cells[lane]
+      == if 0 <= before + lane < min(end, addresses.size) {
+        min(addresses[before + lane] - number * cells_per_line - 0x8000, 0x7fff)
+      } else {
+        0x7fff
+      }
+  }
+}
+
+spec fn is_marked(lines: [Line], grid: Grid, block: Int) -> Bool {
+  0 <= grid.line_of(block) < lines.size
+    and has_grain(lines[grid.line_of(block)].marks, grain_of(position_of(block, grid.scale)))
+}
 
 // It covers the blocks from 0 to `largest`, and has room for about `mark_room` marks.
-pub fn Index.new(breaks: [Int], largest: Size, mark_room: Size) -> Index {
+pub fn Index.new(breaks: [Int], largest: Size, mark_room: Natural) -> Index {
+  proved require are_breaks(breaks, largest)
+  claim result.breaks == breaks and result.largest() == largest
+  claim every block: Int { not result.marked.has(block) }
+
   wanted = max(breaks.size / breaks_per_bucket, mark_room / marks_per_bucket) + 1
-  bucket_count = min(min(wanted, largest + 1), Int(u32.max_value()) / min_lines_per_bucket)
-  scale = u64.max_value() / u64(largest + 1) * u64(bucket_count)
-  var index = Index {
-    scale,
-    grain_span: Int((u64(1) << (64 - grain_bits)) / scale),
-    first_lines: List.filled(bucket_count + 1, u32(0)),
-    lines: [],
-    estimates: estimate_counts(breaks, scale, bucket_count),
+  grid = Grid(breaks, largest, wanted)
+  bucket_count = grid.first_lines.size - 1
+  grain_span = Int((u64(1) << (64 - grain_bits)) / grid.scale)
+  Index {
+    grain_span,
+    lines: fill_lines(grid, breaks),
+    estimates: estimate_counts(breaks, grid.scale, bucket_count),
+    grid,
     mark_room: bucket_count * marks_per_bucket,
     is_flawless: breaks.is_empty(),
+    breaks: proof_only(breaks),
+    marked: proof_only(SpecSet<Int>()),
   }
-
-  var start = 0
-  for bucket in 0..bucket_count {
-    size = breaks[start..].partition_point(block => index.bucket_of(block) == bucket)
-    line_count =
-      min(lines_for(breaks[start..start + size], scale), Int(u32.max_value()) / bucket_count)
-    index.first_lines[bucket + 1] = index.first_lines[bucket] + u32(line_count)
-    start += size
-  }
-
-  index.fill_lines(breaks)
-  index
 }
 
 // Each is the count for the middle of its buckets.
 fn estimate_counts(breaks: [Int], scale: u64, bucket_count: Size) -> List<Size> {
+  proved require every block in breaks { 0 <= block <= 1 << 56 }
+  claim result.size * buckets_per_estimate >= bucket_count
+
   List.filled_by(bucket_count.ceil_div(buckets_per_estimate), number => {
     first = number * buckets_per_estimate
     middle = (first + min(first + buckets_per_estimate, bucket_count)) / 2
@@ -86,173 +127,262 @@ fn estimate_counts(breaks: [Int], scale: u64, bucket_count: Size) -> List<Size> 
   })
 }
 
-// Enough lines for each to have room left, unless the breaks are too bunched for that.
-fn lines_for(breaks: [Int], scale: u64) -> Int {
-  var tightest = u64.max_value()
-  for last in row_size - 1..breaks.size {
-    tightest = min(tightest, u64(breaks[last] - breaks[last - (row_size - 1)]) * scale)
+fn fill_lines(grid: Grid, breaks: [Int]) -> List<Line> {
+  proved require are_breaks(breaks, grid.largest)
+  claim result.size == grid.line_count()
+  claim every number, line in result {
+    lists(line.breaks_before, line.cells, number, addresses(grid, breaks))
   }
 
-  var count = max(breaks.size.ceil_div(row_size - 1), min_lines_per_bucket)
-  while count < min(breaks.size / min_breaks_per_line, Int(u32.max_value()))
-      and tightest.mul_high(u64(count)) == 0
-      and overflows(breaks, scale, u32(count)) {
-    count += count / 8 + 1
-  }
+  spec all = addresses(grid, breaks)
+  proof breaks_are_in_order(grid, breaks)
+  line_count = Int(grid.first_lines[grid.first_lines.size - 1])
+  var lines = List<Line>(), end: Size = 0
+  lines.reserve_exact(line_count)
+  for number in 0..line_count {
+    invariant lines.size == number and starts_at(end, number, all)
+    invariant every done, line in lines { lists(line.breaks_before, line.cells, done, all) }
 
-  count
-}
+    breaks_before = end
+    var cells = [i16.max_value(); row_size]
+    while end < breaks.size {
+      invariant breaks_before <= end <= breaks.size
+      invariant end == 0 or all[end - 1] < (number + 1) * cells_per_line
+      invariant has_cells(cells, breaks_before, number, all, end)
 
-fn overflows(breaks: [Int], scale: u64, line_count: u32) -> Bool {
-  for last in row_size - 1..breaks.size {
-    first_cell = cell_in_bucket(u64(breaks[last - (row_size - 1)]) *% scale, line_count)
-    last_cell = cell_in_bucket(u64(breaks[last]) *% scale, line_count)
-    if first_cell >> cell_bits == last_cell >> cell_bits { return true }
-  }
-
-  false
-}
-
-fn Index.fill_lines(edit self, breaks: [Int]) {
-  empty = Line { breaks_before: breaks.size, marks: 0, cells: [i16.max_value(); row_size] }
-  @lines = List.filled(@first_lines[@first_lines.size - 1], empty)
-  var begun = 0
-  for number, block in breaks {
-    spot = @spot(block)
-    while begun <= spot.line {
-      @lines[begun].breaks_before = number
-      begun += 1
+      spot = grid.spot(breaks[end])
+      prove all[end] >= number * cells_per_line and spot.line == all[end] / cells_per_line
+      if spot.line > number { break }
+      if end - breaks_before < row_size { cells[end - breaks_before] = lanes.in_line(spot.cell) }
+      end += 1
     }
 
-    edit line = @lines[spot.line]
-    lane = number - line.breaks_before
-    if lane < row_size { line.cells[lane] = in_line(spot.cell) }
+    prove lists(breaks_before, cells, number, all)
+    lines.push(Line { breaks_before, marks: 0, cells })
+  }
+
+  lines
+}
+
+proof fn breaks_are_in_order(grid: Grid, breaks: [Int]) {
+  require are_breaks(breaks, grid.largest)
+
+  spec all = addresses(grid, breaks)
+  claim every at in 0..all.size { all[at] >= 0 } by {
+    cutting.addresses_are_in_order(grid, breaks[at], breaks[at])
+  }
+
+  claim every later in 0..all.size {
+    every at in 0..later { all[at] <= all[later] }
+  } by {
+    cutting.addresses_are_in_order(grid, breaks[at], breaks[later])
   }
 }
 
 // The count of breaks up to `first`, if it's quick to tell that the `span` blocks after it have the
 // same, and that neither it nor they have moved.
 pub inline fn Index.count_if_plain(self, first: Size, span: Size) -> Int? {
+  proved require first + span <= @largest()
+  claim if result is some(count) {
+    count == passed(@breaks, first) and count == passed(@breaks, first + span)
+  }
+
+  claim if result is not none {
+    every block in first..first + span + 1 { not @marked.has(block) }
+  }
+
   if @is_flawless { return 0 }
   if span > @grain_span { return none }
-  spot = @spot(first)
+  proof mul_monotonic(span, @grain_span, @grid.scale)
+  spot = @grid.spot(first)
   line = @lines[spot.line]
-  last_position = spot.position +% u64(span) * @scale
+  last_position = spot.position +% u64(span) * @grid.scale
   if line.has_mark(spot.position) or line.has_mark(last_position) { return none }
-  line.count(spot.cell, @reach(spot, span))
+  reach = @grid.reach(spot, span)
+  count = try line.count(spot.cell, reach)
+  proof cutting.reach_is_enough(@grid, first, span)
+  proof gap_has_no_breaks(self, first, first + span, count, reach)
+  proof cutting.addresses_are_in_order(@grid, first, first + span)
+  prove last_position == position_of(first + span, @grid.scale)
+  prove every block in first..first + span + 1 { not @marked.has(block) } by {
+    mark_is_between(self, first, block, first + span)
+  }
+
+  count
 }
 
 // The block whose home is a slot, if that's quick to tell and the block hasn't moved.
 pub inline fn Index.block_if_plain(self, slot: Size) -> Int? {
+  proved require slot <= @largest()
+  claim if result is some(block) { home(@breaks, block) == slot and not @marked.has(block) }
+
   @find_block(slot, may_be_marked: false)
 }
 
 // The block whose home is a slot, if that's quick to tell.
-pub fn Index.block_in(self, slot: Size) -> Int? { @find_block(slot, may_be_marked: true) }
+pub fn Index.block_in(self, slot: Size) -> Int? {
+  proved require slot <= @largest()
+  claim if result is some(block) { home(@breaks, block) == slot }
+
+  @find_block(slot, may_be_marked: true)
+}
 
 inline fn Index.find_block(self, slot: Size, may_be_marked: Bool) -> Int? {
+  proved require slot <= @largest()
+  claim if result is some(block) {
+    home(@breaks, block) == slot and (may_be_marked or not @marked.has(block))
+  }
+
   if @is_flawless { return slot }
-  guess = max(slot - @estimates[@bucket_of(slot) / buckets_per_estimate], 0)
-  spot = @spot(guess)
+  guess = max(slot - @estimates[@grid.bucket_of(slot) / buckets_per_estimate], 0)
+  spot = @grid.spot(guess)
   line = @lines[spot.line]
 
   // If the block is in that line, it's at most a row after this. One count may hold for all those.
   first = slot - line.breaks_before - row_size
-  if first < 0 or @bucket_of(first) != spot.bucket { return none }
-  cell = cell_in_bucket(u64(first) *% @scale, spot.line_count)
+  if first < 0 or @grid.bucket_of(first) != spot.bucket { return none }
+  cell = @grid.cell_beside(spot, first)
   if cell >> cell_bits != spot.cell >> cell_bits { return none }
-  block = slot - try line.count(cell, @reach(spot, row_size))
-  if may_be_marked or not line.has_mark(u64(block) *% @scale) { block } else { none }
+  reach = @grid.reach(spot, row_size)
+  count = try line.count(cell, reach)
+  block = slot - count
+  prove @grid.line_of(first) == spot.line and first <= block <= first + row_size
+  proof cutting.reach_is_enough(@grid, first, row_size)
+  proof cutting.addresses_are_in_order(@grid, block, first + row_size)
+  proof gap_has_no_breaks(self, first, block, count, reach)
+  if may_be_marked or not line.has_mark(@grid.position(block)) { block } else { none }
 }
 
 // The count of breaks up to `first`, if it's quick to tell that `last` has the same.
 pub fn Index.count(self, first: Size, last: Size) -> Int? {
-  from = @spot(first)
-  to = @spot(last)
+  proved require first <= last <= @largest()
+  claim if result is some(count) {
+    count == passed(@breaks, first) and count == passed(@breaks, last)
+  }
+
+  from = @grid.spot(first)
+  to = @grid.spot(last)
   if from.line != to.line { return none }
-  @lines[from.line].count(from.cell, to.cell - from.cell)
+  proof cutting.addresses_are_in_order(@grid, first, last)
+  count = try @lines[from.line].count(from.cell, to.cell - from.cell)
+  proof gap_has_no_breaks(self, first, last, count, to.cell - from.cell)
+  count
 }
 
 // False if none of the blocks from `first` to `last` has moved.
 pub fn Index.may_have_moved(self, first: Size, last: Size) -> Bool {
-  from = @spot(first)
-  to = @spot(last)
+  proved require first <= last <= @largest()
+  claim if not result {
+    every block in first..last + 1 { not @marked.has(block) }
+  }
+
+  from = @grid.spot(first)
+  to = @grid.spot(last)
   if from.line != to.line { return true }
+  proof cutting.addresses_are_in_order(@grid, first, last)
+  proof mul_nonnegative(last - first, @grid.scale)
   line = @lines[from.line]
-  if line.marks == 0 { return false }
-  first_grain = from.position >> (64 - grain_bits)
-  grain_count = Int((to.position >> (64 - grain_bits)) - first_grain) + 1
-  grain_count > max_grains_tried
-    or grain_count.any_below(step => line.has_mark((first_grain + u64(step)) << (64 - grain_bits)))
+  if line.marks == 0 {
+    prove every block in first..last + 1 { not @marked.has(block) } by {
+      mark_is_between(self, first, block, last)
+      lanes.no_marks_have_no_grain(grain_of(position_of(block, @grid.scale)))
+    }
+
+    return false
+  }
+
+  first_grain = Int(from.position >> (64 - grain_bits))
+  last_grain = Int(to.position >> (64 - grain_bits))
+  if last_grain - first_grain >= max_grains_tried { return true }
+  for grain in first_grain..last_grain + 1 {
+    invariant every tried in first_grain..grain { not has_grain(line.marks, tried) }
+
+    if line.has_mark(u64(grain) << (64 - grain_bits)) { return true }
+  }
+
+  prove every block in first..last + 1 { not @marked.has(block) } by {
+    mark_is_between(self, first, block, last)
+  }
+
+  false
 }
 
 pub fn Index.mark_moved(edit self, block: Size) {
-  spot = @spot(block)
-  edit line = @lines[spot.line]
-  @mark_room -= Int(not line.has_mark(spot.position))
-  line.marks |= pattern(spot.position)
+  proved require block <= @largest()
+  claim @breaks == old @breaks and @largest() == (old self).largest()
+  claim every other: Int {
+    @marked.has(other) == (other == block or (old @marked).has(other))
+  }
+
+  spot = @grid.spot(block)
+  if @mark_room >= 0 {
+    @mark_room -= Int(not @lines[spot.line].has_mark(spot.position))
+  }
+
+  @lines[spot.line].mark(spot.position)
   @is_flawless = false
+  @marked = proof_only(@marked.with_key(block))
 }
 
 // True if it has so many marks that a larger index would be quicker.
 pub fn Index.is_crowded(self) -> Bool { @mark_room < 0 }
 
-inline fn Index.bucket_of(self, block: Size) -> Int { Int(u64(block).mul_high(@scale)) }
+// If `first`'s line has a gap that reaches as far as `last`, its count is right for both.
+proof fn gap_has_no_breaks(index: Index, first: Int, last: Int, count: Int, reach: Int) {
+  spec grid = index.grid
+  spec number = grid.line_of(first)
+  spec cell = grid.address(first) % cells_per_line
 
-inline fn Index.spot(self, block: Size) -> Spot {
-  bucket = @bucket_of(block)
-  end_line = @first_lines[bucket + 1]
-  first_line = @first_lines[bucket]
-  position = u64(block) *% @scale
-  line_count = end_line - first_line
-  cell = cell_in_bucket(position, line_count)
-  Spot { bucket, position, line_count, line: first_line + (cell >> cell_bits), cell }
-}
+  require 0 <= first <= last <= grid.largest, 0 <= number < index.lines.size, reach >= 0
+  require lanes.is_gap(
+    index.lines[number].cells,
+    count - index.lines[number].breaks_before,
+    cell - 0x8000,
+    reach,
+  )
+  require cell + reach >= cells_per_line or grid.address(last) <= grid.address(first) + reach
 
-inline fn in_line(cell: Int) -> i16 { i16.wrap(cell ^ 0x8000) }
+  claim count == passed(index.breaks, first) and count == passed(index.breaks, last)
+  claim grid.line_of(last) == number
 
-inline fn cell_in_bucket(position: u64, line_count: u32) -> Int {
-  Int(((position >> 32) * u64(line_count)) >> (32 - cell_bits))
-}
-
-// The block that's `span` after a spot is at most this many cells further on, unless it's in
-// another line. Then this reaches at least to the last cell.
-inline fn Index.reach(self, spot: Spot, span: Size) -> Int {
-  if span == 0 { return 0 }
-  ((span * Int((@scale >> 32) + 1) * spot.line_count) >> (32 - cell_bits)) + 1
-}
-
-// The count of breaks before a cell, if there's none in it or the `reach` cells after it.
-inline fn Line.count(self, from_cell: Int, reach: Int) -> Int? {
-  cell = in_line(from_cell)
-
-  // The two halves overlap, so that each is a whole vector.
-  early = u32(masks.bitmask_x16(lane => @cells[lane] < cell))
-  late = u32(masks.bitmask_x16(lane => @cells[row_size - 16 + lane] < cell)) << (row_size - 16)
-  passed = (~(early | late)).trailing_zeros()
-  if passed < row_size and Int(@cells[passed]) - cell > reach {
-    @breaks_before + passed
-  } else {
-    none
-  }
-}
-
-inline fn Line.has_mark(self, position: u64) -> Bool { pattern(position) & ~@marks == 0 }
-
-inline fn pattern(position: u64) -> u64 {
-  patterns[Int(position >> (64 - grain_bits)) % pattern_count]
-}
-
-// Each has one bit in each quarter of the word, chosen by a hash of its number.
-fn make_patterns() -> [u64; pattern_count] {
-  var all = [u64(0); pattern_count]
-  for number, edit bits in all {
-    product = u64(number + 1) *% 0x9e37_79b9_7f4a_7c15
-    hash = (product ^ (product >> 29)) *% 0xbf58_476d_1ce4_e5b9
-    for quarter in 0..4 {
-      bits |= u64(1) << (16 * quarter + Int((hash >> (48 + 4 * quarter)) & 15))
+  spec line = index.lines[number]
+  spec all = addresses(grid, index.breaks)
+  cutting.addresses_are_in_order(grid, first, last)
+  prove lists(line.breaks_before, line.cells, number, all)
+  unfold lists(line.breaks_before, line.cells, number, all)
+  prove 0 <= count <= all.size
+  if count > 0 {
+    prove all[count - 1] < grid.address(first)
+    if first <= index.breaks[count - 1] {
+      cutting.addresses_are_in_order(grid, first, index.breaks[count - 1])
     }
   }
 
-  all
+  if count < all.size {
+    prove grid.address(last) < all[count]
+    if index.breaks[count] <= last {
+      cutting.addresses_are_in_order(grid, index.breaks[count], last)
+    }
+  }
+
+  slipping.passed_is(index.breaks, first, count)
+  slipping.passed_is(index.breaks, last, count)
+}
+
+// A marked block between two of a line's has its mark in that line, at a grain between theirs.
+proof fn mark_is_between(index: Index, first: Int, block: Int, last: Int) {
+  spec grid = index.grid
+  spec grain = grain_of(position_of(block, grid.scale))
+
+  require 0 <= first <= block <= last <= grid.largest, grid.line_of(first) == grid.line_of(last)
+
+  claim 0 <= grid.line_of(first) < index.lines.size
+  claim if index.marked.has(block) { has_grain(index.lines[grid.line_of(first)].marks, grain) }
+  claim grain_of(position_of(first, grid.scale)) <= grain <= grain_of(position_of(last, grid.scale))
+
+  cutting.addresses_are_in_order(grid, first, block)
+  cutting.addresses_are_in_order(grid, block, last)
+  prove grid.line_of(block) == grid.line_of(first)
+  mul_nonnegative(block - first, grid.scale)
+  mul_nonnegative(last - block, grid.scale)
 }
