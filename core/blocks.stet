@@ -68,7 +68,7 @@ pub fn Blocks.move(edit self, block: Size, spare: Size) {
   @index.mark_moved(block)
   if @index.is_crowded() {
     var larger = Index(@slips.unpack(), @count + @slips.count, mark_room: 2 * @moved.size())
-    @moved.each_key(moved => larger.mark_moved(moved))
+    for moved in @moved.keys() { larger.mark_moved(moved) }
     @index = larger
   }
 }

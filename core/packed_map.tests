@@ -37,9 +37,7 @@ test "it agrees with a Map, for numbers of any width" (seed: u64) {
   }
 
   keys = model.keys().sorted()
-  var visited = List<Int>()
-  map.each_key(key => visited.push(key))
-  expect visited == keys and map.size() == keys.size
+  expect map.keys() == keys and map.size() == keys.size
   for key, value in model { expect map.get(key) == value }
   for _ in 0..10 {
     from = ((rng.choice(keys) else 0) + rng.between(-1, 1)).clamp(0, max_key)
