@@ -2,7 +2,9 @@
 //
 // `slips` and `moved` have the whole truth, and are only asked what `index` can't tell.
 
-import ./breaks as slipping
+must not panic
+
+import ./breaks as slipping { home, is_slipped, passed }
 import ./index { Index }
 import ./layout { Place }
 import ./packed_map { PackedMap }
@@ -13,13 +15,32 @@ pub type Blocks {
   pub readonly index: Index,
   slips: Slips,
   moved: PackedMap,  // From a block to its spare.
+  pub readonly spare_count: ProofOnly<Size>,
 }
+  claim @count == @slips.slot_count - @slips.count and @moved.has_room_for(@count, @spare_count)
+  claim @index.breaks == @slips.breaks and @index.largest() == @slips.slot_count
+  claim every block: Int {
+    if @moved.at(block) is some(spare) {
+      0 <= block < @count and 0 <= spare < @spare_count and @index.marked.has(block)
+    }
+  }
 
 // Blocks that lie one after another, from a slot on, or just one that's in a spare.
 pub data Stretch { place: Place, count: Size }
 
+pub spec fn Blocks.slot_count(self) -> Int { @slips.slot_count }
+
+pub spec fn Blocks.breaks(self) -> [Int] { @slips.breaks }
+
+pub spec fn Blocks.moved_to(self, block: Int) -> Int? { @moved.at(block) }
+
 // The slipped slots can be in any order, and repeats count once.
 pub fn Blocks.new(take slipped: List<Int>, slot_count: Size, spare_count: Size) -> Blocks {
+  proved require every slot in slipped { 0 <= slot < slot_count }
+  claim result.slot_count() == slot_count and result.spare_count == spare_count
+  claim every slot: Int { is_slipped(result.breaks(), slot) == (old slipped).has(slot) }
+  claim every block: Int { result.moved_to(block) is none }
+
   breaks = slipping.breaks_of(slipped, proof_only(slot_count))
   count = slot_count - breaks.size
   Blocks {
@@ -27,31 +48,56 @@ pub fn Blocks.new(take slipped: List<Int>, slot_count: Size, spare_count: Size) 
     index: Index(breaks, slot_count, mark_room: 0),
     slips: Slips(breaks, slot_count),
     moved: PackedMap(count, spare_count),
+    spare_count: proof_only(spare_count),
   }
 }
 
 pub fn Blocks.home_of(self, block: Size) -> Int {
-  if @index.count(block, block) is some(passed) { block + passed } else { @slips.slot_of(block) }
+  proved require block < @count
+  claim result == home(@breaks(), block) and block <= result < @slot_count()
+
+  if @index.count(block, block) is some(count) { block + count } else { @slips.slot_of(block) }
 }
 
 // The block whose home is a slot, or none if the slot is slipped.
 pub fn Blocks.at_home_in(self, slot: Size) -> Int? {
-  @index.block_in(slot) else @slips.block_in(slot)
+  proved require slot < @slot_count()
+  claim if result is none { is_slipped(@breaks(), slot) }
+  claim if result is some(block) { home(@breaks(), block) == slot and 0 <= block < @count }
+
+  block = try (@index.block_in(slot) else @slips.block_in(slot))
+  proof slipping.home_is_a_slot(@breaks(), @slot_count(), block)
+  block
 }
 
 pub fn Blocks.spare_of(self, block: Size) -> Int? {
+  proved require block < @count
+  claim result == @moved_to(block)
+
   if @index.may_have_moved(block, block) { @moved.get(block) } else { none }
 }
 
 // The longest stretch that starts with `block`, and stops before `end_block`.
 pub fn Blocks.stretch(self, block: Size, end_block: Size) -> Stretch {
-  require block < end_block
+  proved require block < end_block <= @count
+  claim 0 < result.count <= end_block - block
+  claim if result.place is :spare(spare) { @moved_to(block) == spare and result.count == 1 }
+  claim if result.place is :slot(slot) {
+    slot + result.count <= @slot_count() and every other in block..block + result.count {
+      @moved_to(other) is none and home(@breaks(), other) == slot + (other - block)
+    }
+  }
 
-  (passed, next_break) = if @index.count(block, end_block - 1) is some(same_count) {
+  (count, next_break) = if @index.count(block, end_block - 1) is some(same_count) {
     (same_count, end_block)
   } else {
-    count = @home_of(block) - block
-    (count, @slips.next_break(block, count, end_block))
+    count_here = @home_of(block) - block
+    (count_here, @slips.next_break(block, count_here, end_block))
+  }
+
+  prove count == passed(@breaks(), block) and block < next_break <= end_block
+  prove every other in block..next_break { passed(@breaks(), other) == count } by {
+    slipping.passed_is(@breaks(), other, count)
   }
 
   var end = next_break
@@ -60,15 +106,37 @@ pub fn Blocks.stretch(self, block: Size, end_block: Size) -> Stretch {
     end = moved.key
   }
 
-  Stretch { place: :slot(block + passed), count: end - block }
+  Stretch { place: :slot(block + count), count: end - block }
 }
 
 pub fn Blocks.move(edit self, block: Size, spare: Size) {
+  proved require block < @count and spare < @spare_count
+  claim @count == old @count and @spare_count == old @spare_count
+  claim @breaks() == (old self).breaks() and @slot_count() == (old self).slot_count()
+  claim every other: Int {
+    @moved_to(other) == if other == block { some(spare) } else { (old self).moved_to(other) }
+  }
+
   @moved.put(block, spare)
   @index.mark_moved(block)
-  if @index.is_crowded() {
-    var larger = Index(@slips.unpack(), @count + @slips.count, mark_room: 2 * @moved.size())
-    for moved in @moved.keys() { larger.mark_moved(moved) }
-    @index = larger
+  if @index.is_crowded() { @index = larger_index(@slips, @count + @slips.count, @moved) }
+}
+
+fn larger_index(slips: Slips, slot_count: Size, moved: PackedMap) -> Index {
+  proved require slot_count == slips.slot_count
+  proved require every block: Int { moved.at(block) is none or 0 <= block < slot_count }
+  claim result.breaks == slips.breaks and result.largest() == slot_count
+  claim every block: Int { moved.at(block) is none or result.marked.has(block) }
+
+  var index = Index(slips.unpack(), slot_count, mark_room: 2 * moved.size())
+  blocks = moved.keys()
+  for done, block in blocks {
+    invariant index.breaks == slips.breaks and index.largest() == slot_count
+    invariant every at in 0..done { index.marked.has(blocks[at]) }
+
+    prove blocks.has(block)
+    index.mark_moved(block)
   }
+
+  index
 }

@@ -1,5 +1,7 @@
 // A caller's description of a disk, and the checks that it has to pass.
 
+must not panic
+
 // Zones are listed from the outer edge inward, and cylinder 0 is the outermost.
 pub data Geometry { heads: Int, zones: List<Zone>, mechanics: Mechanics }
 
@@ -52,7 +54,41 @@ const minute_ns = 60_000_000_000
 const max_sectors = 1 << 56
 const max_move_micros = (1 << 56) / 1000
 
+pub spec fn is_valid(geometry: Geometry) -> Bool {
+  geometry.heads >= 1
+    and geometry.zones.size >= 1
+    and are_valid_zones(geometry.zones, geometry.heads)
+    and are_valid_mechanics(geometry.mechanics, geometry.zones[0].sectors_per_track)
+}
+
+spec fn are_valid_zones(zones: [Zone], heads: Int) -> Bool {
+  (every zone in zones { is_valid_zone(zone, heads) })
+    and (every at in 1..zones.size {
+      zones[at].sectors_per_track <= zones[at - 1].sectors_per_track
+    })
+    and sector_count(zones, heads) <= max_sectors
+}
+
+pub spec fn is_valid_zone(zone: Zone, heads: Int) -> Bool {
+  zone.cylinders >= 1
+    and zone.sectors_per_track >= 1
+    and 0 <= zone.spares_per_cylinder <= heads * zone.sectors_per_track
+}
+
+spec fn are_valid_mechanics(mechanics: Mechanics, longest_track: Int) -> Bool {
+  mechanics.rpm >= 1
+    and minute_ns / mechanics.rpm >= longest_track
+    and 0 <= mechanics.head_switch.micros() <= max_move_micros
+    and 0 <= mechanics.adjacent_seek.micros() <= mechanics.full_seek.micros() <= max_move_micros
+}
+
+pub spec fn sector_count(zones: [Zone], heads: Int) -> Int {
+  zones.sum(zone => heads * zone.sectors_per_track * zone.cylinders)
+}
+
 pub fn validate(geometry: Geometry) fails GeometryError {
+  claim succeeds == is_valid(geometry)
+
   if geometry.heads < 1 { fail :no_heads }
   outermost = geometry.zones.first() else fail :no_zones
   validate_zones(geometry.zones, geometry.heads)
@@ -60,8 +96,15 @@ pub fn validate(geometry: Geometry) fails GeometryError {
 }
 
 fn validate_zones(zones: [Zone], heads: Int) fails GeometryError {
+  require heads >= 1
+  claim succeeds == are_valid_zones(zones, heads)
+
   var total = 0
   for index, zone in zones {
+    invariant are_valid_zones(zones[..index], heads)
+      and 0 <= total == sector_count(zones[..index], heads)
+
+    proof if are_valid_zones(zones, heads) { zone_fits(zones, heads, index) }
     if zone.cylinders < 1 or zone.sectors_per_track < 1 { fail :empty_zone(index) }
     if index > 0 and zone.sectors_per_track > zones[index - 1].sectors_per_track {
       fail :more_sectors_than_outer_zone(index)
@@ -76,6 +119,8 @@ fn validate_zones(zones: [Zone], heads: Int) fails GeometryError {
 }
 
 fn validate_mechanics(mechanics: Mechanics, longest_track: Int) fails GeometryError {
+  claim succeeds == are_valid_mechanics(mechanics, longest_track)
+
   // The clock counts nanoseconds, and couldn't tell quicker sectors apart.
   if mechanics.rpm < 1 or revolution_ns(mechanics.rpm) < longest_track { fail :bad_rpm }
   for time in [mechanics.head_switch, mechanics.adjacent_seek, mechanics.full_seek] {
@@ -90,4 +135,35 @@ pub fn revolution_ns(rpm: Int) -> Size {
   require rpm > 0
 
   minute_ns / rpm
+}
+
+// A zone's sectors, and those of the zones outside it, are within the limit.
+pub proof fn zone_fits(zones: [Zone], heads: Int, index: Int) {
+  require heads >= 1, are_valid_zones(zones, heads), 0 <= index < zones.size
+
+  spec zone = zones[index]
+  spec size = heads * zone.sectors_per_track * zone.cylinders
+  claim sector_count(zones[..index + 1], heads) == sector_count(zones[..index], heads) + size
+  claim 0 <= sector_count(zones[..index], heads) <= max_sectors - size
+  claim max(heads, zone.sectors_per_track) <= heads * zone.sectors_per_track <= size
+  claim zone.cylinders <= size and zone.sectors_per_track <= zones[0].sectors_per_track
+
+  prove every other in zones { heads * other.sectors_per_track * other.cylinders >= 0 }
+  prove sector_count(zones, heads)
+    == sector_count(zones[..index + 1], heads) + sector_count(zones[index + 1..], heads)
+  prove every at in 0..zones.size { zones[at].sectors_per_track <= zones[0].sectors_per_track }
+}
+
+pub fn cylinder_count(geometry: Geometry) -> Size {
+  proved require is_valid(geometry)
+
+  var count = 0
+  for index, zone in geometry.zones {
+    invariant 0 <= count <= sector_count(geometry.zones[..index], geometry.heads) <= max_sectors
+
+    proof zone_fits(geometry.zones, geometry.heads, index)
+    count += zone.cylinders
+  }
+
+  count
 }

@@ -4,10 +4,16 @@
 // spread out then no bucket has two of them, and that takes one comparison. If they're bunched
 // together, it's a binary search.
 
+must not panic
+
 const max_buckets_per_value = 2
 
 // A number's bucket is `number >> shift`.
-pub type Ranks { values: List<Size>, buckets: List<Bucket>, shift: Int where 0 <= it < 64 }
+pub type Ranks {
+  pub readonly values: List<Size>,
+  buckets: List<Bucket>,
+  shift: Int where 0 <= it < 64,
+}
   claim every value in @values { value >> @shift < @buckets.size }
   claim @values.is_sorted()
   claim every number, bucket in @buckets { bucket.describes(@values, @shift, number) }
@@ -30,13 +36,17 @@ spec fn Bucket.describes(self, values: [Size], shift: Int, number: Int) -> Bool 
     })
 }
 
+pub spec fn Ranks.covers(self, limit: Int) -> Bool {
+  0 <= limit and limit >> @shift < @buckets.size
+}
+
 const no_value = Int.max_value()
 const several_values = -1
 
 // It can be asked about the numbers up to `largest`.
 pub fn Ranks.new(take values: List<Size>, largest: Size) -> Ranks {
-  require values.is_sorted(), values.all(value => value <= largest)
-  claim result.values == old values
+  proved require values.is_sorted(), every value in values { value <= largest }
+  claim result.values == old values and result.covers(largest)
 
   shift = bucket_width(values, largest).bit_width() - 1
   var buckets = List<Bucket>(), before = 0
@@ -71,12 +81,16 @@ pub fn Ranks.new(take values: List<Size>, largest: Size) -> Ranks {
 
 // The smallest gap between the values, unless that would make too many buckets.
 fn bucket_width(values: [Size], largest: Size) -> Int {
+  proved require values.is_sorted()
+  claim result > 0
+
   var gap = largest
   for position in 1..values.size { gap = min(gap, values[position] - values[position - 1]) }
   max(gap, 2 * largest / (max_buckets_per_value * (values.size + 1)) + 1)
 }
 
 pub inline fn Ranks.count_at_most(self, limit: Size) -> Int {
+  proved require @covers(limit)
   claim 0 <= result <= @values.size
   claim every position, value in @values { (position < result) == (value <= limit) }
 
@@ -87,6 +101,7 @@ pub inline fn Ranks.count_at_most(self, limit: Size) -> Int {
 
 // Gives the same answer by a binary search of one bucket.
 pub fn Ranks.search(self, limit: Size) -> Size {
+  proved require @covers(limit)
   claim result <= @values.size
   claim every position, value in @values { (position < result) == (value <= limit) }
 
