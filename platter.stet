@@ -2,9 +2,10 @@
 
 pub module
 
+import ./core/band { Extent }
 import ./core/blocks { Blocks }
 import ./core/geometry as shape
-import ./core/layout { Extent, Layout, Place }
+import ./core/layout { Layout, Place }
 import ./core/motion { Motion }
 import ./core/spares as pool { Spares }
 import ./core/transfer as timing

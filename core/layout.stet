@@ -7,27 +7,19 @@
 // Each track is staggered, so that its first sector comes around just after the head arrives from
 // the slot before. The arm doesn't wait for a cylinder's spares to pass before it moves on.
 
-import ./divisor { Divisor, Natural }
-import ./geometry { Geometry, Location, Zone }
+must not panic
+
+import ./band as banding { Band, Counts, Extent }
+import ./divisor { Natural }
+import ./geometry as shape { Geometry, Location, Zone }
 import ./motion { Motion }
 import ./ranks { Ranks }
 
 pub type Place = slot(Size) | spare(Size)
 
-// Sectors that are read one after another. If the first one starts at the tick of its own number,
-// the last one ends at `end_tick`, which allows for those that pass while the head changes tracks.
-pub data Extent {
-  first: Location,
-  last_cylinder: Int,
-  last_head: Int,
-  count: Int where it > 0,
-  track_size: Divisor,
-  end_tick: Int?,  // None if it's too large for an Int.
-}
-
-// Each Ranks has the first cylinder, slot or spare of every band.
+// There's a band for each zone. Each Ranks has the first cylinder, slot or spare of every band.
 pub type Layout {
-  heads: Size,
+  pub readonly heads: Size,
   bands: List<Band>,
   first_cylinders: Ranks,
   first_slots: Ranks,
@@ -35,147 +27,237 @@ pub type Layout {
   pub readonly cylinder_count: Size,
   pub readonly slot_count: Size,
   pub readonly spare_count: Size,
+  pub readonly zones: ProofOnly<List<Zone>>,
+}
+  claim @heads > 0 and @bands.size == @zones.size > 0
+  claim are_bands(@bands, @zones, @heads, Counts {
+    cylinders: @cylinder_count,
+    slots: @slot_count,
+    spares: @spare_count,
+  })
+  claim @first_cylinders.values.size == @bands.size and @first_cylinders.covers(@cylinder_count)
+  claim @first_slots.values.size == @bands.size and @first_slots.covers(@slot_count)
+  claim @first_spares.values.size == @bands.size and @first_spares.covers(@spare_count)
+  claim every number, band in @bands {
+    @first_cylinders.values[number] == band.first_cylinder
+      and @first_slots.values[number] == band.first_slot
+      and @first_spares.values[number] == band.first_spare
+  }
+
+// True if these are the bands of the first zones, each starting where the one before it ends.
+spec fn are_bands(bands: [Band], zones: [Zone], heads: Int, end: Counts) -> Bool {
+  opaque
+  bands.size <= zones.size
+    and start_of(bands, 0, end) == Counts {}
+    and (every number, band in bands {
+      band.is_for(zones[number], heads)
+        and ends_at(band, zones[number], start_of(bands, number + 1, end))
+    })
+    and every later in 0..bands.size + 1 {
+      every number in 0..later {
+        is_no_later(bands[number].start(), start_of(bands, later, end))
+      }
+    }
 }
 
-// A zone, with all that's needed to find a sector in it.
-type Band {
-  first_cylinder: Size,
-  first_slot: Size,
-  end_slot: Size,
-  first_spare: Size,
-  track_size: Divisor,
-  slots_per_cylinder: Size,
-  slot_divisor: Divisor,  // Divides by slots_per_cylinder, unless that's 0.
-  spares_per_cylinder: Size,
-  stagger: Stagger,
+spec fn start_of(bands: [Band], number: Int, end: Counts) -> Counts {
+  if 0 <= number < bands.size { bands[number].start() } else { end }
 }
 
-type Stagger {
-  // The sector at which a band's first track starts, and how many sectors later a track starts for
-  // each head and for each cylinder. All are less than a track's size.
-  first_sector: Size = 0,
-  per_head: Size = 0,
-  per_cylinder: Size = 0,
+spec fn ends_at(band: Band, zone: Zone, end: Counts) -> Bool {
+  end.cylinders == band.first_cylinder + zone.cylinders
+    and end.slots == band.end_slot
+    and end.spares == band.first_spare + zone.cylinders * band.spares_per_cylinder
+}
 
-  // How many sectors pass during a head switch, and during a seek to the next cylinder.
-  switch_ticks: Size = 0,
-  seek_ticks: Size = 0,
-  switches_per_cylinder: Size = 0,
+spec fn is_no_later(a: Counts, b: Counts) -> Bool {
+  a.cylinders <= b.cylinders and a.slots <= b.slots and a.spares <= b.spares
+}
+
+spec fn Layout.start(self, number: Int) -> Counts {
+  start_of(@bands, number, Counts {
+    cylinders: @cylinder_count,
+    slots: @slot_count,
+    spares: @spare_count,
+  })
+}
+
+// The number of the zone that has a cylinder.
+pub spec fn Layout.zone_of(self, cylinder: Int) -> Int {
+  opaque
+
+  claim 0 <= result < @bands.size
+  claim result == 0 or @bands[result].first_cylinder <= cylinder
+  claim every number in result + 1..@bands.size { cylinder < @bands[number].first_cylinder }
+
+  @bands.find_last_where(band => band.first_cylinder <= cylinder) else 0
+}
+
+pub spec fn Layout.has(self, location: Location) -> Bool {
+  @has_track(location.cylinder, location.head)
+    and 0 <= location.sector < @zones[@zone_of(location.cylinder)].sectors_per_track
+}
+
+// A sector's number, if it's a slot.
+pub spec fn Layout.slot_at(self, location: Location) -> Int? {
+  opaque
+  band = @bands[@zone_of(location.cylinder)]
+  if not @has(location) or band.position(location) >= band.slots_per_cylinder { return none }
+  band.first_slot
+    + (location.cylinder - band.first_cylinder) * band.slots_per_cylinder
+    + band.position(location)
+}
+
+// A sector's number, if it's a spare.
+pub spec fn Layout.spare_at(self, location: Location) -> Int? {
+  opaque
+  band = @bands[@zone_of(location.cylinder)]
+  if not @has(location) or band.position(location) < band.slots_per_cylinder { return none }
+  band.first_spare
+    + (location.cylinder - band.first_cylinder) * band.spares_per_cylinder
+    + (band.position(location) - band.slots_per_cylinder)
+}
+
+pub spec fn Layout.is_at(self, location: Location, place: Place) -> Bool {
+  match place {
+    :slot(slot) => @slot_at(location) == slot
+    :spare(spare) => @spare_at(location) == spare
+  }
+}
+
+// How many sectors after the start of its track a sector is.
+pub spec fn Layout.steps_to(self, location: Location) -> Int {
+  @bands[@zone_of(location.cylinder)].steps_to(location)
+}
+
+// The order in which sectors are used.
+pub spec fn Layout.comes_before(self, a: Location, b: Location) -> Bool {
+  if a.cylinder != b.cylinder { return a.cylinder < b.cylinder }
+  if a.head != b.head { a.head < b.head } else { @steps_to(a) < @steps_to(b) }
+}
+
+// True if an extent is in order, and starts and ends on the disk's tracks.
+pub spec fn Layout.has_extent(self, extent: Extent) -> Bool {
+  extent.is_in_order()
+    and @has_track(extent.first.cylinder, extent.first.head)
+    and @has_track(extent.last_cylinder, extent.last_head)
 }
 
 // A cylinder, and how long after sector 0 its last slot ends.
 type Departure { cylinder: Size, time_ns: Size }
 
-// The geometry has to have passed `validate`.
 pub fn Layout.new(geometry: Geometry, motion: Motion) -> Layout {
-  var bands = List<Band>(), cylinder_count = 0, slot_count = 0, spare_count = 0
+  proved require shape.is_valid(geometry)
+    and geometry.zones[0].sectors_per_track <= motion.turn_ns()
+  claim result.zones == geometry.zones and result.heads == geometry.heads
+
+  proof shape.zone_fits(geometry.zones, geometry.heads, 0)
+  var bands = List<Band>(), end = Counts {}
   var departure: Departure? = none
   bands.reserve_exact(geometry.zones.size)
-  for zone in geometry.zones {
-    slots = geometry.heads * zone.sectors_per_track - zone.spares_per_cylinder
+  for number, zone in geometry.zones {
+    invariant bands.size == number and are_bands(bands, geometry.zones, geometry.heads, end)
+    invariant end.slots + end.spares == shape.sector_count(geometry.zones[..number], geometry.heads)
+    invariant end.cylinders <= end.slots + end.spares
+    invariant if departure is some(from) { from.cylinder <= end.cylinders }
+
+    proof shape.zone_fits(geometry.zones, geometry.heads, number)
     arrival_ns = match departure {
-      some(from) => from.time_ns + motion.seek_ns(cylinder_count - from.cylinder)
+      some(from) => from.time_ns + motion.seek_ns(end.cylinders - from.cylinder)
       none => 0
     }
 
-    band = Band {
-      first_cylinder: cylinder_count,
-      first_slot: slot_count,
-      end_slot: slot_count + zone.cylinders * slots,
-      first_spare: spare_count,
-      track_size: Divisor(zone.sectors_per_track),
-      slots_per_cylinder: slots,
-      slot_divisor: Divisor(max(slots, 1)),
-      spares_per_cylinder: zone.spares_per_cylinder,
-      stagger: plan_stagger(zone, slots, arrival_ns, motion),
+    band = Band(zone, geometry.heads, end, arrival_ns, motion)
+    if band.slots_per_cylinder > 0 {
+      proof slot_is_in_band(band, zone, geometry.heads, band.end_slot - 1)
+      departure = departure_from(band, motion)
     }
 
+    proof mul_nonnegative(zone.cylinders, band.slots_per_cylinder)
+    proof mul_nonnegative(zone.cylinders, band.spares_per_cylinder)
+    next = Counts {
+      cylinders: end.cylinders + zone.cylinders,
+      slots: band.end_slot,
+      spares: end.spares + zone.cylinders * zone.spares_per_cylinder,
+    }
+
+    proof one_more_band(bands, geometry.zones, geometry.heads, band, next)
     bands.push(band)
-    cylinder_count += zone.cylinders
-    slot_count = band.end_slot
-    spare_count += zone.cylinders * zone.spares_per_cylinder
-    if slots > 0 { departure = band.departure(motion) }
+    end = next
+  }
+
+  proof unfold are_bands(bands, geometry.zones, geometry.heads, end)
+  prove every number in 0..bands.size {
+    is_no_later(bands[number].start(), end)
+      and is_no_later(bands[number].start(), start_of(bands, number + 1, end))
   }
 
   Layout {
     heads: geometry.heads,
+    first_cylinders: Ranks(bands.map(band => band.first_cylinder), end.cylinders),
+    first_slots: Ranks(bands.map(band => band.first_slot), end.slots),
+    first_spares: Ranks(bands.map(band => band.first_spare), end.spares),
     bands,
-    first_cylinders: Ranks(bands.map(band => band.first_cylinder), cylinder_count),
-    first_slots: Ranks(bands.map(band => band.first_slot), slot_count),
-    first_spares: Ranks(bands.map(band => band.first_spare), spare_count),
-    cylinder_count,
-    slot_count,
-    spare_count,
+    cylinder_count: end.cylinders,
+    slot_count: end.slots,
+    spare_count: end.spares,
+    zones: proof_only(geometry.zones),
   }
 }
 
-fn plan_stagger(zone: Zone, slots_per_cylinder: Size, arrival_ns: Int, motion: Motion) -> Stagger {
-  if slots_per_cylinder == 0 { return Stagger {} }  // Nothing reads straight through spares.
-  size = zone.sectors_per_track
-  switch_ticks = motion.next_tick(size, motion.head_switch_ns)
-  seek_ticks = motion.next_tick(size, motion.seek_ns(1))
-  per_head = switch_ticks % size
-  head_switches = (slots_per_cylinder - 1) / size
-  Stagger {
-    first_sector: motion.next_tick(size, arrival_ns) % size,
-    per_head,
-    per_cylinder: (slots_per_cylinder + head_switches * per_head + seek_ticks) % size,
-    switch_ticks,
-    seek_ticks,
-    switches_per_cylinder: head_switches,
-  }
-}
+fn departure_from(band: Band, motion: Motion) -> Departure {
+  spec cylinders_in = band.split(band.end_slot - 1).0
+  proved require band.first_slot < band.end_slot and band.is_within_limit(cylinders_in)
+  proved require band.first_cylinder + cylinders_in <= 1 << 56
+  claim result.cylinder == band.first_cylinder + cylinders_in
 
-fn Band.departure(self, motion: Motion) -> Departure {
-  last = @locate_slot(@end_slot - 1)
-  time_ns = motion.tick_ns(@track_size, last.sector + 1) else panic("a turn's time fits")
+  last = band.locate_slot(band.end_slot - 1)
+  time_ns = motion.tick_ns(band.track_size, last.sector + 1) else never
   Departure { cylinder: last.cylinder, time_ns }
 }
 
 // It's `ahead` slots after `from`, which may be known sooner (see `band_with`).
 pub inline fn Layout.locate_slot(self, from: Size, ahead: Natural) -> Location {
-  @band_with(from, ahead).locate_slot(from + ahead)
+  proved require from + ahead < @slot_count
+  claim @slot_at(result) == from + ahead
+
+  number = @band_with(from, ahead)
+  proof band_is_for_zone(self, number)
+  proof slot_is_in_band(@bands[number], @zones[number], @heads, from + ahead)
+  location = @bands[number].locate_slot(from + ahead)
+  proof slot_is_at(self, number, from + ahead, location)
+  location
 }
 
 // Up to `wanted` slots from `from + ahead` on. It stops at the end of a zone, where the ticks
 // change size.
 pub inline fn Layout.slot_extent(self, from: Size, ahead: Natural, wanted: Size) -> Extent {
-  require wanted > 0
+  proved require from + ahead < @slot_count and wanted > 0
+  claim @has_extent(result) and @slot_at(result.first) == from + ahead and result.count <= wanted
 
   slot = from + ahead
-  band = @band_with(from, ahead)
+  number = @band_with(from, ahead)
+  band = @bands[number]
   count = min(wanted, band.end_slot - slot)
-  start = band.slot_divisor.divide(slot - band.first_slot)
-  first = band.locate(start.quotient, start.remainder)
-  end = band.slot_divisor.divide(start.remainder + count - 1)
-  seeks = end.quotient
-  last_head = band.track_size.divide(end.remainder).quotient
-  switches = seeks * band.stagger.switches_per_cylinder + last_head - first.head
-  Extent {
-    first,
-    last_cylinder: first.cylinder + seeks,
-    last_head,
-    count,
-    track_size: band.track_size,
-    end_tick: band.stagger.with_gaps(first.sector + count, switches, seeks),
-  }
-}
-
-inline fn Stagger.with_gaps(self, ticks: Int, switches: Int, seeks: Int) -> Int? {
-  switching = try switches.checked_mul(@switch_ticks)
-  seeking = try seeks.checked_mul(@seek_ticks)
-  ticks.checked_add(try switching.checked_add(seeking))
+  proof band_is_for_zone(self, number)
+  proof slot_is_in_band(band, @zones[number], @heads, slot)
+  proof slot_is_in_band(band, @zones[number], @heads, slot + count - 1)
+  extent = band.extent(slot, count)
+  proof slot_is_at(self, number, slot, extent.first)
+  extent
 }
 
 pub fn Layout.sector_extent(self, location: Location) -> Extent {
-  require @has_track(location.cylinder, location.head)
+  proved require @has(location)
+  claim @has_extent(result) and result.first == location and result.count == 1
 
+  proof band_is_for_zone(self, @zone_of(location.cylinder))
   Extent {
     first: location,
     last_cylinder: location.cylinder,
     last_head: location.head,
     count: 1,
-    track_size: @band_at(location.cylinder).track_size,
+    track_size: @bands[@band_at(location.cylinder)].track_size,
     end_tick: location.sector + 1,
   }
 }
@@ -185,32 +267,68 @@ pub fn Layout.has_track(self, cylinder: Int, head: Int) -> Bool {
 }
 
 pub fn Layout.locate_spare(self, spare: Size) -> Location {
-  require spare < @spare_count
+  proved require spare < @spare_count
+  claim @spare_at(result) == spare and @has(result)
 
-  band = @bands[@first_spares.count_at_most(spare) - 1]
+  proof band_is_for_zone(self, 0)
+  number = @first_spares.count_at_most(spare) - 1
+  proof band_is_for_zone(self, number)
+  prove @start(number).spares <= spare < @start(number + 1).spares
+  band = @bands[number]
   spares_in = spare - band.first_spare
+  proof row_is_inside(spares_in, band.spares_per_cylinder, @zones[number].cylinders)
+  cylinders_in = spares_in / band.spares_per_cylinder
   position = band.slots_per_cylinder + spares_in % band.spares_per_cylinder
-  band.locate(spares_in / band.spares_per_cylinder, position)
+  proof position_is_in_band(band, @zones[number], @heads, cylinders_in, position)
+  location = band.locate(cylinders_in, position)
+  proof cylinder_is_in_zone(self, number, location.cylinder)
+  proof unfold @spare_at(location)
+  location
 }
 
 // How many spares lie on the cylinders outside this one.
 pub fn Layout.spares_outside(self, cylinder: Size) -> Size {
-  require cylinder < @cylinder_count
+  proved require cylinder < @cylinder_count
+  claim result <= @spare_count
+  claim every location: Location {
+    if @spare_at(location) is some(spare) { (spare < result) == (location.cylinder < cylinder) }
+  }
 
-  band = @band_at(cylinder)
-  band.first_spare + (cylinder - band.first_cylinder) * band.spares_per_cylinder
+  band = @bands[@band_at(cylinder)]
+  proof counts_grow(self, cylinder, cylinder + 1)
+  count = band.first_spare + (cylinder - band.first_cylinder) * band.spares_per_cylinder
+  prove count == @spares_before(cylinder)
+  prove every location: Location {
+    if @spare_at(location) is some(spare) { (spare < count) == (location.cylinder < cylinder) }
+  } by {
+    place_is_on_cylinder(self, location)
+    counts_grow(self, location.cylinder, cylinder)
+    counts_grow(self, cylinder, location.cylinder)
+  }
+
+  count
 }
 
 // Returns none if the disk has no such sector.
 pub inline fn Layout.place_at(self, location: Location) -> Place? {
+  claim (result is not none) == @has(location)
+  claim if result is some(place) { @is_at(location, place) }
+
   if not @has_track(location.cylinder, location.head) { return none }
-  band = @band_at(location.cylinder)
-  size = band.track_size.value
-  if not (0 <= location.sector < size) { return none }
+  number = @band_at(location.cylinder)
+  band = @bands[number]
+  proof band_is_for_zone(self, number)
+  if not (0 <= location.sector < band.track_size.value) { return none }
 
   cylinders_in = location.cylinder - band.first_cylinder
-  past_start = location.sector - band.sector(cylinders_in, location.head, 0)
-  position = location.head * size + past_start + if past_start < 0 { size } else { 0 }
+  proof place_is_on_cylinder(self, location)
+  proof places_are_on_disk(self, location)
+  proof {
+    unfold @slot_at(location)
+    unfold @spare_at(location)
+  }
+
+  position = band.position_of(location)
   if position < band.slots_per_cylinder {
     :slot(band.first_slot + cylinders_in * band.slots_per_cylinder + position)
   } else {
@@ -219,34 +337,262 @@ pub inline fn Layout.place_at(self, location: Location) -> Place? {
   }
 }
 
-// The band that has the slot `from + ahead`. That's nearly always the one that has `from`, which
-// the processor can find while it's still waiting for `ahead` to come from memory. A band with no
-// slots starts at the same slot as the next one, and so is passed over.
-inline fn Layout.band_with(self, from: Size, ahead: Natural) -> read Band {
+// The number of the band that has the slot `from + ahead`. That's nearly always the one that has
+// `from`, which the processor can find while it's still waiting for `ahead` to come from memory. A
+// band with no slots starts at the same slot as the next one, and so is passed over.
+inline fn Layout.band_with(self, from: Size, ahead: Natural) -> Int {
+  proved require from + ahead < @slot_count
+  claim 0 <= result < @bands.size
+  claim @bands[result].first_slot <= from + ahead < @bands[result].end_slot
+
+  proof band_is_for_zone(self, 0)
   var number = @first_slots.count_at_most(from) - 1
-  if from + ahead >= @bands[number].end_slot { number = @first_slots.search(from + ahead) - 1 }
+  if from + ahead >= @bands[number].end_slot {
+    number = @first_slots.search(from + ahead) - 1
+    proof band_is_for_zone(self, number)
+  }
 
-  @bands[number]
+  number
 }
 
-inline fn Layout.band_at(self, cylinder: Size) -> read Band {
-  @bands[@first_cylinders.count_at_most(cylinder) - 1]
+// The number of the band that has a cylinder.
+inline fn Layout.band_at(self, cylinder: Size) -> Int {
+  proved require cylinder < @cylinder_count
+  claim result == @zone_of(cylinder)
+
+  proof band_is_for_zone(self, 0)
+  @first_cylinders.count_at_most(cylinder) - 1
 }
 
-inline fn Band.locate_slot(self, slot: Int) -> Location {
-  cylinders = @slot_divisor.divide(slot - @first_slot)
-  @locate(cylinders.quotient, cylinders.remainder)
+// Each sector is a slot or a spare, and its number is less than their count.
+pub proof fn places_are_on_disk(layout: Layout, location: Location) {
+  claim layout.has(location)
+    == (layout.slot_at(location) is not none or layout.spare_at(location) is not none)
+  claim layout.slot_at(location) is none or layout.spare_at(location) is none
+  claim if layout.slot_at(location) is some(slot) { 0 <= slot < layout.slot_count }
+  claim if layout.spare_at(location) is some(spare) { 0 <= spare < layout.spare_count }
+
+  unfold layout.slot_at(location)
+  unfold layout.spare_at(location)
+  place_is_on_cylinder(layout, location)
+  counts_grow(layout, location.cylinder, location.cylinder + 1)
 }
 
-// `position` counts a cylinder's sectors in the order that they're used.
-inline fn Band.locate(self, cylinders_in: Int, position: Size) -> Location {
-  head = @track_size.divide(position).quotient
-  sector = @sector(cylinders_in, head, position)
-  Location { cylinder: @first_cylinder + cylinders_in, head, sector }
+// Slots are numbered in the order that they're used, and so are spares. No two have one number.
+pub proof fn places_are_in_order(layout: Layout, a: Location, b: Location) {
+  claim if layout.slot_at(a) is some(first) and layout.slot_at(b) is some(second) {
+    (first < second) == layout.comes_before(a, b) and (first == second) == (a == b)
+  }
+
+  claim if layout.spare_at(a) is some(first) and layout.spare_at(b) is some(second) {
+    (first < second) == layout.comes_before(a, b) and (first == second) == (a == b)
+  }
+
+  places_are_on_disk(layout, a)
+  places_are_on_disk(layout, b)
+  if not layout.has(a) or not layout.has(b) { return }
+  if a.cylinder != b.cylinder {
+    place_is_on_cylinder(layout, a)
+    place_is_on_cylinder(layout, b)
+    counts_grow(layout, a.cylinder, b.cylinder)
+    counts_grow(layout, b.cylinder, a.cylinder)
+    return
+  }
+
+  spec band = layout.bands[layout.zone_of(a.cylinder)]
+  band_is_for_zone(layout, layout.zone_of(a.cylinder))
+  positions_are_in_order(band, a, b)
+  unfold layout.slot_at(a)
+  unfold layout.slot_at(b)
+  unfold layout.spare_at(a)
+  unfold layout.spare_at(b)
 }
 
-// The sector that's `steps` after the start of a track, going around as often as it takes.
-inline fn Band.sector(self, cylinders_in: Int, head: Int, steps: Size) -> Int {
-  start = @stagger.first_sector + cylinders_in * @stagger.per_cylinder + head * @stagger.per_head
-  @track_size.divide(start + steps).remainder
+proof fn positions_are_in_order(band: Band, a: Location, b: Location) {
+  require a.cylinder == b.cylinder
+  require 0 <= a.sector < band.track_size.value, 0 <= b.sector < band.track_size.value
+  claim (band.position(a) < band.position(b))
+    == if a.head != b.head { a.head < b.head } else { band.steps_to(a) < band.steps_to(b) }
+  claim (band.position(a) == band.position(b)) == (a == b)
+
+  if a.head < b.head { mul_monotonic(a.head + 1, b.head, band.track_size.value) }
+  if b.head < a.head { mul_monotonic(b.head + 1, a.head, band.track_size.value) }
+  if a.head == b.head and band.steps_to(a) == band.steps_to(b) {
+    banding.steps_tell_sectors_apart(band, a, b)
+  }
+}
+
+spec fn Layout.slots_before(self, cylinder: Int) -> Int {
+  band = @bands[@zone_of(cylinder)]
+  band.first_slot + (cylinder - band.first_cylinder) * band.slots_per_cylinder
+}
+
+spec fn Layout.spares_before(self, cylinder: Int) -> Int {
+  band = @bands[@zone_of(cylinder)]
+  band.first_spare + (cylinder - band.first_cylinder) * band.spares_per_cylinder
+}
+
+// A cylinder's slots and spares end before those of any later one begin.
+proof fn counts_grow(layout: Layout, cylinder: Int, later: Int) {
+  spec number = layout.zone_of(cylinder)
+  spec band = layout.bands[number]
+  spec end_slot = layout.slots_before(cylinder) + band.slots_per_cylinder
+  spec end_spare = layout.spares_before(cylinder) + band.spares_per_cylinder
+  claim if 0 <= cylinder < layout.cylinder_count {
+    0 <= layout.slots_before(cylinder)
+      and end_slot <= layout.slot_count
+      and 0 <= layout.spares_before(cylinder)
+      and end_spare <= layout.spare_count
+  }
+
+  claim if 0 <= cylinder < later < layout.cylinder_count {
+    end_slot <= layout.slots_before(later) and end_spare <= layout.spares_before(later)
+  }
+
+  if not (0 <= cylinder < layout.cylinder_count) { return }
+  zone_has_cylinder(layout, cylinder)
+  band_is_for_zone(layout, number)
+  spec cylinders_in = cylinder - band.first_cylinder
+  mul_nonnegative(cylinders_in, band.slots_per_cylinder)
+  mul_nonnegative(cylinders_in, band.spares_per_cylinder)
+  mul_monotonic(cylinders_in + 1, layout.zones[number].cylinders, band.slots_per_cylinder)
+  mul_monotonic(cylinders_in + 1, layout.zones[number].cylinders, band.spares_per_cylinder)
+  if not (cylinder < later < layout.cylinder_count) { return }
+  zone_has_cylinder(layout, later)
+  spec other = layout.bands[layout.zone_of(later)]
+  if layout.zone_of(later) == number {
+    mul_monotonic(cylinders_in + 1, later - band.first_cylinder, band.slots_per_cylinder)
+    mul_monotonic(cylinders_in + 1, later - band.first_cylinder, band.spares_per_cylinder)
+  } else {
+    prove is_no_later(layout.start(number + 1), other.start())
+    mul_nonnegative(later - other.first_cylinder, other.slots_per_cylinder)
+    mul_nonnegative(later - other.first_cylinder, other.spares_per_cylinder)
+  }
+}
+
+proof fn place_is_on_cylinder(layout: Layout, location: Location) {
+  spec number = layout.zone_of(location.cylinder)
+  spec band = layout.bands[number]
+  claim if layout.has(location) {
+    band.is_within_limit(location.cylinder - band.first_cylinder)
+      and band.is_within_limit(location.head)
+  }
+
+  claim if layout.slot_at(location) is some(slot) {
+    layout.has(location)
+      and 0 <= slot - layout.slots_before(location.cylinder) < band.slots_per_cylinder
+  }
+
+  claim if layout.spare_at(location) is some(spare) {
+    layout.has(location)
+      and 0 <= spare - layout.spares_before(location.cylinder) < band.spares_per_cylinder
+  }
+
+  unfold layout.slot_at(location)
+  unfold layout.spare_at(location)
+  if not layout.has(location) { return }
+  zone_has_cylinder(layout, location.cylinder)
+  band_is_for_zone(layout, number)
+  mul_nonnegative(location.head, band.track_size.value)
+  mul_monotonic(location.head + 1, layout.heads, band.track_size.value)
+  prove 0 <= band.position(location) < band.cylinder_size()
+  position_is_in_band(
+    band,
+    layout.zones[number],
+    layout.heads,
+    location.cylinder - band.first_cylinder,
+    band.position(location),
+  )
+}
+
+proof fn band_is_for_zone(layout: Layout, number: Int) {
+  require 0 <= number < layout.bands.size
+  claim layout.start(0) == Counts {}
+  claim layout.bands[number].is_for(layout.zones[number], layout.heads)
+  claim ends_at(layout.bands[number], layout.zones[number], layout.start(number + 1))
+  claim is_no_later(layout.start(number + 1), layout.start(layout.bands.size))
+  claim every later in number + 1..layout.bands.size {
+    is_no_later(layout.start(number + 1), layout.bands[later].start())
+  }
+
+  unfold are_bands(layout.bands, layout.zones, layout.heads, layout.start(layout.bands.size))
+}
+
+proof fn zone_has_cylinder(layout: Layout, cylinder: Int) {
+  require 0 <= cylinder < layout.cylinder_count
+
+  spec number = layout.zone_of(cylinder)
+  claim 0 <= cylinder - layout.bands[number].first_cylinder < layout.zones[number].cylinders
+
+  band_is_for_zone(layout, number)
+}
+
+proof fn cylinder_is_in_zone(layout: Layout, number: Int, cylinder: Int) {
+  require 0 <= number < layout.bands.size
+  require 0 <= cylinder - layout.bands[number].first_cylinder < layout.zones[number].cylinders
+  claim layout.zone_of(cylinder) == number and cylinder < layout.cylinder_count
+
+  band_is_for_zone(layout, number)
+}
+
+proof fn slot_is_at(layout: Layout, number: Int, slot: Int, location: Location) {
+  require 0 <= number < layout.bands.size
+
+  spec band = layout.bands[number]
+
+  require band.first_slot <= slot < band.end_slot
+  require band.is_at(location, band.split(slot).0, band.split(slot).1)
+
+  claim layout.slot_at(location) == slot and layout.has(location)
+
+  band_is_for_zone(layout, number)
+  slot_is_in_band(band, layout.zones[number], layout.heads, slot)
+  cylinder_is_in_zone(layout, number, location.cylinder)
+  unfold layout.slot_at(location)
+}
+
+proof fn slot_is_in_band(band: Band, zone: Zone, heads: Int, slot: Int) {
+  require band.is_for(zone, heads), band.first_slot <= slot < band.end_slot
+
+  spec cylinders_in = band.split(slot).0
+  spec position = band.split(slot).1
+  claim slot == band.first_slot + cylinders_in * band.slots_per_cylinder + position
+  claim 0 <= cylinders_in < zone.cylinders and 0 <= position < band.slots_per_cylinder
+  claim band.is_within_limit(cylinders_in) and 0 <= position / band.track_size.value < heads
+
+  row_is_inside(slot - band.first_slot, band.slots_per_cylinder, zone.cylinders)
+  position_is_in_band(band, zone, heads, cylinders_in, position)
+}
+
+proof fn position_is_in_band(band: Band, zone: Zone, heads: Int, cylinders_in: Int, position: Int) {
+  require band.is_for(zone, heads)
+  require 0 <= cylinders_in < zone.cylinders, 0 <= position < band.cylinder_size()
+  claim band.is_within_limit(cylinders_in) and band.cylinder_size() <= 1 << 56
+  claim 0 <= position / band.track_size.value < heads
+
+  row_is_inside(position, band.track_size.value, heads)
+  mul_monotonic(1, heads, band.track_size.value)
+  mul_monotonic(band.track_size.value, band.cylinder_size(), cylinders_in)
+  mul_monotonic(cylinders_in + 1, zone.cylinders, band.cylinder_size())
+}
+
+proof fn row_is_inside(index: Int, width: Int, rows: Int) {
+  require 0 <= index < rows * width, width >= 0
+  claim width > 0 and 0 <= index / width < rows
+}
+
+proof fn one_more_band(bands: [Band], zones: [Zone], heads: Int, band: Band, end: Counts) {
+  require bands.size < zones.size, are_bands(bands, zones, heads, band.start())
+  require band.is_for(zones[bands.size], heads), ends_at(band, zones[bands.size], end)
+  require is_no_later(band.start(), end)
+  claim are_bands(bands + [band], zones, heads, end)
+
+  unfold are_bands(bands, zones, heads, band.start())
+  prove every number in 0..bands.size + 1 {
+    start_of(bands + [band], number, end) == start_of(bands, number, band.start())
+  }
+
+  prove every number in 0..bands.size { is_no_later(bands[number].start(), end) } by {
+    prove is_no_later(bands[number].start(), start_of(bands, bands.size, band.start()))
+  }
 }

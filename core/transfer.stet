@@ -1,7 +1,7 @@
 // Follows the arm through a transfer, one extent at a time.
 
 import ./divisor { Divisor }
-import ./layout { Extent }
+import ./band { Extent }
 import ./motion { Motion }
 
 // Where the arm is, which head is selected, and when. The time sets the platter's angle, since
