@@ -2,12 +2,17 @@
 
 pub module
 
+part proofs/platter
+
+must not panic
+
 import ./core/band { Extent }
 import ./core/blocks { Blocks }
+import ./core/breaks as slipping
 import ./core/geometry as shape
-import ./core/layout { Layout, Place }
+import ./core/layout as laying { Layout, Place }
 import ./core/motion { Motion }
-import ./core/spares as pool { Spares }
+import ./core/spares as pool { Spare, Spares }
 import ./core/transfer as timing
 
 pub type Geometry = shape.Geometry
@@ -47,57 +52,195 @@ pub type Disk {
   blocks: Blocks,
   spares: Spares,
 }
+  claim @block_count == @blocks.count and @blocks.slot_count() == @layout.slot_count
+  claim @blocks.spare_count == @layout.spare_count
+  claim @spares.count == @layout.spare_count and @spares.slot_count == @layout.slot_count
+
+  // A block has moved to a spare just if that spare holds it.
+  claim every block: Int {
+    if @blocks.moved_to(block) is some(spare) { @spares.use_of(spare) == :block(block) }
+  }
+  claim every spare: Int {
+    if @spares.use_of(spare) is :block(block) { @blocks.moved_to(block) == spare }
+  }
+
+// What a sector is used for, by the tables alone and with no shortcuts.
+spec fn Disk.use_of(self, location: Location) -> Contents? {
+  opaque
+  if @layout.slot_at(location) is some(slot) and 0 <= slot < @layout.slot_count {
+    return @use_of_slot(slot)
+  }
+
+  @spares.use_of(try @layout.spare_at(location))
+}
+
+spec fn Disk.use_of_slot(self, slot: Size) -> Contents {
+  block = slipping.block_with_home(@blocks.breaks(), slot) else return :factory_defect
+  if @blocks.moved_to(block) is none { :block(block) } else { :grown_defect }
+}
+
+// True if a sector is one of the last of its cylinder, which are kept as spares.
+pub spec fn Disk.is_spare(self, location: Location) -> Bool {
+  @layout.spare_at(location) is not none
+}
+
+// The order in which sectors are used: by cylinder, then by head, and then around the track.
+pub spec fn Disk.comes_before(self, a: Location, b: Location) -> Bool { @layout.comes_before(a, b) }
 
 // The defects can be in any order, and repeats count once. Each costs the disk a block or a spare.
 pub fn Disk.new(geometry: Geometry, factory_defects: [Location] = []) -> Disk
     fails GeometryError | NotOnDisk {
+  // It accepts every valid geometry, with any defects that are on it.
+  claim succeeds
+    == (shape.is_valid(geometry) and every defect in factory_defects {
+      shape.has_sector(geometry.zones, geometry.heads, defect)
+    })
+
+  // It has just the geometry's sectors. Each one that isn't a given defect is a free spare, or else
+  // holds a block.
+  claim if succeeds {
+    every location: Location {
+      if not shape.has_sector(geometry.zones, geometry.heads, location) {
+        result.contents(location) is none
+      } else if factory_defects.has(location) {
+        result.contents(location) == :factory_defect
+      } else if result.is_spare(location) {
+        result.contents(location) == :free_spare
+      } else {
+        result.contents(location) is some(:block(_))
+      }
+    }
+  }
+
+  // Every block starts at its home.
+  claim if succeeds {
+    every block in 0..result.block_count { result.locate(block) == result.home(block) }
+  }
+
   shape.validate(geometry)
   motion = Motion(geometry)
   layout = Layout(geometry, motion)
+  prove every location: Location {
+    layout.has(location) == shape.has_sector(geometry.zones, geometry.heads, location)
+  } by {
+    laying.sectors_are_the_geometrys(layout, location)
+  }
+
   var slipped = List<Int>(), spares = Spares(layout)
-  for location in factory_defects {
+  for done, location in factory_defects {
+    invariant spares.count == layout.spare_count and spares.slot_count == layout.slot_count
+    invariant every at in 0..done { layout.has(factory_defects[at]) }
+    invariant every slot in slipped { 0 <= slot < layout.slot_count }
+    invariant every spare: Int { spares.use_of(spare) is :free_spare | :factory_defect }
+    invariant are_recorded(layout, slipped, spares, factory_defects[..done])
+
     place = layout.place_at(location) else fail NotOnDisk { location }
+    proof laying.places_are_on_disk(layout, location)
+    spec earlier_slipped = slipped
+    spec earlier_spares = spares
     match place {
       :slot(slot) => slipped.push(slot)
       :spare(spare) => spares.set(spare, :factory_defect)
     }
+
+    prove every other: Location {
+      is_recorded(layout, slipped, spares, other)
+        == (other == location or is_recorded(layout, earlier_slipped, earlier_spares, other))
+    } by {
+      laying.places_are_in_order(layout, location, other)
+      laying.places_are_on_disk(layout, other)
+    }
   }
 
+  spec all_slipped = slipped
   blocks = Blocks(slipped, layout.slot_count, layout.spare_count)
-  Disk { block_count: blocks.count, motion, layout, blocks, spares }
+  disk = Disk { block_count: blocks.count, motion, layout, blocks, spares }
+  prove every location: Location { is_new_use(disk, location, factory_defects.has(location)) } by {
+    new_disk_has_its_defects(disk, all_slipped, location)
+  }
+
+  prove every block in 0..disk.block_count { disk.use_of(disk.home(block)) == :block(block) } by {
+    block_is_where_tables_say(disk, block, disk.home(block))
+  }
+
+  disk
 }
 
 // Returns where a block lies, or none if the disk has no such block.
 pub simd fn Disk.locate(self, block: Int) -> Location? {
+  claim never panics except ["deep recursion"]
+  claim terminates
   claim (result is not none) == (0 <= block < @block_count)
-  tested claim if result is some(location) { @block_at(location) == block }
 
-  if not (0 <= block < @block_count) { return none }
-  if @blocks.index.count_if_plain(block, 0) is some(slipped) {
-    return @layout.locate_slot(block, slipped)
+  // Its sector is healthy, and translates back to it.
+  claim if result is some(location) {
+    @contents(location) == :block(block) and @block_at(location) == block
   }
 
-  @search_for_block(block)
+  // No other sector holds it.
+  claim every location: Location { (@use_of(location) == :block(block)) == (result == location) }
+
+  proof blocks_are_on_disk(self, block)
+  if not (0 <= block < @block_count) { return none }
+  location = if @blocks.index.count_if_plain(block, 0) is some(slipped) {
+    @layout.locate_slot(block, slipped)
+  } else {
+    @search_for_block(block)
+  }
+
+  proof block_has_one_sector(self, block, location)
+  location
 }
 
 fn Disk.search_for_block(self, block: Size) -> Location {
+  proved require block < @block_count
+  claim @lies_at(block, result)
+
   if @blocks.spare_of(block) is some(spare) { @layout.locate_spare(spare) } else { @home(block) }
 }
 
-fn Disk.home(self, block: Size) -> Location { @layout.locate_slot(@blocks.home_of(block), 0) }
+fn Disk.home(self, block: Size) -> Location {
+  proved require block < @block_count
+  claim never panics
+  claim terminates
+  claim @layout.slot_at(result) == slipping.home(@blocks.breaks(), block)
+
+  @layout.locate_slot(@blocks.home_of(block), 0)
+}
 
 // Returns the block that a sector holds, or none if it holds none or isn't on the disk.
 pub simd fn Disk.block_at(self, location: Location) -> Int? {
+  claim never panics except ["deep recursion"]
+  claim terminates
+  claim if result is some(block) {
+    @use_of(location) == :block(block)
+  } else {
+    @use_of(location) is not some(:block(_))
+  }
+
   if @contents(location) is some(:block(block)) { block } else { none }
 }
 
 // Returns what a sector is used for, or none if it isn't on the disk.
 pub inline fn Disk.contents(self, location: Location) -> Contents? {
+  claim never panics except ["deep recursion"]
+  claim terminates
+  claim result == @use_of(location)
+
+  proof laying.places_are_on_disk(@layout, location)
+  proof unfold @use_of(location)
   @contents_of(try @layout.place_at(location))
 }
 
 inline fn Disk.contents_of(self, place: Place) -> Contents {
+  proved require if place is :slot(slot) { slot < @layout.slot_count }
+  claim result == match place {
+    :slot(slot) => @use_of_slot(slot)
+    :spare(spare) => @spares.use_of(spare)
+  }
+
   if place is :slot(slot) and @blocks.index.block_if_plain(slot) is some(block) {
+    proof slipping.slipping_is_reversible(@blocks.breaks(), block, slot)
     return :block(block)
   }
 
@@ -105,58 +248,207 @@ inline fn Disk.contents_of(self, place: Place) -> Contents {
 }
 
 fn Disk.search_for_contents(self, place: Place) -> Contents {
+  proved require if place is :slot(slot) { slot < @layout.slot_count }
+  claim result == match place {
+    :slot(slot) => @use_of_slot(slot)
+    :spare(spare) => @spares.use_of(spare)
+  }
+
   match place {
     :slot(slot) => {
-      block = @blocks.at_home_in(slot) else return :factory_defect
+      found = @blocks.at_home_in(slot)
+      proof slipping.slipping_is_reversible(@blocks.breaks(), found else 0, slot)
+      block = found else return :factory_defect
       if @blocks.spare_of(block) is not none { :grown_defect } else { :block(block) }
     }
     :spare(spare) => @spares.contents(spare)
   }
 }
 
-pub fn Disk.free_spare_count(self) -> Int { @layout.spare_count - @spares.taken_count() }
+pub fn Disk.free_spare_count(self) -> Int {
+  claim result >= 0
+
+  @layout.spare_count - @spares.taken_count()
+}
 
 // Records that a sector has failed. If it held a block, that moves to the first free spare on the
 // cylinder nearest its home, or the outer one if two are equally near.
 pub fn Disk.add_defect(edit self, location: Location) -> Repair fails NotOnDisk | NoFreeSpare {
+  spec before = old self
+
+  // It's refused just if it's off the disk, or if its block has nowhere to go.
+  claim (fails NotOnDisk) == (before.contents(location) is none)
+  claim if fails NoFreeSpare(_) {
+    before.block_at(location) is not none
+      and every other: Location { before.contents(other) != :free_spare }
+  }
+
   claim if fails { identical(self, old self) }
-  claim @block_count == old @block_count
-  tested claim every block: Int {
+
+  // It moves no other block, and changes no block's home.
+  claim @block_count == old @block_count and identical(@layout, old @layout)
+  claim every block: Int {
     @locate(block) == (old self).locate(block) or (old self).block_at(location) == block
   }
 
-  claim if succeeds and (old self).block_at(location) is some(block) {
-    result is :moved(move) and move.block == block
+  claim every block in 0..@block_count { @home(block) == before.home(block) }
+
+  // It reports what the sector was used for.
+  claim if succeeds {
+    match result {
+      :moved(move) => before.block_at(location) == move.block
+      :spare_retired => before.contents(location) == :free_spare
+      :already_defective => before.contents(location) is some(:factory_defect | :grown_defect)
+        and identical(self, before)
+    }
   }
 
-  tested claim if succeeds { @contents(location) is some(:factory_defect | :grown_defect) }
-  tested claim if succeeds and result is :moved(move) {
-    @locate(move.block) == move.to and (old self).contents(move.to) == :free_spare
+  // The failed sector is recorded, which costs one spare. No other changes, but for that spare.
+  claim if succeeds and result is not :already_defective {
+    @contents(location) == :grown_defect and @free_spare_count() == before.free_spare_count() - 1
   }
 
+  claim if succeeds {
+    every other: Location {
+      @contents(other) == before.contents(other)
+        or other == location
+        or (result is :moved(move) and other == move.to)
+    }
+  }
+
+  // The block is at the place that's reported, which was the best of the free spares.
+  claim if succeeds and result is :moved(move) {
+    0 <= move.block < @block_count
+      and @locate(move.block) == move.to
+      and before.contents(move.to) == :free_spare
+      and every other: Location {
+        if before.contents(other) == :free_spare {
+          pool.is_preferred(@layout, before.home(move.block).cylinder, move.to, other)
+        }
+      }
+  }
+
+  proof laying.places_are_on_disk(@layout, location)
+  proof unfold @use_of(location)
   place = @layout.place_at(location) else fail NotOnDisk { location }
   repair: Repair = match @contents_of(place) {
     :factory_defect | :grown_defect => return :already_defective
-    :free_spare => :spare_retired
-    :block(block) => :moved(@move_to_spare(block))
+    :free_spare => {
+      :spare(spare) = place else never
+      @retire(spare, proof_only(location))
+      :spare_retired
+    }
+    :block(block) => {
+      proof blocks_are_on_disk(self, block)
+      spare = @best_spare(block) else fail NoFreeSpare { block }
+      @move_to_spare(block, place, spare, proof_only(location))
+      :moved(Move { block, to: spare.location })
+    }
   }
 
-  if place is :spare(spare) { @spares.set(spare, :grown_defect) }
+  prove every block in 0..@block_count { @home(block) == before.home(block) } by {
+    laying.places_are_in_order(@layout, @home(block), before.home(block))
+  }
+
+  prove every block: Int {
+    @locate(block) == before.locate(block) or before.use_of(location) == :block(block)
+  } by {
+    if before.locate(block) is some(was) { prove before.use_of(was) == :block(block) }
+  }
+
   repair
 }
 
-fn Disk.move_to_spare(edit self, block: Size) -> Move fails NoFreeSpare {
-  spare = @spares.nearest_free(@layout, @home(block).cylinder) else fail NoFreeSpare { block }
-  to = @layout.locate_spare(spare)
-  @spares.set(spare, :block(block))
-  @blocks.move(block, spare)
-  Move { block, to }
+fn Disk.best_spare(self, block: Size) -> Spare? {
+  proved require block < @block_count
+  claim if result is some(spare) {
+    @layout.spare_at(spare.location) == spare.number and @use_of(spare.location) == :free_spare
+  }
+
+  claim every other: Location {
+    if @use_of(other) == :free_spare {
+      result is some(spare)
+        and pool.is_preferred(@layout, @home(block).cylinder, spare.location, other)
+    }
+  }
+
+  home = @home(block)
+  proof laying.places_are_on_disk(@layout, home)
+  prove every other: Location {
+    (@use_of(other) == :free_spare) == @spares.is_free_at(@layout, other)
+  } by {
+    laying.places_are_on_disk(@layout, other)
+    unfold @use_of(other)
+  }
+
+  @spares.nearest_free(@layout, home.cylinder)
+}
+
+fn Disk.retire(edit self, spare: Size, failed: ProofOnly<Location>) {
+  spec before = old self
+  proved require @layout.spare_at(failed) == spare and @use_of(failed) == :free_spare
+  claim @has_same_homes(before) and @free_spare_count() == before.free_spare_count() - 1
+  claim every other: Location {
+    @use_of(other) == if other == failed { some(:grown_defect) } else { before.use_of(other) }
+  }
+
+  proof laying.places_are_on_disk(@layout, failed)
+  proof unfold @use_of(failed)
+  @spares.set(spare, :grown_defect)
+  prove every other: Location {
+    @use_of(other) == if other == failed { some(:grown_defect) } else { before.use_of(other) }
+  } by {
+    laying.places_are_on_disk(@layout, other)
+    laying.places_are_in_order(@layout, other, failed)
+    unfold @use_of(other)
+    unfold before.use_of(other)
+  }
+}
+
+fn Disk.move_to_spare(edit self, block: Size, from: Place, to: Spare, failed: ProofOnly<Location>) {
+  spec before = old self
+  proved require @layout.is_at(failed, from) and @use_of(failed) == :block(block)
+  proved require @layout.spare_at(to.location) == to.number and @use_of(to.location) == :free_spare
+  claim @has_same_homes(before) and @free_spare_count() == before.free_spare_count() - 1
+  claim every other: Location {
+    @is_use_after_move(before, other, block, failed, to.location)
+  }
+
+  proof block_is_where_tables_say(self, block, failed)
+  proof laying.places_are_on_disk(@layout, failed)
+  proof laying.places_are_on_disk(@layout, to.location)
+  proof unfold @use_of(to.location)
+  @spares.set(to.number, :block(block))
+  if from is :spare(spare) { @spares.set(spare, :grown_defect) }
+  @blocks.move(block, to.number)
+  prove every other: Location {
+    @is_use_after_move(before, other, block, failed, to.location)
+  } by {
+    laying.places_are_on_disk(@layout, other)
+    laying.places_are_in_order(@layout, other, failed)
+    laying.places_are_in_order(@layout, other, to.location)
+    if @layout.slot_at(other) is some(slot) {
+      slipping.slipping_is_reversible(@blocks.breaks(), block, slot)
+    }
+
+    unfold @use_of(other)
+    unfold before.use_of(other)
+  }
 }
 
 // Estimates how long it takes to read or write `count` blocks in order, starting from `arm`. The
 // work grows with the zones and defects that it crosses, and not with `count`.
 pub simd fn Disk.transfer(self, arm: Arm, first_block: Int, count: Int) -> Transfer
     fails TransferError {
+  spec has_blocks = 0 <= first_block <= first_block + count <= @block_count
+  claim (fails :blocks_not_on_disk) == not has_blocks
+  claim (fails :arm_not_on_disk) == (has_blocks and not @layout.has_track(arm.cylinder, arm.head))
+
+  // Its parts add up to the time that passes, and it leaves the arm on the disk.
+  claim if succeeds {
+    result.starts_from(arm) and @layout.has_track(result.end.cylinder, result.end.head)
+  }
+
   if first_block < 0 or count < 0 or count > @block_count - first_block { fail :blocks_not_on_disk }
   if not @layout.has_track(arm.cylinder, arm.head) { fail :arm_not_on_disk }
   if arm.time_ns < 0 { fail :time_out_of_range }
@@ -172,8 +464,17 @@ pub simd fn Disk.transfer(self, arm: Arm, first_block: Int, count: Int) -> Trans
 
 fn Disk.transfer_by_extents(self, arm: Arm, first_block: Size, end_block: Size) -> Transfer
     fails TransferError {
+  proved require end_block <= @block_count
+  proved require @layout.has_track(arm.cylinder, arm.head) and arm.time_ns >= 0
+  claim if fails { fails :time_out_of_range }
+  claim if succeeds {
+    result.starts_from(arm) and @layout.has_track(result.end.cylinder, result.end.head)
+  }
+
   var whole = Transfer { end: arm }, block = first_block
   while block < end_block {
+    invariant whole.starts_from(arm) and @layout.has_track(whole.end.cylinder, whole.end.head)
+    invariant block > first_block or whole.end == arm
     decreases end_block - block
 
     extent = @extent(block, end_block)
@@ -192,6 +493,10 @@ fn Disk.transfer_by_extents(self, arm: Arm, first_block: Size, end_block: Size) 
 
 // The blocks from `block` on that lie one after another, stopping before `end_block`.
 fn Disk.extent(self, block: Size, end_block: Size) -> Extent {
+  proved require block < end_block <= @block_count
+  claim @layout.has_extent(result) and result.count <= end_block - block
+  claim @lies_at(block, result.first)
+
   stretch = @blocks.stretch(block, end_block)
   match stretch.place {
     :slot(slot) => @layout.slot_extent(slot, 0, stretch.count)

@@ -73,6 +73,26 @@ pub spec fn passed(breaks: [Int], block: Int) -> Int {
 
 pub spec fn home(breaks: [Int], block: Int) -> Int { block + passed(breaks, block) }
 
+// The block whose home is a slot, unless that's slipped.
+pub spec fn block_with_home(breaks: [Int], slot: Int) -> Int? {
+  opaque
+
+  claim if result is some(block) { slot - breaks.size <= block <= slot }
+
+  if is_slipped(breaks, slot) { none } else { slot - slipped_before(breaks, slot, breaks.size) }
+}
+
+// It only counts those of the first `count` breaks.
+spec fn slipped_before(breaks: [Int], slot: Int, count: Int) -> Int {
+  require 0 <= count <= breaks.size
+  claim 0 <= result <= count
+  claim result == 0 or breaks[result - 1] + (result - 1) < slot
+  claim result == count or slot <= breaks[result] + result
+
+  if count == 0 or breaks[count - 1] + (count - 1) < slot { return count }
+  slipped_before(breaks, slot, count - 1)
+}
+
 // Only one count falls between the breaks on either side of a block.
 pub proof fn passed_is(breaks: [Int], block: Int, count: Int) {
   require is_in_order(breaks), 0 <= count <= breaks.size
@@ -95,4 +115,19 @@ pub proof fn home_is_not_slipped(breaks: [Int], block: Int) {
 pub proof fn home_is_a_slot(breaks: [Int], slot_count: Int, block: Int) {
   require are_breaks(breaks, slot_count)
   claim (0 <= block < slot_count - breaks.size) == (0 <= home(breaks, block) < slot_count)
+}
+
+// Every slot is either slipped or the home of just one block.
+pub proof fn slipping_is_reversible(breaks: [Int], block: Int, slot: Int) {
+  require is_in_order(breaks)
+  claim (block_with_home(breaks, slot) is none) == is_slipped(breaks, slot)
+  claim (block_with_home(breaks, slot) == block) == (home(breaks, block) == slot)
+
+  unfold block_with_home(breaks, slot)
+  home_is_not_slipped(breaks, block)
+  if not is_slipped(breaks, slot) {
+    spec count = slipped_before(breaks, slot, breaks.size)
+    passed_is(breaks, slot - count, count)
+    homes_are_in_order(breaks, block, slot - count)
+  }
 }

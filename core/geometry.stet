@@ -82,6 +82,20 @@ spec fn are_valid_mechanics(mechanics: Mechanics, longest_track: Int) -> Bool {
     and 0 <= mechanics.adjacent_seek.micros() <= mechanics.full_seek.micros() <= max_move_micros
 }
 
+// True if a disk of these zones has a sector there.
+pub spec fn has_sector(zones: [Zone], heads: Int, location: Location) -> Bool {
+  0 <= location.head < heads and any number in 0..zones.size {
+    0 <= location.cylinder - first_cylinder(zones, number) < zones[number].cylinders
+      and 0 <= location.sector < zones[number].sectors_per_track
+  }
+}
+
+pub spec fn first_cylinder(zones: [Zone], number: Int) -> Int {
+  require 0 <= number <= zones.size
+
+  zones[..number].sum(zone => zone.cylinders)
+}
+
 pub spec fn sector_count(zones: [Zone], heads: Int) -> Int {
   zones.sum(zone => heads * zone.sectors_per_track * zone.cylinders)
 }

@@ -364,6 +364,33 @@ inline fn Layout.band_at(self, cylinder: Size) -> Int {
   @first_cylinders.count_at_most(cylinder) - 1
 }
 
+pub proof fn sectors_are_the_geometrys(layout: Layout, location: Location) {
+  claim layout.has(location) == shape.has_sector(layout.zones, layout.heads, location)
+
+  prove every number, band in layout.bands {
+    band.first_cylinder == shape.first_cylinder(layout.zones, number)
+  } by {
+    band_starts_after_zones(layout, number)
+  }
+
+  if 0 <= location.cylinder < layout.cylinder_count { zone_has_cylinder(layout, location.cylinder) }
+  prove every number, zone in layout.zones {
+    if 0 <= location.cylinder - shape.first_cylinder(layout.zones, number) < zone.cylinders {
+      layout.zone_of(location.cylinder) == number and 0 <= location.cylinder < layout.cylinder_count
+    }
+  } by {
+    cylinder_is_in_zone(layout, number, location.cylinder)
+  }
+}
+
+proof fn band_starts_after_zones(layout: Layout, number: Int) {
+  require 0 <= number < layout.bands.size
+  claim layout.bands[number].first_cylinder == shape.first_cylinder(layout.zones, number)
+
+  band_is_for_zone(layout, max(number - 1, 0))
+  if number > 0 { band_starts_after_zones(layout, number - 1) }
+}
+
 // Each sector is a slot or a spare, and its number is less than their count.
 pub proof fn places_are_on_disk(layout: Layout, location: Location) {
   claim layout.has(location)

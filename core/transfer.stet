@@ -1,5 +1,7 @@
 // Follows the arm through a transfer, one extent at a time.
 
+must not panic
+
 import ./divisor { Divisor }
 import ./band { Extent }
 import ./motion { Motion }
@@ -16,7 +18,21 @@ pub data Transfer {
   end: Arm,
 }
 
-pub fn Transfer.total_ns(self) -> Int { @seek_ns + @latency_ns + @media_ns }
+// Any transfer that a disk returns meets the requirement.
+pub fn Transfer.total_ns(self) -> Int {
+  require Int.min_value() <= @seek_ns + @latency_ns <= Int.max_value()
+  require Int.min_value() <= @seek_ns + @latency_ns + @media_ns <= Int.max_value()
+
+  @seek_ns + @latency_ns + @media_ns
+}
+
+// True if its parts add up to the time from `arm` to its end, and none of them is negative.
+pub spec fn Transfer.starts_from(self, arm: Arm) -> Bool {
+  @seek_ns >= 0
+    and @latency_ns >= 0
+    and @media_ns >= 0
+    and arm.time_ns + @seek_ns + @latency_ns + @media_ns == @end.time_ns
+}
 
 pub type TransferError = blocks_not_on_disk | arm_not_on_disk | time_out_of_range
 
@@ -30,8 +46,16 @@ TransferError is Shown {
   }
 }
 
-// The arm has to be on the disk, at a time that isn't negative.
 pub inline fn pass_over(extent: Extent, arm: Arm, motion: Motion) -> Transfer fails TransferError {
+  proved require extent.is_in_order() and extent.first.cylinder >= 0
+  proved require arm.cylinder >= 0 and arm.time_ns >= 0
+  claim if fails { fails :time_out_of_range }
+  claim if succeeds {
+    result.starts_from(arm)
+      and result.end.cylinder == extent.last_cylinder
+      and result.end.head == extent.last_head
+  }
+
   distance = (extent.first.cylinder - arm.cylinder).abs()
   is_head_switch = (distance == 0) & (extent.first.head != arm.head)
   seek_ns = motion.seek_ns(distance) + motion.head_switch_ns * Int(is_head_switch)
@@ -41,6 +65,12 @@ pub inline fn pass_over(extent: Extent, arm: Arm, motion: Motion) -> Transfer fa
   start_ns = time_of(extent.first.sector, extent.track_size, motion)
   end_ns = time_of(extent.end_tick, extent.track_size, motion)
 
+  proof ticks_are_in_order(
+    extent.first.sector,
+    extent.end_tick else 0,
+    extent.track_size.value,
+    motion.turn_ns(),
+  )
   latency_ns = motion.wait_ns(arrival_ns, start_ns)
   media_ns = end_ns - start_ns
   time_ns = later(later(arrival_ns, latency_ns), media_ns)
@@ -54,6 +84,21 @@ inline fn later(time_ns: Int, by_ns: Int) -> Int fails TransferError {
 
 // A tick takes at least 1 ns, so if one doesn't fit in an Int then nor does its time.
 inline fn time_of(tick: Int?, track_size: Divisor, motion: Motion) -> Int fails TransferError {
+  proved require (tick else 0) >= 0
+  claim if fails { fails :time_out_of_range }
+  claim if succeeds {
+    tick is some(ticks) and result == ticks * motion.turn_ns() / track_size.value
+  }
+
   narrow_tick = tick else fail :time_out_of_range
   motion.tick_ns(track_size, narrow_tick) else fail :time_out_of_range
+}
+
+proof fn ticks_are_in_order(sector: Int, end_tick: Int, track_size: Int, turn_ns: Int) {
+  require 0 <= sector < track_size, sector <= end_tick, turn_ns > 0
+  claim 0 <= sector * turn_ns / track_size < turn_ns
+  claim sector * turn_ns / track_size <= end_tick * turn_ns / track_size
+
+  mul_monotonic(sector, end_tick, turn_ns)
+  mul_monotonic(sector + 1, track_size, turn_ns)
 }
