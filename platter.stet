@@ -4,7 +4,9 @@ pub module
 
 part proofs/platter
 
+// These cover core/ too.
 must not panic
+must terminate
 
 import ./core/band { Extent }
 import ./core/blocks { Blocks }

@@ -1,7 +1,5 @@
 // A zone, with all that's needed to find a sector in it (see layout.stet).
 
-must not panic
-
 import ./divisor { Divisor, Natural }
 import ./geometry { Location, Zone }
 import ./motion { Motion }
@@ -236,6 +234,8 @@ pub inline fn Band.locate(self, cylinders_in: Int, position: Size) -> Location {
   head = @track_size.divide(position).quotient
   sector = @sector(cylinders_in, head, position)
   location = Location { cylinder: @first_cylinder + cylinders_in, head, sector }
+  proof mul_nonnegative(cylinders_in, @stagger.per_cylinder)
+  proof mul_nonnegative(head, @stagger.per_head)
   proof steps_come_back(@unwrapped_start(cylinders_in, head), position, @track_size.value)
   proof unfold @steps_to(location)
   location
@@ -268,7 +268,6 @@ pub inline fn Band.position_of(self, location: Location) -> Int {
 // The sector that's `steps` after the start of a track, going around as often as it takes.
 inline fn Band.sector(self, cylinders_in: Int, head: Int, steps: Size) -> Int {
   proved require @is_within_limit(cylinders_in) and @is_within_limit(head)
-  claim @unwrapped_start(cylinders_in, head) >= 0
   claim result == (@unwrapped_start(cylinders_in, head) + steps) % @track_size.value
 
   proof mul_monotonic(@stagger.per_cylinder, @track_size.value, cylinders_in)

@@ -1,7 +1,5 @@
 // A leaf of a PackedMap, which is a list of entries in the order of their keys.
 
-must not panic
-
 import ./divisor { Natural }
 
 // A leaf ends with these bytes, so that any number in it can be read as a whole word.
@@ -11,6 +9,7 @@ const padding = 8
 const leaf_growth = 64
 
 pub type Bits = Int where 0 <= it <= 60
+pub type Step = Int where it == 1 or it == -1
 
 // How many bits a node's keys and values have.
 pub data Widths { key: Bits, value: Bits }
@@ -155,8 +154,8 @@ pub fn Leaf.first_in(self, from: Int, end: Int) -> Entry? {
 }
 
 // Goes from `from` by steps of 1 or -1 to a key that's absent. That may be just outside the leaf.
-pub fn Leaf.first_absent(self, from: Int, step: Int) -> Int {
-  proved require @is_valid() and 0 <= from < 1 << @widths.key and (step == 1 or step == -1)
+pub fn Leaf.first_absent(self, from: Int, step: Step) -> Int {
+  proved require @is_valid() and 0 <= from < 1 << @widths.key
   claim @get(result) is none
   claim if step > 0 { from <= result <= 1 << @widths.key } else { -1 <= result <= from }
   claim every key in from..result { @get(key) is not none }

@@ -4,10 +4,8 @@
 // a leaf only stores the bits that its path doesn't give. Each node knows its size, and so a search
 // for an absent key can pass over any that's full.
 
-must not panic
-
 import ./divisor { Natural }
-import ./leaf as leaves { Entry, Leaf, Widths }
+import ./leaf as leaves { Entry, Leaf, Step, Widths }
 
 const digit_bits = 4
 const fan_out = 1 << digit_bits
@@ -198,8 +196,8 @@ fn Node.first_in(self, widths: Widths, from: Natural, end: Natural) -> Entry? {
 }
 
 // Goes from `from` by steps of 1 or -1 to a key that's absent. That may be just outside the node.
-fn Node.first_absent(self, widths: Widths, from: Int, step: Int) -> Int {
-  proved require @is_valid(widths) and 0 <= from < 1 << widths.key and (step == 1 or step == -1)
+fn Node.first_absent(self, widths: Widths, from: Int, step: Step) -> Int {
+  proved require @is_valid(widths) and 0 <= from < 1 << widths.key
   claim @at(widths, result) is none
   claim if step > 0 { from <= result <= 1 << widths.key } else { -1 <= result <= from }
   claim every key in from..result { @at(widths, key) is not none }
@@ -214,18 +212,19 @@ fn Node.first_absent(self, widths: Widths, from: Int, step: Int) -> Int {
   match @parts {
     :children(children) => {
       narrow = of_child(widths)
-      var key = from
-      while 0 <= key < 1 << widths.key {
+      var key = from, digit = from >> narrow.key
+      while 0 <= digit < fan_out {
+        invariant key >> narrow.key == digit
         invariant if step > 0 { from <= key <= 1 << widths.key } else { -1 <= key <= from }
         invariant every present in from..key { @at(widths, present) is not none }
         invariant every present in key + 1..from + 1 { @at(widths, present) is not none }
-        decreases if step > 0 { (1 << widths.key) - key } else { key + 1 }
+        decreases if step > 0 { fan_out - digit } else { digit + 1 }
 
-        digit = key >> narrow.key
         proof child_has_its_keys(self, widths, digit)
         base = digit << narrow.key
         key = base + children[digit].first_absent(narrow, key - base, step)
         if base <= key < base + (1 << narrow.key) { break }
+        digit += step
       }
 
       key

@@ -3,8 +3,6 @@
 // To save memory, the blocks are cut into equal buckets, and a break is stored as its offset in its
 // bucket.
 
-must not panic
-
 import ./breaks as slipping { are_breaks, home, is_slipped, passed }
 import ./packed_list { PackedList }
 
