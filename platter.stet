@@ -66,8 +66,17 @@ pub type Disk {
     if @spares.use_of(spare) is :block(block) { @blocks.moved_to(block) == spare }
   }
 
-// What a sector is used for, by the tables alone and with no shortcuts.
-spec fn Disk.use_of(self, location: Location) -> Contents? {
+  // No call changes the capacity, or makes a defect healthy again.
+  claim every pub method {
+    @block_count == old @block_count and every location: Location {
+      if (old self).use_of(location) is some(:factory_defect | :grown_defect) {
+        @use_of(location) == (old self).use_of(location)
+      }
+    }
+  }
+
+// What a sector is used for, by the tables alone and with no shortcuts. `contents` returns this.
+pub spec fn Disk.use_of(self, location: Location) -> Contents? {
   opaque
   if @layout.slot_at(location) is some(slot) and 0 <= slot < @layout.slot_count {
     return @use_of_slot(slot)
@@ -103,13 +112,13 @@ pub fn Disk.new(geometry: Geometry, factory_defects: [Location] = []) -> Disk
   claim if succeeds {
     every location: Location {
       if not shape.has_sector(geometry.zones, geometry.heads, location) {
-        result.contents(location) is none
+        result.use_of(location) is none
       } else if factory_defects.has(location) {
-        result.contents(location) == :factory_defect
+        result.use_of(location) == :factory_defect
       } else if result.is_spare(location) {
-        result.contents(location) == :free_spare
+        result.use_of(location) == :free_spare
       } else {
-        result.contents(location) is some(:block(_))
+        result.use_of(location) is some(:block(_))
       }
     }
   }
@@ -269,7 +278,9 @@ fn Disk.search_for_contents(self, place: Place) -> Contents {
 
 pub fn Disk.free_spare_count(self) -> Int {
   claim result >= 0
+  claim (result == 0) == every location: Location { @use_of(location) != :free_spare }
 
+  proof free_spares_are_sectors(self)
   @layout.spare_count - @spares.taken_count()
 }
 
@@ -306,6 +317,7 @@ pub fn Disk.add_defect(edit self, location: Location) -> Repair fails NotOnDisk 
   }
 
   // The failed sector is recorded, which costs one spare. No other changes, but for that spare.
+  claim if succeeds { @use_of(location) is some(:factory_defect | :grown_defect) }
   claim if succeeds and result is not :already_defective {
     @contents(location) == :grown_defect and @free_spare_count() == before.free_spare_count() - 1
   }
@@ -503,5 +515,26 @@ fn Disk.extent(self, block: Size, end_block: Size) -> Extent {
   match stretch.place {
     :slot(slot) => @layout.slot_extent(slot, 0, stretch.count)
     :spare(spare) => @layout.sector_extent(@layout.locate_spare(spare))
+  }
+}
+
+// A sector that has a block is where that block is found.
+pub proof fn sectors_translate_back(disk: Disk, location: Location) {
+  claim if disk.block_at(location) is some(block) { disk.locate(block) == location }
+}
+
+// Whatever defects a disk has had, the blocks that aren't in spares lie in the order of their
+// numbers.
+pub proof fn blocks_are_in_order(disk: Disk, block: Int, later: Int) {
+  require 0 <= block < later < disk.block_count
+  claim if disk.locate(block) is some(first) and disk.locate(later) is some(second) {
+    disk.is_spare(first) or disk.is_spare(second) or disk.comes_before(first, second)
+  }
+
+  slipping.homes_are_in_order(disk.blocks.breaks(), block, later)
+  if disk.locate(block) is some(first) and disk.locate(later) is some(second) {
+    block_is_where_tables_say(disk, block, first)
+    block_is_where_tables_say(disk, later, second)
+    laying.places_are_in_order(disk.layout, first, second)
   }
 }

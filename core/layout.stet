@@ -266,6 +266,8 @@ pub fn Layout.has_track(self, cylinder: Int, head: Int) -> Bool {
 
 pub fn Layout.locate_spare(self, spare: Size) -> Location {
   proved require spare < @spare_count
+  claim never panics
+  claim terminates
   claim @spare_at(result) == spare and @has(result)
 
   proof band_is_for_zone(self, 0)

@@ -63,6 +63,27 @@ proof fn block_has_one_sector(disk: Disk, block: Size, location: Location) {
   }
 }
 
+proof fn free_spares_are_sectors(disk: Disk) {
+  claim (every spare in 0..disk.layout.spare_count { disk.spares.use_of(spare) != :free_spare })
+    == every location: Location { disk.use_of(location) != :free_spare }
+
+  prove every location: Location {
+    (disk.use_of(location) == :free_spare) == disk.spares.is_free_at(disk.layout, location)
+      and (if disk.layout.spare_at(location) is some(spare) {
+        0 <= spare < disk.layout.spare_count
+      })
+  } by {
+    laying.places_are_on_disk(disk.layout, location)
+    unfold disk.use_of(location)
+  }
+
+  prove every spare in 0..disk.layout.spare_count {
+    any location: Location { disk.layout.spare_at(location) == spare }
+  } by {
+    prove disk.layout.spare_at(disk.layout.locate_spare(spare)) == spare
+  }
+}
+
 // While a disk is being laid out, these say which factory defects it has been told of.
 spec fn is_recorded(layout: Layout, slipped: [Int], spares: Spares, location: Location) -> Bool {
   if layout.slot_at(location) is some(slot) { return slipped.has(slot) }
