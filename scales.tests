@@ -162,3 +162,60 @@ test "a disk of real size agrees with the sparse one" {
   var rng = random.new(1)
   expect_same_answers(Geometry { heads: 18, zones, mechanics }, 20_000, 1000, edit rng)
 }
+
+// Blocks on either side of a change of zone, cylinder or head, in a disk with no defects.
+fn any_edge(edit rng: Rng, model: SparseDisk) -> Int {
+  placed = model.zones[rng.below(model.zones.size)]
+  cylinders_in = rng.below(2) * rng.below(placed.zone.cylinders)
+  position = rng.below(2) * rng.below(model.geometry.heads) * placed.zone.sectors_per_track
+  placed.first_slot + cylinders_in * placed.room + min(position, placed.room)
+}
+
+// This only uses the sparse disk to find the edges, so it doesn't share its rules for the stagger.
+test "a flawless disk of any scale never waits for more than a sector after a move" (seed: u64) {
+  var rng = random.new(seed)
+  geometry = any_geometry(edit rng)
+  disk = Disk(geometry)
+  model = SparseDisk(geometry)
+  for _ in 0..50 {
+    block = any_edge(edit rng, model)
+    if not (0 < block < disk.block_count) { continue }
+    transfer = disk.transfer(disk.transfer(Arm {}, block - 1, 1).end, block, 1)
+    expect transfer.latency_ns <= transfer.media_ns + 1
+  }
+}
+
+// The arm after a transfer, or none if the clock runs out.
+fn end_of(disk: Disk, arm: Arm, first_block: Int, count: Int) -> Arm? {
+  transfer = disk.transfer(arm, first_block, count) catch e {
+    expect e == :time_out_of_range
+    return none
+  }
+
+  transfer.end
+}
+
+// The models read a block at a time, so they can't check a transfer of millions.
+test "a transfer of any length takes as long as its two parts do" (seed: u64) {
+  var rng = random.new(seed)
+  geometry = any_geometry(edit rng)
+  model = SparseDisk(geometry)
+  var disk = Disk(geometry, any_defects(edit rng, model, any_scale(edit rng, 7) - 1))
+  for location in any_defects(edit rng, model, any_scale(edit rng, 5) - 1) {
+    _ = disk.add_defect(location) catch NoFreeSpare(_) { break }
+  }
+
+  for _ in 0..20 {
+    first = rng.between(0, disk.block_count)
+    count = min(any_scale(edit rng, disk.block_count.bit_width()), disk.block_count - first)
+    cut = min(if rng.chance(0.5) { rng.between(0, count) } else { any_scale(edit rng, 6) }, count)
+    arm = Arm { time_ns: any_scale(edit rng, 40) - 1 }
+    in_parts = if end_of(disk, arm, first, cut) is some(middle) {
+      end_of(disk, middle, first + cut, count - cut)
+    } else {
+      none
+    }
+
+    expect end_of(disk, arm, first, count) == in_parts
+  }
+}
