@@ -139,9 +139,6 @@ pub fn Disk.new(geometry: Geometry, factory_defects: [Location] = []) -> Disk
 
   var slipped = List<Int>(), spares = Spares(layout)
   for done, location in factory_defects {
-    invariant spares.count == layout.spare_count and spares.slot_count == layout.slot_count
-    invariant every at in 0..done { layout.has(factory_defects[at]) }
-    invariant every slot in slipped { 0 <= slot < layout.slot_count }
     invariant every spare: Int { spares.use_of(spare) is :free_spare | :factory_defect }
     invariant are_recorded(layout, slipped, spares, factory_defects[..done])
 
@@ -179,6 +176,7 @@ pub fn Disk.new(geometry: Geometry, factory_defects: [Location] = []) -> Disk
 
 // Returns where a block lies, or none if the disk has no such block.
 pub simd fn Disk.locate(self, block: Int) -> Location? {
+  // These two let other claims rely on a call's having an answer.
   claim never panics except ["deep recursion"]
   claim terminates
   claim (result is not none) == (0 <= block < @block_count)
@@ -239,7 +237,6 @@ pub inline fn Disk.contents(self, location: Location) -> Contents? {
   claim result == @use_of(location)
 
   proof laying.places_are_on_disk(@layout, location)
-  proof unfold @use_of(location)
   @contents_of(try @layout.place_at(location))
 }
 
@@ -251,7 +248,6 @@ inline fn Disk.contents_of(self, place: Place) -> Contents {
   }
 
   if place is :slot(slot) and @blocks.index.block_if_plain(slot) is some(block) {
-    proof slipping.slipping_is_reversible(@blocks.breaks(), block, slot)
     return :block(block)
   }
 
@@ -316,7 +312,8 @@ pub fn Disk.add_defect(edit self, location: Location) -> Repair fails NotOnDisk 
     }
   }
 
-  // The failed sector is recorded, which costs one spare. No other changes, but for that spare.
+  // The failed sector is recorded, which costs one spare. No other sector's use changes, except
+  // that of the spare that gets the block.
   claim if succeeds { @use_of(location) is some(:factory_defect | :grown_defect) }
   claim if succeeds and result is not :already_defective {
     @contents(location) == :grown_defect and @free_spare_count() == before.free_spare_count() - 1
@@ -360,9 +357,7 @@ pub fn Disk.add_defect(edit self, location: Location) -> Repair fails NotOnDisk 
     }
   }
 
-  prove every block in 0..@block_count { @home(block) == before.home(block) } by {
-    laying.places_are_in_order(@layout, @home(block), before.home(block))
-  }
+  prove every block in 0..@block_count { @home(block) == before.home(block) }
 
   prove every block: Int {
     @locate(block) == before.locate(block) or before.use_of(location) == :block(block)
@@ -387,12 +382,10 @@ fn Disk.best_spare(self, block: Size) -> Spare? {
   }
 
   home = @home(block)
-  proof laying.places_are_on_disk(@layout, home)
   prove every other: Location {
     (@use_of(other) == :free_spare) == @spares.is_free_at(@layout, other)
   } by {
     laying.places_are_on_disk(@layout, other)
-    unfold @use_of(other)
   }
 
   @spares.nearest_free(@layout, home.cylinder)
@@ -407,15 +400,11 @@ fn Disk.retire(edit self, spare: Size, failed: ProofOnly<Location>) {
   }
 
   proof laying.places_are_on_disk(@layout, failed)
-  proof unfold @use_of(failed)
   @spares.set(spare, :grown_defect)
   prove every other: Location {
     @use_of(other) == if other == failed { some(:grown_defect) } else { before.use_of(other) }
   } by {
-    laying.places_are_on_disk(@layout, other)
     laying.places_are_in_order(@layout, other, failed)
-    unfold @use_of(other)
-    unfold before.use_of(other)
   }
 }
 
@@ -431,7 +420,6 @@ fn Disk.move_to_spare(edit self, block: Size, from: Place, to: Spare, failed: Pr
   proof block_is_where_tables_say(self, block, failed)
   proof laying.places_are_on_disk(@layout, failed)
   proof laying.places_are_on_disk(@layout, to.location)
-  proof unfold @use_of(to.location)
   @spares.set(to.number, :block(block))
   if from is :spare(spare) { @spares.set(spare, :grown_defect) }
   @blocks.move(block, to.number)
@@ -444,9 +432,6 @@ fn Disk.move_to_spare(edit self, block: Size, from: Place, to: Spare, failed: Pr
     if @layout.slot_at(other) is some(slot) {
       slipping.slipping_is_reversible(@blocks.breaks(), block, slot)
     }
-
-    unfold @use_of(other)
-    unfold before.use_of(other)
   }
 }
 
@@ -487,6 +472,7 @@ fn Disk.transfer_by_extents(self, arm: Arm, first_block: Size, end_block: Size) 
 
   var whole = Transfer { end: arm }, block = first_block
   while block < end_block {
+    // The parts add up to the time so far, which is why their sums can't overflow.
     invariant whole.starts_from(arm) and @layout.has_track(whole.end.cylinder, whole.end.head)
     invariant block > first_block or whole.end == arm
     decreases end_block - block
@@ -531,7 +517,6 @@ pub proof fn blocks_are_in_order(disk: Disk, block: Int, later: Int) {
     disk.is_spare(first) or disk.is_spare(second) or disk.comes_before(first, second)
   }
 
-  slipping.homes_are_in_order(disk.blocks.breaks(), block, later)
   if disk.locate(block) is some(first) and disk.locate(later) is some(second) {
     block_is_where_tables_say(disk, block, first)
     block_is_where_tables_say(disk, later, second)

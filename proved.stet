@@ -16,7 +16,6 @@ pub fn block_stays_healthy(
   var disk = Disk(geometry, factory_defects), failed = copy factory_defects
   capacity = disk.block_count
   for defect in later_defects {
-    invariant disk.block_count == capacity
     invariant every location in failed {
       disk.use_of(location) is some(:factory_defect | :grown_defect)
     }

@@ -126,8 +126,6 @@ pub fn Band.new(
   claim result.end_slot - start.slots + zone.cylinders * zone.spares_per_cylinder == size
 
   slots = heads * zone.sectors_per_track - zone.spares_per_cylinder
-  proof mul_monotonic(slots, heads * zone.sectors_per_track, zone.cylinders)
-  proof mul_monotonic(1, heads, zone.sectors_per_track * zone.cylinders)
   Band {
     first_cylinder: start.cylinders,
     first_slot: start.slots,
@@ -155,7 +153,6 @@ fn plan_stagger(
   seek_ticks = motion.next_tick(size, motion.seek_ns(1))
   per_head = switch_ticks % size
   head_switches = (slots_per_cylinder - 1) / size
-  proof mul_monotonic(per_head, size, head_switches)
   Stagger {
     first_sector: motion.next_tick(size, arrival_ns) % size,
     per_head,
@@ -213,10 +210,6 @@ proof fn switches_fit(slots: Int, size: Int, position: Int, ahead: Int) {
   spec per_cylinder = (slots - 1) / size
   claim 0 <= seeks * per_cylinder <= position + ahead
   claim position / size <= seeks * per_cylinder + (position + ahead) % slots / size
-
-  mul_monotonic(per_cylinder, slots, seeks)
-  prove position / size <= per_cylinder
-  if seeks > 0 { mul_monotonic(1, seeks, per_cylinder) }
 }
 
 inline fn Stagger.with_gaps(self, ticks: Int, switches: Int, seeks: Int) -> Int? {
@@ -234,10 +227,7 @@ pub inline fn Band.locate(self, cylinders_in: Int, position: Size) -> Location {
   head = @track_size.divide(position).quotient
   sector = @sector(cylinders_in, head, position)
   location = Location { cylinder: @first_cylinder + cylinders_in, head, sector }
-  proof mul_nonnegative(cylinders_in, @stagger.per_cylinder)
-  proof mul_nonnegative(head, @stagger.per_head)
   proof steps_come_back(@unwrapped_start(cylinders_in, head), position, @track_size.value)
-  proof unfold @steps_to(location)
   location
 }
 
@@ -246,12 +236,6 @@ proof fn steps_come_back(start: Int, steps: Int, size: Int) {
 
   spec sum = start % size + steps % size
   claim (start + steps) % size == if sum < size { sum } else { sum - size }
-
-  if sum < size {
-    division_is_unique(start + steps, size, start / size + steps / size, sum)
-  } else {
-    division_is_unique(start + steps, size, start / size + steps / size + 1, sum - size)
-  }
 }
 
 pub inline fn Band.position_of(self, location: Location) -> Int {
@@ -261,7 +245,6 @@ pub inline fn Band.position_of(self, location: Location) -> Int {
 
   size = @track_size.value
   past_start = location.sector - @sector(location.cylinder - @first_cylinder, location.head, 0)
-  proof unfold @steps_to(location)
   location.head * size + past_start + if past_start < 0 { size } else { 0 }
 }
 
@@ -270,18 +253,6 @@ inline fn Band.sector(self, cylinders_in: Int, head: Int, steps: Size) -> Int {
   proved require @is_within_limit(cylinders_in) and @is_within_limit(head)
   claim result == (@unwrapped_start(cylinders_in, head) + steps) % @track_size.value
 
-  proof mul_monotonic(@stagger.per_cylinder, @track_size.value, cylinders_in)
-  proof mul_monotonic(@stagger.per_head, @track_size.value, head)
   start = @stagger.first_sector + cylinders_in * @stagger.per_cylinder + head * @stagger.per_head
   @track_size.divide(start + steps).remainder
-}
-
-// No two sectors of a track are the same number of steps from its start.
-pub proof fn steps_tell_sectors_apart(band: Band, a: Location, b: Location) {
-  require a.cylinder == b.cylinder, a.head == b.head, band.steps_to(a) == band.steps_to(b)
-  require 0 <= a.sector < band.track_size.value, 0 <= b.sector < band.track_size.value
-  claim a.sector == b.sector
-
-  unfold band.steps_to(a)
-  unfold band.steps_to(b)
 }

@@ -63,9 +63,7 @@ pub fn Blocks.at_home_in(self, slot: Size) -> Int? {
   claim if result is none { is_slipped(@breaks(), slot) }
   claim if result is some(block) { home(@breaks(), block) == slot and 0 <= block < @count }
 
-  block = try (@index.block_in(slot) else @slips.block_in(slot))
-  proof slipping.home_is_a_slot(@breaks(), @slot_count(), block)
-  block
+  @index.block_in(slot) else @slips.block_in(slot)
 }
 
 pub fn Blocks.spare_of(self, block: Size) -> Int? {
@@ -91,11 +89,6 @@ pub fn Blocks.stretch(self, block: Size, end_block: Size) -> Stretch {
   } else {
     count_here = @home_of(block) - block
     (count_here, @slips.next_break(block, count_here, end_block))
-  }
-
-  prove count == passed(@breaks(), block) and block < next_break <= end_block
-  prove every other in block..next_break { passed(@breaks(), other) == count } by {
-    slipping.passed_is(@breaks(), other, count)
   }
 
   var end = next_break
@@ -127,12 +120,9 @@ fn larger_index(slips: Slips, slot_count: Size, moved: PackedMap) -> Index {
   claim every block: Int { moved.at(block) is none or result.marked.has(block) }
 
   var index = Index(slips.unpack(), slot_count, mark_room: 2 * moved.size())
-  blocks = moved.keys()
-  for done, block in blocks {
+  for block in moved.keys() {
     invariant index.breaks == slips.breaks and index.largest() == slot_count
-    invariant every at in 0..done { index.marked.has(blocks[at]) }
 
-    prove blocks.has(block)
     index.mark_moved(block)
   }
 

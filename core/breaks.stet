@@ -18,14 +18,7 @@ pub fn breaks_of(take slots: List<Int>, slot_count: ProofOnly<Size>) -> List<Int
   prove every slot: Int { distinct.has(slot) == (old slots).has(slot) }
   prove every slot in distinct { 0 <= slot < slot_count }
   proof slots_are_spread(distinct, slot_count)
-  for index in 0..slots.size {
-    invariant slots.size == distinct.size
-    invariant every at in 0..slots.size {
-      slots[at] == distinct[at] - if at < index { at } else { 0 }
-    }
-
-    slots[index] -= index
-  }
+  for index, edit slot in slots { slot -= index }
 
   prove every at in 0..slots.size { slots[at] + at == distinct[at] }
   slots
@@ -104,15 +97,10 @@ pub proof fn homes_are_in_order(breaks: [Int], block: Int, other: Int) {
   claim if other <= block { passed(breaks, other) <= passed(breaks, block) }
 }
 
+// No block is laid out on a factory defect.
 pub proof fn home_is_not_slipped(breaks: [Int], block: Int) {
   require is_in_order(breaks)
   claim not is_slipped(breaks, home(breaks, block))
-}
-
-// The blocks' homes are on the disk, and other numbers' aren't.
-pub proof fn home_is_a_slot(breaks: [Int], slot_count: Int, block: Int) {
-  require are_breaks(breaks, slot_count)
-  claim (0 <= block < slot_count - breaks.size) == (0 <= home(breaks, block) < slot_count)
 }
 
 // Every slot is either slipped or the home of just one block.
@@ -120,12 +108,4 @@ pub proof fn slipping_is_reversible(breaks: [Int], block: Int, slot: Int) {
   require is_in_order(breaks)
   claim (block_with_home(breaks, slot) is none) == is_slipped(breaks, slot)
   claim (block_with_home(breaks, slot) == block) == (home(breaks, block) == slot)
-
-  unfold block_with_home(breaks, slot)
-  home_is_not_slipped(breaks, block)
-  if not is_slipped(breaks, slot) {
-    spec count = slipped_before(breaks, slot, breaks.size)
-    passed_is(breaks, slot - count, count)
-    homes_are_in_order(breaks, block, slot - count)
-  }
 }

@@ -116,7 +116,6 @@ fn validate_zones(zones: [Zone], heads: Int) fails GeometryError {
     invariant are_valid_zones(zones[..index], heads)
       and 0 <= total == sector_count(zones[..index], heads)
 
-    proof if are_valid_zones(zones, heads) { zone_fits(zones, heads, index) }
     if zone.cylinders < 1 or zone.sectors_per_track < 1 { fail :empty_zone(index) }
     if index > 0 and zone.sectors_per_track > zones[index - 1].sectors_per_track {
       fail :more_sectors_than_outer_zone(index)
@@ -161,8 +160,6 @@ pub proof fn zone_fits(zones: [Zone], heads: Int, index: Int) {
   claim zone.cylinders <= size and zone.sectors_per_track <= zones[0].sectors_per_track
 
   prove every other in zones { heads * other.sectors_per_track * other.cylinders >= 0 }
-  prove sector_count(zones, heads)
-    == sector_count(zones[..index + 1], heads) + sector_count(zones[index + 1..], heads)
   prove every at in 0..zones.size { zones[at].sectors_per_track <= zones[0].sectors_per_track }
 }
 

@@ -14,7 +14,7 @@ const min_lines_per_bucket = 2
 // A bucket whose breaks are bunched gets no more than one line for this many of them.
 const min_breaks_per_line = 8
 
-// Lines are numbered by a u32, so no bucket can afford more than this. It keeps `reach` in an Int.
+// No bucket gets near this before a u32 runs out of lines. It shows that `reach` fits in an Int.
 const max_lines_per_bucket = 1 << 18
 
 pub type Grid {
@@ -96,8 +96,6 @@ fn scale_for(largest: Size, bucket_count: Size) -> u64 {
   claim result >= 255 and bucket_number(largest, result) < bucket_count
 
   share = u64.max_value() / u64(largest + 1)
-  proof mul_monotonic(bucket_count, largest + 1, share)
-  proof mul_monotonic(share * largest, u64.max_value() - 1, bucket_count)
   share * u64(bucket_count)
 }
 
@@ -139,7 +137,6 @@ pub inline fn Grid.bucket_of(self, block: Size) -> Int {
   proved require @has(block)
   claim result == bucket_number(block, @scale) and 0 <= result < @first_lines.size - 1
 
-  proof mul_monotonic(block, @largest, @scale)
   Int(u64(block).mul_high(@scale))
 }
 
@@ -159,7 +156,6 @@ pub inline fn Grid.spot(self, block: Size) -> Spot {
   position = @position(block)
   line_count = end_line - first_line
   cell = cell_in_bucket(position, line_count)
-  proof unfold @address(block)
   Spot { bucket, position, line_count, line: first_line + (cell >> cell_bits), cell }
 }
 
@@ -182,7 +178,6 @@ pub inline fn Grid.cell_beside(self, spot: Spot, block: Size) -> Int {
   proved require spot.line_count == @lines_in(spot.bucket)
   claim result >= 0 and @address(block) == Int(@first_lines[spot.bucket]) * cells_per_line + result
 
-  proof unfold @address(block)
   cell_in_bucket(@position(block), spot.line_count)
 }
 
@@ -201,7 +196,6 @@ pub inline fn Grid.reach(self, spot: Spot, span: Size) -> Int {
   claim result == reach_of(span, @scale, spot.line_count) and result >= 0
 
   if span == 0 { return 0 }
-  proof stride_fits(span, @scale, spot.line_count)
   ((span * Int((@scale >> 32) + 1) * spot.line_count) >> (32 - cell_bits)) + 1
 }
 
@@ -216,16 +210,6 @@ pub spec fn reach_of(span: Int, scale: u64, line_count: Int) -> Int {
 // No less than the high half of a position grows by, over `span` blocks.
 spec fn stride(span: Int, scale: u64) -> Int { span * (Int(scale) / (1 << 32) + 1) }
 
-proof fn stride_fits(span: Size, scale: u64, line_count: u32) {
-  require scale >= 255, line_count <= max_lines_per_bucket
-  require span <= row_size or span * scale <= 1 << 52
-  claim 0 <= stride(span, scale) < 1 << 45 and 0 <= stride(span, scale) * line_count < 1 << 63
-
-  mul_monotonic(255, scale, span)
-  mul_monotonic(Int(scale) / (1 << 32) * (1 << 32), scale, span)
-  mul_monotonic(line_count, max_lines_per_bucket, stride(span, scale))
-}
-
 proof fn address_is_in_bucket(grid: Grid, block: Int) {
   require grid.has(block)
 
@@ -234,10 +218,6 @@ proof fn address_is_in_bucket(grid: Grid, block: Int) {
   claim 0 <= bucket < grid.first_lines.size - 1
   claim 0 <= cell < grid.lines_in(bucket) * cells_per_line
   claim grid.address(block) == Int(grid.first_lines[bucket]) * cells_per_line + cell
-
-  mul_monotonic(block, grid.largest, grid.scale)
-  mul_monotonic(position_of(block, grid.scale) / (1 << 32), (1 << 32) - 1, grid.lines_in(bucket))
-  unfold grid.address(block)
 }
 
 // Addresses are in the order of their blocks, and no line has blocks from two buckets.
@@ -252,17 +232,6 @@ pub proof fn addresses_are_in_order(grid: Grid, block: Int, later: Int) {
 
   address_is_in_bucket(grid, block)
   address_is_in_bucket(grid, later)
-  mul_monotonic(block, later, grid.scale)
-  spec bucket = bucket_number(block, grid.scale)
-  if bucket == bucket_number(later, grid.scale) {
-    mul_monotonic(
-      position_of(block, grid.scale) / (1 << 32),
-      position_of(later, grid.scale) / (1 << 32),
-      grid.lines_in(bucket),
-    )
-  } else {
-    prove grid.first_lines[bucket + 1] <= grid.first_lines[bucket_number(later, grid.scale)]
-  }
 }
 
 pub proof fn reach_is_enough(grid: Grid, block: Int, span: Int) {
@@ -275,17 +244,10 @@ pub proof fn reach_is_enough(grid: Grid, block: Int, span: Int) {
   }
 
   address_is_in_bucket(grid, block)
-  address_is_in_bucket(grid, block + span)
   spec position = position_of(block, grid.scale)
   spec unwrapped = position + span * grid.scale
-  prove (block + span) * grid.scale == bucket_number(block, grid.scale) * (1 << 64) + unwrapped
   cell_grows_by_reach(position, span, grid.scale, line_count)
-  if unwrapped >= 1 << 64 {
-    mul_monotonic(1 << 32, unwrapped / (1 << 32), line_count)
-  } else {
-    prove bucket_number(block + span, grid.scale) == bucket_number(block, grid.scale)
-    prove position_of(block + span, grid.scale) == unwrapped
-  }
+  if unwrapped >= 1 << 64 { mul_monotonic(1 << 32, unwrapped / (1 << 32), line_count) }
 }
 
 proof fn cell_grows_by_reach(position: Int, span: Int, scale: u64, line_count: Int) {
@@ -293,7 +255,6 @@ proof fn cell_grows_by_reach(position: Int, span: Int, scale: u64, line_count: I
   claim cell_at(position + span * scale, line_count)
     <= cell_at(position, line_count) + reach_of(span, scale, line_count)
 
-  mul_monotonic(scale, (Int(scale) / (1 << 32) + 1) * (1 << 32), span)
   mul_monotonic(
     (position + span * scale) / (1 << 32),
     position / (1 << 32) + stride(span, scale),

@@ -139,23 +139,19 @@ fn fill_lines(grid: Grid, breaks: [Int]) -> List<Line> {
   lines.reserve_exact(line_count)
   for number in 0..line_count {
     invariant lines.size == number and starts_at(end, number, all)
-    invariant every done, line in lines { lists(line.breaks_before, line.cells, done, all) }
 
     breaks_before = end
     var cells = [i16.max_value(); row_size]
     while end < breaks.size {
-      invariant breaks_before <= end <= breaks.size
       invariant end == 0 or all[end - 1] < (number + 1) * cells_per_line
       invariant has_cells(cells, breaks_before, number, all, end)
 
       spot = grid.spot(breaks[end])
-      prove all[end] >= number * cells_per_line and spot.line == all[end] / cells_per_line
       if spot.line > number { break }
       if end - breaks_before < row_size { cells[end - breaks_before] = lanes.in_line(spot.cell) }
       end += 1
     }
 
-    prove lists(breaks_before, cells, number, all)
     lines.push(Line { breaks_before, marks: 0, cells })
   }
 
@@ -166,9 +162,7 @@ proof fn breaks_are_in_order(grid: Grid, breaks: [Int]) {
   require are_breaks(breaks, grid.largest)
 
   spec all = addresses(grid, breaks)
-  claim every at in 0..all.size { all[at] >= 0 } by {
-    cutting.addresses_are_in_order(grid, breaks[at], breaks[at])
-  }
+  claim every at in 0..all.size { all[at] >= 0 }
 
   claim every later in 0..all.size {
     every at in 0..later { all[at] <= all[later] }
@@ -191,7 +185,6 @@ pub inline fn Index.count_if_plain(self, first: Size, span: Size) -> Int? {
 
   if @is_flawless { return 0 }
   if span > @grain_span { return none }
-  proof mul_monotonic(span, @grain_span, @grid.scale)
   spot = @grid.spot(first)
   line = @lines[spot.line]
   last_position = spot.position +% u64(span) * @grid.scale
@@ -200,8 +193,6 @@ pub inline fn Index.count_if_plain(self, first: Size, span: Size) -> Int? {
   count = try line.count(spot.cell, reach)
   proof cutting.reach_is_enough(@grid, first, span)
   proof gap_has_no_breaks(self, first, first + span, count, reach)
-  proof cutting.addresses_are_in_order(@grid, first, first + span)
-  prove last_position == position_of(first + span, @grid.scale)
   prove every block in first..first + span + 1 { not @marked.has(block) } by {
     mark_is_between(self, first, block, first + span)
   }
@@ -244,7 +235,6 @@ inline fn Index.find_block(self, slot: Size, may_be_marked: Bool) -> Int? {
   reach = @grid.reach(spot, row_size)
   count = try line.count(cell, reach)
   block = slot - count
-  prove @grid.line_of(first) == spot.line and first <= block <= first + row_size
   proof cutting.reach_is_enough(@grid, first, row_size)
   proof cutting.addresses_are_in_order(@grid, block, first + row_size)
   proof gap_has_no_breaks(self, first, block, count, reach)
@@ -277,13 +267,10 @@ pub fn Index.may_have_moved(self, first: Size, last: Size) -> Bool {
   from = @grid.spot(first)
   to = @grid.spot(last)
   if from.line != to.line { return true }
-  proof cutting.addresses_are_in_order(@grid, first, last)
-  proof mul_nonnegative(last - first, @grid.scale)
   line = @lines[from.line]
   if line.marks == 0 {
     prove every block in first..last + 1 { not @marked.has(block) } by {
       mark_is_between(self, first, block, last)
-      lanes.no_marks_have_no_grain(grain_of(position_of(block, @grid.scale)))
     }
 
     return false
@@ -348,23 +335,17 @@ proof fn gap_has_no_breaks(index: Index, first: Int, last: Int, count: Int, reac
   cutting.addresses_are_in_order(grid, first, last)
   prove lists(line.breaks_before, line.cells, number, all)
   unfold lists(line.breaks_before, line.cells, number, all)
-  prove 0 <= count <= all.size
   if count > 0 {
-    prove all[count - 1] < grid.address(first)
     if first <= index.breaks[count - 1] {
       cutting.addresses_are_in_order(grid, first, index.breaks[count - 1])
     }
   }
 
   if count < all.size {
-    prove grid.address(last) < all[count]
     if index.breaks[count] <= last {
       cutting.addresses_are_in_order(grid, index.breaks[count], last)
     }
   }
-
-  slipping.passed_is(index.breaks, first, count)
-  slipping.passed_is(index.breaks, last, count)
 }
 
 // A marked block between two of a line's has its mark in that line, at a grain between theirs.
@@ -380,7 +361,4 @@ proof fn mark_is_between(index: Index, first: Int, block: Int, last: Int) {
 
   cutting.addresses_are_in_order(grid, first, block)
   cutting.addresses_are_in_order(grid, block, last)
-  prove grid.line_of(block) == grid.line_of(first)
-  mul_nonnegative(block - first, grid.scale)
-  mul_nonnegative(last - block, grid.scale)
 }

@@ -7,7 +7,7 @@
 // Each track is staggered, so that its first sector comes around just after the head arrives from
 // the slot before. The arm doesn't wait for a cylinder's spares to pass before it moves on.
 
-import ./band as banding { Band, Counts, Extent }
+import ./band { Band, Counts, Extent }
 import ./divisor { Natural }
 import ./geometry as shape { Geometry, Location, Zone }
 import ./motion { Motion }
@@ -149,7 +149,6 @@ pub fn Layout.new(geometry: Geometry, motion: Motion) -> Layout {
     and geometry.zones[0].sectors_per_track <= motion.turn_ns()
   claim result.zones == geometry.zones and result.heads == geometry.heads
 
-  proof shape.zone_fits(geometry.zones, geometry.heads, 0)
   var bands = List<Band>(), end = Counts {}
   var departure: Departure? = none
   bands.reserve_exact(geometry.zones.size)
@@ -157,7 +156,6 @@ pub fn Layout.new(geometry: Geometry, motion: Motion) -> Layout {
     invariant bands.size == number and are_bands(bands, geometry.zones, geometry.heads, end)
     invariant end.slots + end.spares == shape.sector_count(geometry.zones[..number], geometry.heads)
     invariant end.cylinders <= end.slots + end.spares
-    invariant if departure is some(from) { from.cylinder <= end.cylinders }
 
     proof shape.zone_fits(geometry.zones, geometry.heads, number)
     arrival_ns = match departure {
@@ -171,8 +169,6 @@ pub fn Layout.new(geometry: Geometry, motion: Motion) -> Layout {
       departure = departure_from(band, motion)
     }
 
-    proof mul_nonnegative(zone.cylinders, band.slots_per_cylinder)
-    proof mul_nonnegative(zone.cylinders, band.spares_per_cylinder)
     next = Counts {
       cylinders: end.cylinders + zone.cylinders,
       slots: band.end_slot,
@@ -184,7 +180,6 @@ pub fn Layout.new(geometry: Geometry, motion: Motion) -> Layout {
     end = next
   }
 
-  proof unfold are_bands(bands, geometry.zones, geometry.heads, end)
   prove every number in 0..bands.size {
     is_no_later(bands[number].start(), end)
       and is_no_later(bands[number].start(), start_of(bands, number + 1, end))
@@ -222,9 +217,7 @@ pub inline fn Layout.locate_slot(self, from: Size, ahead: Natural) -> Location {
   number = @band_with(from, ahead)
   proof band_is_for_zone(self, number)
   proof slot_is_in_band(@bands[number], @zones[number], @heads, from + ahead)
-  location = @bands[number].locate_slot(from + ahead)
-  proof slot_is_at(self, number, from + ahead, location)
-  location
+  @bands[number].locate_slot(from + ahead)
 }
 
 // Up to `wanted` slots from `from + ahead` on. It stops at the end of a zone, where the ticks
@@ -240,16 +233,13 @@ pub inline fn Layout.slot_extent(self, from: Size, ahead: Natural, wanted: Size)
   proof band_is_for_zone(self, number)
   proof slot_is_in_band(band, @zones[number], @heads, slot)
   proof slot_is_in_band(band, @zones[number], @heads, slot + count - 1)
-  extent = band.extent(slot, count)
-  proof slot_is_at(self, number, slot, extent.first)
-  extent
+  band.extent(slot, count)
 }
 
 pub fn Layout.sector_extent(self, location: Location) -> Extent {
   proved require @has(location)
   claim @has_extent(result) and result.first == location and result.count == 1
 
-  proof band_is_for_zone(self, @zone_of(location.cylinder))
   Extent {
     first: location,
     last_cylinder: location.cylinder,
@@ -270,7 +260,6 @@ pub fn Layout.locate_spare(self, spare: Size) -> Location {
   claim terminates
   claim @spare_at(result) == spare and @has(result)
 
-  proof band_is_for_zone(self, 0)
   number = @first_spares.count_at_most(spare) - 1
   proof band_is_for_zone(self, number)
   prove @start(number).spares <= spare < @start(number + 1).spares
@@ -282,7 +271,6 @@ pub fn Layout.locate_spare(self, spare: Size) -> Location {
   proof position_is_in_band(band, @zones[number], @heads, cylinders_in, position)
   location = band.locate(cylinders_in, position)
   proof cylinder_is_in_zone(self, number, location.cylinder)
-  proof unfold @spare_at(location)
   location
 }
 
@@ -295,9 +283,7 @@ pub fn Layout.spares_outside(self, cylinder: Size) -> Size {
   }
 
   band = @bands[@band_at(cylinder)]
-  proof counts_grow(self, cylinder, cylinder + 1)
   count = band.first_spare + (cylinder - band.first_cylinder) * band.spares_per_cylinder
-  prove count == @spares_before(cylinder)
   prove every location: Location {
     if @spare_at(location) is some(spare) { (spare < count) == (location.cylinder < cylinder) }
   } by {
@@ -323,10 +309,7 @@ pub inline fn Layout.place_at(self, location: Location) -> Place? {
   cylinders_in = location.cylinder - band.first_cylinder
   proof place_is_on_cylinder(self, location)
   proof places_are_on_disk(self, location)
-  proof {
-    unfold @slot_at(location)
-    unfold @spare_at(location)
-  }
+  proof unfold @spare_at(location)
 
   position = band.position_of(location)
   if position < band.slots_per_cylinder {
@@ -345,7 +328,6 @@ inline fn Layout.band_with(self, from: Size, ahead: Natural) -> Int {
   claim 0 <= result < @bands.size
   claim @bands[result].first_slot <= from + ahead < @bands[result].end_slot
 
-  proof band_is_for_zone(self, 0)
   var number = @first_slots.count_at_most(from) - 1
   if from + ahead >= @bands[number].end_slot {
     number = @first_slots.search(from + ahead) - 1
@@ -360,7 +342,6 @@ inline fn Layout.band_at(self, cylinder: Size) -> Int {
   proved require cylinder < @cylinder_count
   claim result == @zone_of(cylinder)
 
-  proof band_is_for_zone(self, 0)
   @first_cylinders.count_at_most(cylinder) - 1
 }
 
@@ -373,7 +354,6 @@ pub proof fn sectors_are_the_geometrys(layout: Layout, location: Location) {
     band_starts_after_zones(layout, number)
   }
 
-  if 0 <= location.cylinder < layout.cylinder_count { zone_has_cylinder(layout, location.cylinder) }
   prove every number, zone in layout.zones {
     if 0 <= location.cylinder - shape.first_cylinder(layout.zones, number) < zone.cylinders {
       layout.zone_of(location.cylinder) == number and 0 <= location.cylinder < layout.cylinder_count
@@ -399,8 +379,6 @@ pub proof fn places_are_on_disk(layout: Layout, location: Location) {
   claim if layout.slot_at(location) is some(slot) { 0 <= slot < layout.slot_count }
   claim if layout.spare_at(location) is some(spare) { 0 <= spare < layout.spare_count }
 
-  unfold layout.slot_at(location)
-  unfold layout.spare_at(location)
   place_is_on_cylinder(layout, location)
   counts_grow(layout, location.cylinder, location.cylinder + 1)
 }
@@ -415,7 +393,6 @@ pub proof fn places_are_in_order(layout: Layout, a: Location, b: Location) {
     (first < second) == layout.comes_before(a, b) and (first == second) == (a == b)
   }
 
-  places_are_on_disk(layout, a)
   places_are_on_disk(layout, b)
   if not layout.has(a) or not layout.has(b) { return }
   if a.cylinder != b.cylinder {
@@ -427,12 +404,7 @@ pub proof fn places_are_in_order(layout: Layout, a: Location, b: Location) {
   }
 
   spec band = layout.bands[layout.zone_of(a.cylinder)]
-  band_is_for_zone(layout, layout.zone_of(a.cylinder))
   positions_are_in_order(band, a, b)
-  unfold layout.slot_at(a)
-  unfold layout.slot_at(b)
-  unfold layout.spare_at(a)
-  unfold layout.spare_at(b)
 }
 
 proof fn positions_are_in_order(band: Band, a: Location, b: Location) {
@@ -441,12 +413,6 @@ proof fn positions_are_in_order(band: Band, a: Location, b: Location) {
   claim (band.position(a) < band.position(b))
     == if a.head != b.head { a.head < b.head } else { band.steps_to(a) < band.steps_to(b) }
   claim (band.position(a) == band.position(b)) == (a == b)
-
-  if a.head < b.head { mul_monotonic(a.head + 1, b.head, band.track_size.value) }
-  if b.head < a.head { mul_monotonic(b.head + 1, a.head, band.track_size.value) }
-  if a.head == b.head and band.steps_to(a) == band.steps_to(b) {
-    banding.steps_tell_sectors_apart(band, a, b)
-  }
 }
 
 spec fn Layout.slots_before(self, cylinder: Int) -> Int {
@@ -481,19 +447,11 @@ proof fn counts_grow(layout: Layout, cylinder: Int, later: Int) {
   band_is_for_zone(layout, number)
   spec cylinders_in = cylinder - band.first_cylinder
   mul_nonnegative(cylinders_in, band.slots_per_cylinder)
-  mul_nonnegative(cylinders_in, band.spares_per_cylinder)
   mul_monotonic(cylinders_in + 1, layout.zones[number].cylinders, band.slots_per_cylinder)
   mul_monotonic(cylinders_in + 1, layout.zones[number].cylinders, band.spares_per_cylinder)
   if not (cylinder < later < layout.cylinder_count) { return }
-  zone_has_cylinder(layout, later)
-  spec other = layout.bands[layout.zone_of(later)]
   if layout.zone_of(later) == number {
-    mul_monotonic(cylinders_in + 1, later - band.first_cylinder, band.slots_per_cylinder)
     mul_monotonic(cylinders_in + 1, later - band.first_cylinder, band.spares_per_cylinder)
-  } else {
-    prove is_no_later(layout.start(number + 1), other.start())
-    mul_nonnegative(later - other.first_cylinder, other.slots_per_cylinder)
-    mul_nonnegative(later - other.first_cylinder, other.spares_per_cylinder)
   }
 }
 
@@ -515,14 +473,8 @@ proof fn place_is_on_cylinder(layout: Layout, location: Location) {
       and 0 <= spare - layout.spares_before(location.cylinder) < band.spares_per_cylinder
   }
 
-  unfold layout.slot_at(location)
-  unfold layout.spare_at(location)
   if not layout.has(location) { return }
   zone_has_cylinder(layout, location.cylinder)
-  band_is_for_zone(layout, number)
-  mul_nonnegative(location.head, band.track_size.value)
-  mul_monotonic(location.head + 1, layout.heads, band.track_size.value)
-  prove 0 <= band.position(location) < band.cylinder_size()
   position_is_in_band(
     band,
     layout.zones[number],
@@ -541,8 +493,6 @@ proof fn band_is_for_zone(layout: Layout, number: Int) {
   claim every later in number + 1..layout.bands.size {
     is_no_later(layout.start(number + 1), layout.bands[later].start())
   }
-
-  unfold are_bands(layout.bands, layout.zones, layout.heads, layout.start(layout.bands.size))
 }
 
 proof fn zone_has_cylinder(layout: Layout, cylinder: Int) {
@@ -550,8 +500,6 @@ proof fn zone_has_cylinder(layout: Layout, cylinder: Int) {
 
   spec number = layout.zone_of(cylinder)
   claim 0 <= cylinder - layout.bands[number].first_cylinder < layout.zones[number].cylinders
-
-  band_is_for_zone(layout, number)
 }
 
 proof fn cylinder_is_in_zone(layout: Layout, number: Int, cylinder: Int) {
@@ -560,22 +508,6 @@ proof fn cylinder_is_in_zone(layout: Layout, number: Int, cylinder: Int) {
   claim layout.zone_of(cylinder) == number and cylinder < layout.cylinder_count
 
   band_is_for_zone(layout, number)
-}
-
-proof fn slot_is_at(layout: Layout, number: Int, slot: Int, location: Location) {
-  require 0 <= number < layout.bands.size
-
-  spec band = layout.bands[number]
-
-  require band.first_slot <= slot < band.end_slot
-  require band.is_at(location, band.split(slot).0, band.split(slot).1)
-
-  claim layout.slot_at(location) == slot and layout.has(location)
-
-  band_is_for_zone(layout, number)
-  slot_is_in_band(band, layout.zones[number], layout.heads, slot)
-  cylinder_is_in_zone(layout, number, location.cylinder)
-  unfold layout.slot_at(location)
 }
 
 proof fn slot_is_in_band(band: Band, zone: Zone, heads: Int, slot: Int) {
@@ -587,7 +519,6 @@ proof fn slot_is_in_band(band: Band, zone: Zone, heads: Int, slot: Int) {
   claim 0 <= cylinders_in < zone.cylinders and 0 <= position < band.slots_per_cylinder
   claim band.is_within_limit(cylinders_in) and 0 <= position / band.track_size.value < heads
 
-  row_is_inside(slot - band.first_slot, band.slots_per_cylinder, zone.cylinders)
   position_is_in_band(band, zone, heads, cylinders_in, position)
 }
 
@@ -596,11 +527,6 @@ proof fn position_is_in_band(band: Band, zone: Zone, heads: Int, cylinders_in: I
   require 0 <= cylinders_in < zone.cylinders, 0 <= position < band.cylinder_size()
   claim band.is_within_limit(cylinders_in) and band.cylinder_size() <= 1 << 56
   claim 0 <= position / band.track_size.value < heads
-
-  row_is_inside(position, band.track_size.value, heads)
-  mul_monotonic(1, heads, band.track_size.value)
-  mul_monotonic(band.track_size.value, band.cylinder_size(), cylinders_in)
-  mul_monotonic(cylinders_in + 1, zone.cylinders, band.cylinder_size())
 }
 
 proof fn row_is_inside(index: Int, width: Int, rows: Int) {
@@ -615,11 +541,6 @@ proof fn one_more_band(bands: [Band], zones: [Zone], heads: Int, band: Band, end
   claim are_bands(bands + [band], zones, heads, end)
 
   unfold are_bands(bands, zones, heads, band.start())
-  prove every number in 0..bands.size + 1 {
-    start_of(bands + [band], number, end) == start_of(bands, number, band.start())
-  }
 
-  prove every number in 0..bands.size { is_no_later(bands[number].start(), end) } by {
-    prove is_no_later(bands[number].start(), start_of(bands, bands.size, band.start()))
-  }
+  prove every number in 0..bands.size { is_no_later(bands[number].start(), end) }
 }

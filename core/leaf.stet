@@ -137,9 +137,6 @@ proof fn entry_is_put(a: [u8], b: [u8], size: Int, widths: Widths, position: Int
         lookup(a, size, widths, other)
       }
   }
-
-  prove is_in_order(b, size + added, widths)
-  prove every at in position + 1 - added..size { same_entry(a, at, b, at + added, widths) }
 }
 
 // The entry with the least key in `from..end`.
@@ -208,18 +205,11 @@ pub fn Leaf.part(self, first: Natural, end: Natural, base: Natural, key_bits: Bi
     lookup(result, end - first, narrow, key) == @get(base + key)
   }
 
-  prove first <= end by {
-    if end < first { prove key_at(@bytes, @widths, end) < base }
-  }
-
   size = end - first
   if size == 0 { return [] }
   widths = Widths { ..@widths, key: key_bits }
-  proof mul_monotonic(size, @size, widths.entry_size())
-  proof mul_monotonic(widths.entry_size(), @widths.entry_size(), @size)
   var bytes = List.filled(size * widths.entry_size() + padding, u8(0))
   for position in 0..size {
-    invariant has_size(bytes, size, widths)
     invariant every done in 0..position {
       key_at(bytes, widths, done) == key_at(@bytes, @widths, first + done) - base
         and value_at(bytes, widths, done) == value_at(@bytes, @widths, first + done)
@@ -227,11 +217,6 @@ pub fn Leaf.part(self, first: Natural, end: Natural, base: Natural, key_bits: Bi
 
     key = @key(first + position) - base
     write_entry(edit bytes, proof_only(size), position, widths, key, @value(first + position))
-  }
-
-  prove is_in_order(bytes, size, widths)
-  prove every at in first..end {
-    key_at(bytes, widths, at - first) == key_at(@bytes, @widths, at) - base
   }
 
   bytes
@@ -257,7 +242,6 @@ fn Leaf.key(self, position: Int) -> Int {
   proved require @is_valid() and 0 <= position < @size
   claim result == key_at(@bytes, @widths, position)
 
-  proof mul_monotonic(position + 1, @size, @widths.entry_size())
   read_number(@bytes, position * @widths.entry_size(), @widths.key)
 }
 
@@ -265,7 +249,6 @@ fn Leaf.value(self, position: Int) -> Int {
   proved require @is_valid() and 0 <= position < @size
   claim result == value_at(@bytes, @widths, position)
 
-  proof mul_monotonic(position + 1, @size, @widths.entry_size())
   read_number(@bytes, position * @widths.entry_size() + byte_count(@widths.key), @widths.value)
 }
 
@@ -277,24 +260,14 @@ fn open_gap(edit bytes: List<u8>, size: ProofOnly<Int>, position: Int, widths: W
   claim every at in position + 1..size + 1 { same_entry(old bytes, at - 1, bytes, at, widths) }
 
   spec before = bytes
-  proof mul_monotonic(position, size, widths.entry_size())
   start = position * widths.entry_size()
   end = max(bytes.size - padding, 0)
   new_size = end + widths.entry_size() + padding
   bytes.reserve_exact(new_size.round_up(leaf_growth) - bytes.size)
   bytes.grow_to(new_size, 0)
   bytes.copy_items(start, start + widths.entry_size(), end - start)
-  prove every at in 0..start { bytes[at] == before[at] }
-  prove every at in start..end { bytes[at + widths.entry_size()] == before[at] }
   prove every at in 0..position { same_entry(before, at, bytes, at, widths) } by {
-    mul_monotonic(at + 1, position, widths.entry_size())
     same_bytes_same_entry(before, at, bytes, at, widths)
-  }
-
-  prove every at in position + 1..size + 1 { same_entry(before, at - 1, bytes, at, widths) } by {
-    mul_monotonic(position, at - 1, widths.entry_size())
-    mul_monotonic(at, size, widths.entry_size())
-    same_bytes_same_entry(before, at - 1, bytes, at, widths)
   }
 }
 
@@ -314,7 +287,6 @@ fn write_entry(
   }
 
   spec before = bytes
-  proof mul_monotonic(position + 1, size, widths.entry_size())
   at = position * widths.entry_size()
   write_number(edit bytes, at, widths.key, key)
   spec with_key = bytes
@@ -323,9 +295,6 @@ fn write_entry(
   prove every other in 0..size {
     other == position or same_entry(before, other, bytes, other, widths)
   } by {
-    if other < position { mul_monotonic(other + 1, position, widths.entry_size()) }
-    if other > position { mul_monotonic(position + 1, other, widths.entry_size()) }
-    mul_monotonic(other + 1, size, widths.entry_size())
     same_bytes_same_entry(before, other, bytes, other, widths)
   }
 }
@@ -344,15 +313,7 @@ fn write_number(edit bytes: [u8], at: Int, bits: Bits, number: Int) {
     at <= other < at + byte_count(bits) or bytes[other] == (old bytes)[other]
   }
 
-  spec before = bytes
-  word = with_low_bits(bytes.load_le64(at), bits, u64(number))
-  bytes.store_le64(at, word)
-  prove bytes.load_le64(at) == word
-  proof loaded_word_has_bytes(before, at)
-  proof loaded_word_has_bytes(bytes, at)
-  prove every other in at + byte_count(bits)..at + 8 { bytes[other] == before[other] } by {
-    prove byte_of(word, other - at) == byte_of(before.load_le64(at), other - at)
-  }
+  bytes.store_le64(at, with_low_bits(bytes.load_le64(at), bits, u64(number)))
 }
 
 inline fn with_low_bits(word: u64, bits: Bits, number: u64) -> u64 {
@@ -389,18 +350,6 @@ proof fn same_bytes_same_number(a: [u8], from: Int, b: [u8], to: Int, bits: Bits
   require 0 <= from <= a.size - 8, 0 <= to <= b.size - 8
   require every at in from..from + byte_count(bits) { a[at] == b[at - from + to] }
   claim number_at(a, from, bits) == number_at(b, to, bits)
-
-  loaded_word_has_bytes(a, from)
-  loaded_word_has_bytes(b, to)
-  same_low_bits(a.load_le64(from), b.load_le64(to), bits)
-}
-
-proof fn same_low_bits(a: u64, b: u64, bits: Bits) {
-  require every k in 0..8 {
-    if 8 * k < bits { byte_of(a, k) == byte_of(b, k) }
-  }
-
-  claim low_bits(a, bits) == low_bits(b, bits) by bits
 }
 
 proof fn keys_are_spread(bytes: [u8], size: Int, widths: Widths) {
@@ -430,11 +379,5 @@ pub proof fn size_counts_keys(bytes: [u8], size: Int, widths: Widths) {
   keys_are_spread(bytes, size, widths)
   if size > 0 {
     prove key_at(bytes, widths, 0) + size - 1 <= key_at(bytes, widths, size - 1)
-  }
-
-  if size == 1 << widths.key {
-    prove every key in 0..size { lookup(bytes, size, widths, key) is not none } by {
-      prove key_at(bytes, widths, key) == key
-    }
   }
 }

@@ -75,21 +75,8 @@ pub inline fn Line.mark(edit self, position: u64) {
     if has_grain(old @marks, grain) { has_grain(@marks, grain) }
   }
 
-  spec before = @marks
   @marks |= pattern(position)
-  prove every grain: Int {
-    if has_grain(before, grain) { has_grain(@marks, grain) }
-  } by {
-    marks_stay(before, pattern(position), grain)
-  }
 }
-
-proof fn marks_stay(marks: u64, added: u64, grain: Int) {
-  require has_grain(marks, grain)
-  claim has_grain(marks | added, grain)
-}
-
-pub proof fn no_marks_have_no_grain(grain: Int) { claim not has_grain(0, grain) }
 
 inline fn pattern(position: u64) -> u64 {
   patterns[Int(position >> (64 - grain_bits)) % pattern_count]

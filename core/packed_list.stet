@@ -49,11 +49,9 @@ pub inline fn PackedList.push(edit self, number: Int) {
   claim @numbers == old @numbers + [number] and @room == old @room and @width == old @width
 
   bit = @size * @width
-  proof mul_monotonic(@size, @room, @width)
   spec before = @bytes
   write_last(edit @bytes, bit, @width, number)
   prove every index, earlier in @numbers { holds(@bytes, index * @width, @width, earlier) } by {
-    mul_monotonic(index + 1, @size, @width)
     earlier_bits_stay(before, @bytes, bit, index * @width, @width, earlier)
   }
 
@@ -66,7 +64,6 @@ pub inline fn PackedList.get(self, index: Size) -> Int {
   claim result == @numbers[index]
 
   bit = index * @width
-  prove holds(@bytes, bit, @width, @numbers[index])
   Int((@bytes.load_le64(bit >> 3) >> (bit & 7)) & u64(@mask))
 }
 
@@ -93,8 +90,6 @@ proof fn earlier_bits_stay(a: [u8], b: [u8], end: Int, bit: Int, width: Width, n
   claim holds(b, bit, width, number)
 
   spec at = bit / 8
-  loaded_word_has_bytes(a, at)
-  loaded_word_has_bytes(b, at)
   same_field(a.load_le64(at), b.load_le64(at), min(end / 8 - at, 8), end % 8, bit % 8, width)
 }
 

@@ -148,19 +148,12 @@ fn Node.put(edit self, widths: Widths, key: Int, value: Int) -> Bool {
   }
 
   @size += Int(is_new)
-  prove @is_valid(widths)
   prove every other: Int {
     @at(widths, other) == if other == key { some(value) } else { before.at(widths, other) }
-  } by {
-    unfold @at(widths, other)
-    unfold before.at(widths, other)
   }
 
   if @size > max_leaf_size and @parts is :entries(bytes) {
-    proof size_counts_keys(self, widths)
-    spec unsplit = self
     self = split(Leaf { bytes, size: @size, widths })
-    prove every other: Int { @at(widths, other) == unsplit.at(widths, other) }
   }
 
   is_new
@@ -214,8 +207,7 @@ fn Node.first_absent(self, widths: Widths, from: Int, step: Step) -> Int {
       narrow = of_child(widths)
       var key = from, digit = from >> narrow.key
       while 0 <= digit < fan_out {
-        invariant key >> narrow.key == digit
-        invariant if step > 0 { from <= key <= 1 << widths.key } else { -1 <= key <= from }
+        // Every key that it has passed is present.
         invariant every present in from..key { @at(widths, present) is not none }
         invariant every present in key + 1..from + 1 { @at(widths, present) is not none }
         decreases if step > 0 { fan_out - digit } else { digit + 1 }
@@ -252,7 +244,6 @@ fn Node.add_keys(self, widths: Widths, base: Natural, edit keys: List<Int>) {
               or (key - base < digit * (1 << narrow.key) and @at(widths, key - base) is not none))
         }
 
-        proof child_has_its_keys(self, widths, digit)
         child.add_keys(narrow, base + (digit << narrow.key), edit keys)
       }
     }
@@ -283,16 +274,7 @@ fn split(leaf: Leaf) -> Node {
     first = end
   }
 
-  spec parts = children
-  node = Node { size: leaf.size, parts: :children(children) }
-  prove every key: Int { node.at(leaf.widths, key) == leaf.get(key) } by {
-    unfold node.at(leaf.widths, key)
-    if 0 <= key < 1 << leaf.widths.key {
-      prove is_part(parts[key >> narrow.key], leaf, key >> narrow.key)
-    }
-  }
-
-  node
+  Node { size: leaf.size, parts: :children(children) }
 }
 
 spec fn is_part(child: Node, leaf: Leaf, digit: Int) -> Bool {
@@ -322,15 +304,6 @@ proof fn child_has_its_keys(node: Node, widths: Widths, digit: Int) {
       node.at(widths, key) == children[digit].at(narrow, key - base)
     }
   }
-
-  if node.parts is :children(children) {
-    prove every key in base..base + (1 << narrow.key) {
-      node.at(widths, key) == children[digit].at(narrow, key - base)
-    } by {
-      prove key >> narrow.key == digit
-      unfold node.at(widths, key)
-    }
-  }
 }
 
 // A node has no more entries than it has keys, and if it has as many then it has them all.
@@ -353,7 +326,6 @@ proof fn size_counts_keys(node: Node, widths: Widths) {
     all_are_full(children, 1 << narrow.key)
     if node.size == 1 << widths.key {
       prove every key in 0..node.size { node.at(widths, key) is not none } by {
-        child_has_its_keys(node, widths, key >> narrow.key)
         size_counts_keys(children[key >> narrow.key], narrow)
       }
     }

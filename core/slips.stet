@@ -85,7 +85,6 @@ fn find_starts(breaks: [Int], shift: Shift, bucket_count: Size) -> PackedList {
 
   var starts = PackedList(bucket_count + 1, breaks.size.bit_width()), start = 0
   for bucket in 0..bucket_count + 1 {
-    invariant starts.room == bucket_count + 1 and breaks.size < 1 << starts.width
     invariant starts.numbers.size == bucket and are_starts(starts.numbers, breaks, shift)
     invariant 0 <= start <= breaks.size and (start == 0 or breaks[start - 1] >> shift < bucket)
 
@@ -95,7 +94,6 @@ fn find_starts(breaks: [Int], shift: Shift, bucket_count: Size) -> PackedList {
       start += 1
     }
 
-    proof slipping.passed_is(breaks, first_block(bucket, shift) - 1, start)
     starts.push(start)
   }
 
@@ -111,11 +109,7 @@ fn find_offsets(breaks: [Int], shift: Shift) -> PackedList {
 
   var offsets = PackedList(breaks.size, shift)
   for done, block in breaks {
-    invariant offsets.room == breaks.size and offsets.width == shift
     invariant offsets.numbers.size == done
-    invariant every at, offset in offsets.numbers {
-      breaks[at] == first_block(breaks[at] >> shift, shift) + offset
-    }
 
     offsets.push(block & ((1 << shift) - 1))
   }
@@ -135,17 +129,10 @@ fn find_first_buckets(starts: PackedList, shift: Shift, bucket_count: Size) -> P
   group_count = bucket_count.ceil_div(buckets_per_group)
   var firsts = PackedList(group_count, bucket_count.bit_width()), bucket = 0
   for group in 0..group_count {
-    invariant firsts.room == group_count and bucket_count < 1 << firsts.width
     invariant firsts.numbers.size == group and 0 <= bucket < bucket_count
-    invariant first_block(bucket, shift) + starts.numbers[bucket]
-      <= first_block(group * buckets_per_group, shift)
-    invariant every done, first in firsts.numbers {
-      has_slot(starts.numbers, shift, first, first_block(done * buckets_per_group, shift))
-    }
 
     slot = (group * buckets_per_group) << shift
     while ((bucket + 1) << shift) + starts.get(bucket + 1) <= slot {
-      invariant 0 <= bucket < bucket_count
       invariant first_block(bucket, shift) + starts.numbers[bucket] <= slot
       decreases bucket_count - bucket
 
@@ -164,9 +151,6 @@ pub fn Slips.unpack(self) -> List<Int> {
   var breaks = List<Int>()
   breaks.reserve_exact(@count)
   for bucket in 0..@bucket_count {
-    invariant breaks == @breaks[..@starts.numbers[bucket]]
-
-    proof bucket_has_its_breaks(self, bucket)
     for at in @starts.get(bucket)..@starts.get(bucket + 1) {
       invariant breaks == @breaks[..at]
 
@@ -204,12 +188,8 @@ pub fn Slips.block_in(self, slot: Size) -> Int? {
 
   // A slipped slot is moved along from its break by the ones before it.
   count = size.partition_point(earlier => @offsets.get(start + earlier) + earlier <= offset)
-  if count > 0 and @offsets.get(start + count - 1) + count - 1 == offset {
-    prove @breaks[start + count - 1] + (start + count - 1) == slot
-    return none
-  }
+  if count > 0 and @offsets.get(start + count - 1) + count - 1 == offset { return none }
 
-  proof slipping.passed_is(@breaks, slot - start - count, start + count)
   slot - start - count
 }
 

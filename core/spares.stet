@@ -66,16 +66,7 @@ pub fn Spares.taken_count(self) -> Size {
   claim result <= @count
   claim (result == @count) == every spare in 0..@count { @use_of(spare) != :free_spare }
 
-  proof count_is_full(@taken, @count)
   @taken.size()
-}
-
-proof fn count_is_full(taken: PackedMap, count: Size) {
-  claim 0 <= count_taken(taken, count) <= count
-  claim (count_taken(taken, count) == count)
-    == every spare in 0..count { taken.at(spare) is not none }
-
-  if count > 0 { count_is_full(taken, count - 1) }
 }
 
 pub fn Spares.contents(self, spare: Size) -> Contents {
@@ -193,17 +184,7 @@ fn Spares.last_free_outside(self, layout: Layout, cylinder: Size) -> Size? {
     }
   }
 
-  found = @taken.absent_below(layout.spares_outside(cylinder))
-  prove every other: Location {
-    if @is_free_at(layout, other) and other.cylinder < cylinder {
-      layout.spare_at(other) is some(earlier) and found is some(number) and earlier <= number
-    }
-  } by {
-    laying.places_are_on_disk(layout, other)
-  }
-
-  location = layout.locate_spare(try found)
-  prove @is_free_at(layout, location)
+  location = layout.locate_spare(try @taken.absent_below(layout.spares_outside(cylinder)))
   prove every other: Location {
     if @is_free_at(layout, other) and other.cylinder < cylinder {
       other.cylinder <= location.cylinder

@@ -96,7 +96,4 @@ proof fn ticks_are_in_order(sector: Int, end_tick: Int, track_size: Int, turn_ns
   require 0 <= sector < track_size, sector <= end_tick, turn_ns > 0
   claim 0 <= sector * turn_ns / track_size < turn_ns
   claim sector * turn_ns / track_size <= end_tick * turn_ns / track_size
-
-  mul_monotonic(sector, end_tick, turn_ns)
-  mul_monotonic(sector + 1, track_size, turn_ns)
 }

@@ -34,11 +34,6 @@ proof fn block_is_where_tables_say(disk: Disk, block: Int, location: Location) {
     == disk.lies_at(block, location)
 
   unfold disk.use_of(location)
-  laying.places_are_on_disk(disk.layout, location)
-  slipping.home_is_a_slot(disk.blocks.breaks(), disk.layout.slot_count, block)
-  if disk.layout.slot_at(location) is some(slot) {
-    slipping.slipping_is_reversible(disk.blocks.breaks(), block, slot)
-  }
 }
 
 proof fn blocks_are_on_disk(disk: Disk, block: Int) {
@@ -46,16 +41,12 @@ proof fn blocks_are_on_disk(disk: Disk, block: Int) {
     if disk.use_of(location) is some(:block(held)) and held == block {
       0 <= block < disk.block_count
     }
-  } by {
-    block_is_where_tables_say(disk, block, location)
   }
 }
 
 proof fn block_has_one_sector(disk: Disk, block: Size, location: Location) {
   require disk.lies_at(block, location)
-  claim disk.use_of(location) == :block(block) by {
-    block_is_where_tables_say(disk, block, location)
-  }
+  claim disk.use_of(location) == :block(block)
 
   claim every other: Location { other == location or disk.use_of(other) != :block(block) } by {
     block_is_where_tables_say(disk, block, other)
@@ -74,7 +65,6 @@ proof fn free_spares_are_sectors(disk: Disk) {
       })
   } by {
     laying.places_are_on_disk(disk.layout, location)
-    unfold disk.use_of(location)
   }
 
   prove every spare in 0..disk.layout.spare_count {
@@ -114,7 +104,4 @@ proof fn new_disk_has_its_defects(disk: Disk, slipped: [Int], location: Location
 
   unfold disk.use_of(location)
   laying.places_are_on_disk(disk.layout, location)
-  if disk.layout.slot_at(location) is some(slot) {
-    slipping.slipping_is_reversible(disk.blocks.breaks(), 0, slot)
-  }
 }
