@@ -1,5 +1,7 @@
 // The package's promises that take several calls to state. Callers don't need to import this.
 
+must not panic
+
 import ./platter { Disk, Geometry, GeometryError, Location, NotOnDisk }
 
 // After any defects, a block has a sector that was never accepted as failed, that no other block

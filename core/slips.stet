@@ -166,11 +166,16 @@ pub fn Slips.slot_of(self, block: Size) -> Int {
   claim result == home(@breaks, block)
 
   bucket = block >> @shift
+
+  // These steps save a long search.
+  proof block_is_in_bucket(block, @slot_count, @shift)
   proof bucket_has_its_breaks(self, bucket)
   start = @starts.get(bucket)
   size = @starts.get(bucket + 1) - start
   offset = block - (bucket << @shift)
   count = start + size.partition_point(earlier => @offsets.get(start + earlier) <= offset)
+  prove count == start or @breaks[count - 1] <= block
+  prove count == start + size or block < @breaks[count]
   proof slipping.passed_is(@breaks, block, count)
   block + count
 }
@@ -188,8 +193,12 @@ pub fn Slips.block_in(self, slot: Size) -> Int? {
 
   // A slipped slot is moved along from its break by the ones before it.
   count = size.partition_point(earlier => @offsets.get(start + earlier) + earlier <= offset)
-  if count > 0 and @offsets.get(start + count - 1) + count - 1 == offset { return none }
 
+  // These steps save a long search.
+  prove count == 0 or @breaks[start + count - 1] + (start + count - 1) <= slot
+  prove count == size or slot < @breaks[start + count] + (start + count)
+  if count > 0 and @offsets.get(start + count - 1) + count - 1 == offset { return none }
+  proof slipping.passed_is(@breaks, slot - start - count, start + count)
   slot - start - count
 }
 
@@ -215,6 +224,7 @@ fn Slips.bucket_with_slot(self, slot: Size) -> Int {
   proved require slot < @slot_count
   claim has_slot(@starts.numbers, @shift, result, slot)
 
+  proof block_is_in_bucket(slot, @slot_count, @shift)
   group = (slot >> @shift) / buckets_per_group
   first = @first_buckets.get(group)
   prove has_slot(@starts.numbers, @shift, first, first_block(group * buckets_per_group, @shift))
@@ -224,6 +234,9 @@ fn Slips.bucket_with_slot(self, slot: Size) -> Int {
     first_block(first + 1, @shift) - 1,
     first_block(first + later + 1, @shift) - 1,
   )
+
+  // The next group starts after the slot, and so does any bucket that's a group past `first`.
+  prove slot < first_block(group * buckets_per_group + buckets_per_group, @shift)
   prove slot < first_block(first + later + 1, @shift) + @starts.numbers[first + later + 1]
   first + later.partition_point(step => @first_slot(first + step + 1) <= slot)
 }
@@ -234,6 +247,14 @@ fn Slips.first_slot(self, bucket: Size) -> Int {
 
   proof bucket_has_its_breaks(self, bucket)
   (bucket << @shift) + @starts.get(bucket)
+}
+
+proof fn block_is_in_bucket(block: Size, largest: Size, shift: Shift) {
+  require block <= largest
+
+  spec bucket = block >> shift
+  claim 0 <= bucket <= largest >> shift and bucket << shift == first_block(bucket, shift)
+  claim first_block(bucket, shift) <= block < first_block(bucket + 1, shift)
 }
 
 proof fn bucket_has_its_breaks(slips: Slips, bucket: Int) {
