@@ -36,6 +36,9 @@ pub type Slips {
     has_slot(@starts.numbers, @shift, bucket, first_block(group * buckets_per_group, @shift))
   }
 
+// A bucket's first block, and the `size` breaks from `start` on that it has.
+type Bucket { first: Size, start: Size, size: Size } where start + size <= 1 << 48
+
 spec fn first_block(bucket: Int, shift: Shift) -> Int { bucket * (1 << shift) }
 
 spec fn are_starts(starts: [Int], breaks: [Int], shift: Shift) -> Bool {
@@ -165,19 +168,11 @@ pub fn Slips.slot_of(self, block: Size) -> Int {
   proved require block <= @slot_count
   claim result == home(@breaks, block)
 
-  bucket = block >> @shift
-
-  // These steps save a long search.
-  proof block_is_in_bucket(block, @slot_count, @shift)
-  proof bucket_has_its_breaks(self, bucket)
-  start = @starts.get(bucket)
-  size = @starts.get(bucket + 1) - start
-  offset = block - (bucket << @shift)
-  count = start + size.partition_point(earlier => @offsets.get(start + earlier) <= offset)
-  prove count == start or @breaks[count - 1] <= block
-  prove count == start + size or block < @breaks[count]
-  proof slipping.passed_is(@breaks, block, count)
-  block + count
+  bucket = @bucket(block >> @shift)
+  offset = block - bucket.first
+  count = bucket.size.partition_point(earlier => @offset(bucket, earlier) <= offset)
+  proof slipping.passed_is(@breaks, block, bucket.start + count)
+  block + bucket.start + count
 }
 
 // Returns none if the slot is slipped.
@@ -185,21 +180,14 @@ pub fn Slips.block_in(self, slot: Size) -> Int? {
   proved require slot < @slot_count
   claim if result is some(block) { home(@breaks, block) == slot } else { is_slipped(@breaks, slot) }
 
-  bucket = @bucket_with_slot(slot)
-  proof bucket_has_its_breaks(self, bucket)
-  start = @starts.get(bucket)
-  size = @starts.get(bucket + 1) - start
-  offset = slot - @first_slot(bucket)
+  bucket = @bucket(@bucket_with_slot(slot))
+  offset = slot - bucket.first - bucket.start
 
   // A slipped slot is moved along from its break by the ones before it.
-  count = size.partition_point(earlier => @offsets.get(start + earlier) + earlier <= offset)
-
-  // These steps save a long search.
-  prove count == 0 or @breaks[start + count - 1] + (start + count - 1) <= slot
-  prove count == size or slot < @breaks[start + count] + (start + count)
-  if count > 0 and @offsets.get(start + count - 1) + count - 1 == offset { return none }
-  proof slipping.passed_is(@breaks, slot - start - count, start + count)
-  slot - start - count
+  count = bucket.size.partition_point(earlier => @offset(bucket, earlier) + earlier <= offset)
+  if count > 0 and @offset(bucket, count - 1) + count - 1 == offset { return none }
+  proof slipping.passed_is(@breaks, slot - bucket.start - count, bucket.start + count)
+  slot - bucket.start - count
 }
 
 // The first block after this one that has a slipped slot just before it, or else `end_block` if
@@ -220,11 +208,10 @@ pub fn Slips.next_break(self, block: Size, count: Size, end_block: Size) -> Int 
   end_block
 }
 
-fn Slips.bucket_with_slot(self, slot: Size) -> Int {
+fn Slips.bucket_with_slot(self, slot: Size) -> Size {
   proved require slot < @slot_count
   claim has_slot(@starts.numbers, @shift, result, slot)
 
-  proof block_is_in_bucket(slot, @slot_count, @shift)
   group = (slot >> @shift) / buckets_per_group
   first = @first_buckets.get(group)
   prove has_slot(@starts.numbers, @shift, first, first_block(group * buckets_per_group, @shift))
@@ -234,11 +221,35 @@ fn Slips.bucket_with_slot(self, slot: Size) -> Int {
     first_block(first + 1, @shift) - 1,
     first_block(first + later + 1, @shift) - 1,
   )
-
-  // The next group starts after the slot, and so does any bucket that's a group past `first`.
-  prove slot < first_block(group * buckets_per_group + buckets_per_group, @shift)
   prove slot < first_block(first + later + 1, @shift) + @starts.numbers[first + later + 1]
   first + later.partition_point(step => @first_slot(first + step + 1) <= slot)
+}
+
+fn Slips.bucket(self, number: Size) -> Bucket {
+  proved require number < @bucket_count
+  claim result.first == first_block(number, @shift) and result.start == @starts.numbers[number]
+  claim result.start + result.size == @starts.numbers[number + 1] and @has_offsets(result)
+  claim result.start == 0 or @breaks[result.start - 1] < result.first
+  claim result.start + result.size == @count
+    or first_block(number + 1, @shift) <= @breaks[result.start + result.size]
+
+  proof bucket_has_its_breaks(self, number)
+  start = @starts.get(number)
+  Bucket { first: number << @shift, start, size: @starts.get(number + 1) - start }
+}
+
+spec fn Slips.has_offsets(self, bucket: Bucket) -> Bool {
+  bucket.start + bucket.size <= @count and every at in bucket.start..bucket.start + bucket.size {
+    0 <= @offsets.numbers[at] and @breaks[at] == bucket.first + @offsets.numbers[at]
+  }
+}
+
+// How far into a bucket one of its breaks is.
+fn Slips.offset(self, bucket: Bucket, index: Size) -> Size {
+  proved require @has_offsets(bucket) and index < bucket.size
+  claim bucket.first + result == @breaks[bucket.start + index]
+
+  @offsets.get(bucket.start + index)
 }
 
 fn Slips.first_slot(self, bucket: Size) -> Int {
@@ -247,14 +258,6 @@ fn Slips.first_slot(self, bucket: Size) -> Int {
 
   proof bucket_has_its_breaks(self, bucket)
   (bucket << @shift) + @starts.get(bucket)
-}
-
-proof fn block_is_in_bucket(block: Size, largest: Size, shift: Shift) {
-  require block <= largest
-
-  spec bucket = block >> shift
-  claim 0 <= bucket <= largest >> shift and bucket << shift == first_block(bucket, shift)
-  claim first_block(bucket, shift) <= block < first_block(bucket + 1, shift)
 }
 
 proof fn bucket_has_its_breaks(slips: Slips, bucket: Int) {
