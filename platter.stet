@@ -4,7 +4,7 @@ pub module
 
 part proofs/platter
 
-// These cover core/ too.
+// These cover core/ too. Its modules repeat the first, or `stet add` reports some of their guards.
 must not panic
 must terminate
 

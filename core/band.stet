@@ -1,5 +1,7 @@
 // A zone, with all that's needed to find a sector in it (see layout.stet).
 
+must not panic
+
 import ./divisor { Divisor, Natural }
 import ./geometry { Location, Zone }
 import ./motion { Motion }

@@ -2,6 +2,8 @@
 //
 // `slips` and `moved` have the whole truth, and are only asked what `index` can't tell.
 
+must not panic
+
 import ./breaks as slipping { home, is_slipped, passed }
 import ./index { Index }
 import ./layout { Place }

@@ -4,6 +4,8 @@
 // the slot at its number plus the count of breaks up to it. Slips and Index both claim to give the
 // answers that are defined here.
 
+must not panic
+
 import sorted/numbers
 
 // The slots can be in any order, and repeats count once.

@@ -1,6 +1,8 @@
 // Division by a number that's known ahead of time, done as a multiplication. Finding a block takes
 // three divisions in a row, and each of the processor's own takes several times as long.
 
+must not panic
+
 pub type Natural = Int where it >= 0
 
 pub data Division { quotient: Natural, remainder: Size }

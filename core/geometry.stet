@@ -1,5 +1,7 @@
 // A caller's description of a disk, and the checks that it has to pass.
 
+must not panic
+
 // Zones are listed from the outer edge inward, and cylinder 0 is the outermost.
 pub data Geometry { heads: Int, zones: List<Zone>, mechanics: Mechanics }
 

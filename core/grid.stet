@@ -3,6 +3,8 @@
 // `block * scale` is a fixed-point number. Its high 64 bits are the block's bucket, and its low
 // ones are its *position*, or how far it is through that bucket.
 
+must not panic
+
 import ./breaks as slipping
 
 pub const row_size = 24

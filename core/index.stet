@@ -11,6 +11,8 @@
 // A bucket is also cut into 4,096 *grains*. A block that moves sets its grain's pattern of bits in
 // its line's `marks`, which is a Bloom filter.
 
+must not panic
+
 import ./breaks as slipping { are_breaks, home, passed }
 import ./divisor { Natural }
 import ./grid as cutting { Grid, cell_bits, cells_per_line, position_of, row_size }

@@ -7,6 +7,8 @@
 // Each track is staggered, so that its first sector comes around just after the head arrives from
 // the slot before. The arm doesn't wait for a cylinder's spares to pass before it moves on.
 
+must not panic
+
 import ./band { Band, Counts, Extent }
 import ./divisor { Natural }
 import ./geometry as shape { Geometry, Location, Zone }

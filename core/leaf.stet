@@ -1,5 +1,7 @@
 // A leaf of a PackedMap, which is a list of entries in the order of their keys.
 
+must not panic
+
 import ./divisor { Natural }
 
 // A leaf ends with these bytes, so that any number in it can be read as a whole word.

@@ -1,5 +1,7 @@
 // One cache line of the index (see index.stet).
 
+must not panic
+
 import masks
 import ./grid { cells_per_line, row_size }
 

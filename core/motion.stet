@@ -4,6 +4,8 @@
 // counts the sectors that have passed since then, so tick t is the start of sector t % n. Times are
 // worked out from ticks and then rounded down, so rounding errors never add up.
 
+must not panic
+
 import ./divisor { Divisor, Natural }
 import ./geometry as shape { Geometry, revolution_ns }
 

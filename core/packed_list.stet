@@ -1,5 +1,7 @@
 // A list of numbers that all have the same number of bits, with no space between them.
 
+must not panic
+
 // Any number of this many bits lies within 8 bytes, wherever it starts.
 pub type Width = Int where 0 <= it <= 57
 

@@ -4,6 +4,8 @@
 // a leaf only stores the bits that its path doesn't give. Each node knows its size, and so a search
 // for an absent key can pass over any that's full.
 
+must not panic
+
 import ./divisor { Natural }
 import ./leaf as leaves { Entry, Leaf, Step, Widths }
 

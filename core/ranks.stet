@@ -4,6 +4,8 @@
 // spread out then no bucket has two of them, and that takes one comparison. If they're bunched
 // together, it's a binary search.
 
+must not panic
+
 const max_buckets_per_value = 2
 
 // A number's bucket is `number >> shift`.

@@ -3,6 +3,8 @@
 // To save memory, the blocks are cut into equal buckets, and a break is stored as its offset in its
 // bucket.
 
+must not panic
+
 import ./breaks as slipping { are_breaks, home, is_slipped, passed }
 import ./packed_list { PackedList }
 

@@ -1,5 +1,7 @@
 // Keeps track of the spares that aren't free, and chooses among those that are.
 
+must not panic
+
 import ./geometry { Location }
 import ./layout as laying { Layout }
 import ./packed_map { PackedMap }

@@ -1,5 +1,7 @@
 // Follows the arm through a transfer, one extent at a time.
 
+must not panic
+
 import ./divisor { Divisor }
 import ./band { Extent }
 import ./motion { Motion }
