@@ -13,6 +13,7 @@
 5. Reading straight through a flawless disk never loses a turn of the platter to a head switch or a seek.
 6. A transfer takes as long as reading its blocks one by one, from where they really are.
 7. Memory grows with the zones and defects, and never with the number of blocks or cylinders.
+8. No call on a disk panics or runs forever, whatever its arguments are.
 
 ## Other rules
 - One turn of the platter takes 60 / rpm seconds, rounded down to a nanosecond. A sector's start is rounded down too, without the errors adding up.

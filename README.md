@@ -2,7 +2,7 @@
 
 Translates block numbers to cylinders, heads and sectors on an invented zoned disk, and back. It slides the numbering past factory defects, staggers tracks to allow for head movement, moves blocks to spares when their sectors fail, and estimates transfer times. It's a Stet package for authors of storage simulators.
 
-Add it to a project with `stet add PATH/TO/THIS/FOLDER disks/platter`.
+Add it to a project with `stet add PATH/TO/THIS/FOLDER disks/platter`. That takes a minute or two, since it checks the proof that the package never panics. Your first build and your first `stet prove` each repeat some of that, in about half a minute.
 
 ```stet
 import disks/platter { Arm, Disk, Geometry, Location, Mechanics, Zone }
@@ -72,17 +72,32 @@ bench/main.stet times each call on one such disk, at random places:
 It peaks at about 70 MB, including its own inputs.
 
 ## What's proved
-These hold for every call that returns.
-- A defect that's refused changes nothing, and no defect changes the capacity. If a defect is accepted where `block_at` finds a block, that's the block that is reported as moved.
-- `locate` has an answer for exactly the blocks from 0 to `block_count - 1`.
-- The fast division, and the fast search of a sorted list that finds a zone, give the plain answers.
+These hold for the calls that you make, with their shortcuts, on every disk and after any defects. The claims are in platter.stet, and those that span several calls in proved.stet.
+- **Every block has a healthy sector of its own.** `locate` has an answer for exactly the blocks from 0 to `block_count - 1`. That sector was never given as a factory defect or accepted as a later one, no other block has it, and `block_at` gives the block back. Whatever block `block_at` finds in a sector, `locate` finds it there.
+- **Slipping.** A new disk has exactly its geometry's sectors, and only the given ones are defects. Every other sector is a free spare or holds a block, so the numbering has no gaps. The blocks lie in the order of their numbers, and those that haven't moved always do.
+- **A new defect moves no other block,** and never changes the capacity. The failed sector is recorded, and stays a defect for good. No other sector's use changes, except that of the spare that gets the block. The answer says truly whether the sector held a block, was a free spare or was a defect already.
+- **A moved block is at the place that's reported.** That was a free spare, and no other was on a cylinder nearer the block's original one. The outer cylinder wins a tie, and within a cylinder the first spare does.
+- **Refusals.** A geometry is accepted just if it's valid and its defects are on it. A later defect is refused only if it's off the disk, or if its sector holds a block and no spare is free, and then nothing changes.
+- **`free_spare_count`** is 0 just if no spare is free, and each new defect takes 1 from it.
+- **A transfer** is refused for its blocks or its arm just if they're off the disk. Its three parts aren't negative and add up to the time that passes, and it leaves the arm on the disk.
+- **No call panics or runs forever,** unless memory or the stack runs out. The exception is `total_ns` on a `Transfer` that you made up, which requires that the sum fits in an Int.
+
+Those rest on proofs that the index is never wrong (core/index.stet), and that the packed tables give back what was put in them (core/packed_list.stet, core/slips.stet and core/packed_map.stet).
+
+The proofs stop short of these:
+- "Order" and "first" go around each track from where that track starts. They don't say that it starts in the right place, which is the stagger.
+- They don't say that a transfer's time is the right one, or that it fails with `:time_out_of_range` only when it should.
+- The claim on what's a valid geometry shares its limits' constants with the code.
+- They say nothing of speed or memory. An index that always answered "can't tell" would pass.
 
 ## What's only tested
-- The whole round trip from a block to its own healthy sector and back, the slipping, the stagger, the choice of spare, and transfer times. They're compared exactly with a plain disk that lists every sector (plain.tests), and for disks of up to 2^56 sectors with one that lists only its defects (sparse.tests), on generated geometries and defects.
-- That a new defect moves no other block, and that no block is lost or shared as every sector fails in turn.
-- That the index is never wrong, and that the packed tables behind it agree with plain lists and maps.
-- That reading straight through a flawless disk never waits longer than a sector after a move.
+- The stagger, and transfer times. They're compared exactly with a plain disk that lists every sector (plain.tests), and for disks of up to 2^56 sectors with one that lists only its defects (sparse.tests), on generated geometries and defects. So is each of the answers above.
+- That a transfer of any length takes as long as its two parts do.
+- That reading straight through a flawless disk, of any size, never waits longer than a sector after a move.
+- The limits on a geometry, and which error each bad one gets.
+- That the index answers nearly every question by itself.
 - That memory doesn't grow with a disk's size, by using disks of 2^56 sectors.
 - That the answers to bench/replay.stet's whole trace have the checksum that they had before the package was tuned (test/replay.sh).
+- That `stet add` reports no unproved guard, loop or panic, and that the example above prints what it says (slow/add.sh, which isn't part of the gate).
 
-Indexes and arithmetic that aren't proved safe are checked at run time.
+Some indexes and sums are still checked at run time, although those checks are proved never to fail.
