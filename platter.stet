@@ -357,12 +357,8 @@ pub fn Disk.add_defect(edit self, location: Location) -> Repair fails NotOnDisk 
     }
   }
 
-  prove every block in 0..@block_count { @home(block) == before.home(block) }
-
   prove every block: Int {
     @locate(block) == before.locate(block) or before.use_of(location) == :block(block)
-  } by {
-    if before.locate(block) is some(was) { prove before.use_of(was) == :block(block) }
   }
 
   repair
@@ -426,7 +422,6 @@ fn Disk.move_to_spare(edit self, block: Size, from: Place, to: Spare, failed: Pr
   prove every other: Location {
     @is_use_after_move(before, other, block, failed, to.location)
   } by {
-    laying.places_are_on_disk(@layout, other)
     laying.places_are_in_order(@layout, other, failed)
     laying.places_are_in_order(@layout, other, to.location)
     if @layout.slot_at(other) is some(slot) {

@@ -122,11 +122,7 @@ fn larger_index(slips: Slips, slot_count: Size, moved: PackedMap) -> Index {
   claim every block: Int { moved.at(block) is none or result.marked.has(block) }
 
   var index = Index(slips.unpack(), slot_count, mark_room: 2 * moved.size())
-  for block in moved.keys() {
-    invariant index.breaks == slips.breaks and index.largest() == slot_count
-
-    index.mark_moved(block)
-  }
+  for block in moved.keys() { index.mark_moved(block) }
 
   index
 }

@@ -256,10 +256,4 @@ proof fn cell_grows_by_reach(position: Int, span: Int, scale: u64, line_count: I
   require position >= 0, span >= 0, line_count >= 0
   claim cell_at(position + span * scale, line_count)
     <= cell_at(position, line_count) + reach_of(span, scale, line_count)
-
-  mul_monotonic(
-    (position + span * scale) / (1 << 32),
-    position / (1 << 32) + stride(span, scale),
-    line_count,
-  )
 }

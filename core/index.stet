@@ -336,7 +336,6 @@ proof fn gap_has_no_breaks(index: Index, first: Int, last: Int, count: Int, reac
   spec all = addresses(grid, index.breaks)
   cutting.addresses_are_in_order(grid, first, last)
   prove lists(line.breaks_before, line.cells, number, all)
-  unfold lists(line.breaks_before, line.cells, number, all)
   if count > 0 {
     if first <= index.breaks[count - 1] {
       cutting.addresses_are_in_order(grid, first, index.breaks[count - 1])

@@ -182,11 +182,6 @@ pub fn Layout.new(geometry: Geometry, motion: Motion) -> Layout {
     end = next
   }
 
-  prove every number in 0..bands.size {
-    is_no_later(bands[number].start(), end)
-      and is_no_later(bands[number].start(), start_of(bands, number + 1, end))
-  }
-
   Layout {
     heads: geometry.heads,
     first_cylinders: Ranks(bands.map(band => band.first_cylinder), end.cylinders),
@@ -267,7 +262,6 @@ pub fn Layout.locate_spare(self, spare: Size) -> Location {
   prove @start(number).spares <= spare < @start(number + 1).spares
   band = @bands[number]
   spares_in = spare - band.first_spare
-  proof row_is_inside(spares_in, band.spares_per_cylinder, @zones[number].cylinders)
   cylinders_in = spares_in / band.spares_per_cylinder
   position = band.slots_per_cylinder + spares_in % band.spares_per_cylinder
   proof position_is_in_band(band, @zones[number], @heads, cylinders_in, position)
@@ -352,8 +346,6 @@ pub proof fn sectors_are_the_geometrys(layout: Layout, location: Location) {
 
   prove every number, band in layout.bands {
     band.first_cylinder == shape.first_cylinder(layout.zones, number)
-  } by {
-    band_starts_after_zones(layout, number)
   }
 
   prove every number, zone in layout.zones {
@@ -363,14 +355,6 @@ pub proof fn sectors_are_the_geometrys(layout: Layout, location: Location) {
   } by {
     cylinder_is_in_zone(layout, number, location.cylinder)
   }
-}
-
-proof fn band_starts_after_zones(layout: Layout, number: Int) {
-  require 0 <= number < layout.bands.size
-  claim layout.bands[number].first_cylinder == shape.first_cylinder(layout.zones, number)
-
-  band_is_for_zone(layout, max(number - 1, 0))
-  if number > 0 { band_starts_after_zones(layout, number - 1) }
 }
 
 // Each sector is a slot or a spare, and its number is less than their count.
@@ -448,7 +432,6 @@ proof fn counts_grow(layout: Layout, cylinder: Int, later: Int) {
   zone_has_cylinder(layout, cylinder)
   band_is_for_zone(layout, number)
   spec cylinders_in = cylinder - band.first_cylinder
-  mul_nonnegative(cylinders_in, band.slots_per_cylinder)
   mul_monotonic(cylinders_in + 1, layout.zones[number].cylinders, band.slots_per_cylinder)
   mul_monotonic(cylinders_in + 1, layout.zones[number].cylinders, band.spares_per_cylinder)
   if not (cylinder < later < layout.cylinder_count) { return }
@@ -529,11 +512,6 @@ proof fn position_is_in_band(band: Band, zone: Zone, heads: Int, cylinders_in: I
   require 0 <= cylinders_in < zone.cylinders, 0 <= position < band.cylinder_size()
   claim band.is_within_limit(cylinders_in) and band.cylinder_size() <= 1 << 56
   claim 0 <= position / band.track_size.value < heads
-}
-
-proof fn row_is_inside(index: Int, width: Int, rows: Int) {
-  require 0 <= index < rows * width, width >= 0
-  claim width > 0 and 0 <= index / width < rows
 }
 
 proof fn one_more_band(bands: [Band], zones: [Zone], heads: Int, band: Band, end: Counts) {

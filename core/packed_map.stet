@@ -209,8 +209,10 @@ fn Node.first_absent(self, widths: Widths, from: Int, step: Step) -> Int {
       narrow = of_child(widths)
       var key = from, digit = from >> narrow.key
       while 0 <= digit < fan_out {
-        // Every key that it has passed is present.
+        // Every key that it has passed is present, going up,
         invariant every present in from..key { @at(widths, present) is not none }
+
+        // or going down.
         invariant every present in key + 1..from + 1 { @at(widths, present) is not none }
         decreases if step > 0 { fan_out - digit } else { digit + 1 }
 

@@ -173,7 +173,6 @@ pub fn Slips.slot_of(self, block: Size) -> Int {
   bucket = @bucket(block >> @shift)
   offset = block - bucket.first
   count = bucket.size.partition_point(earlier => @offset(bucket, earlier) <= offset)
-  proof slipping.passed_is(@breaks, block, bucket.start + count)
   block + bucket.start + count
 }
 
@@ -188,7 +187,6 @@ pub fn Slips.block_in(self, slot: Size) -> Int? {
   // A slipped slot is moved along from its break by the ones before it.
   count = bucket.size.partition_point(earlier => @offset(bucket, earlier) + earlier <= offset)
   if count > 0 and @offset(bucket, count - 1) + count - 1 == offset { return none }
-  proof slipping.passed_is(@breaks, slot - bucket.start - count, bucket.start + count)
   slot - bucket.start - count
 }
 
