@@ -1,11 +1,13 @@
 // Holds each call to the work that README.md allows it. A test measures CPU time by counting steps,
 // so these limits don't depend on the machine.
 
+import random { Rng }
 import tasks
 import ./platter { Arm, Disk, Geometry, Location, Mechanics, Zone }
 
 const heads = 18
-const cylinders = 1 << 19
+const cylinder_bits = 19
+const cylinders = 1 << cylinder_bits
 const track_size = 600
 
 // For a call, and for each zone or defect that it deals with. Most take about 1 µs.
@@ -43,4 +45,56 @@ test "a patch of factory defects doesn't slow a transfer that never crosses it" 
   }
 
   expect with_time_for(1000, () => disk.transfer(Arm {}, first, disk.block_count - first)) succeeds
+}
+
+// They lie in a few patches, each anywhere from one cylinder to the whole disk wide.
+fn any_defects(edit rng: Rng, count: Size) -> List<Location> {
+  patches = List.filled_by(rng.between(1, 3), _ => {
+    width = 1 << rng.between(0, cylinder_bits)
+    (rng.between(0, cylinders - width), width)
+  })
+
+  List.filled_by(count, at => {
+    (first, width) = patches[at % patches.size]
+    cylinder = first + rng.below(width)
+    Location { cylinder, head: rng.below(heads), sector: rng.below(track_size) }
+  })
+}
+
+fn with_defects(geometry: Geometry, factory: [Location], later: [Location]) -> Disk {
+  var disk = Disk(geometry, factory)
+  for location in later { _ = disk.add_defect(location) }
+  disk
+}
+
+fn cylinder_of(disk: Disk, block: Int) -> Int {
+  disk.locate(block)?.cylinder else panic("no block")
+}
+
+test "no call does more work than it may, however the defects are bunched" (seed: u64) {
+  var rng = random.new(seed)
+  zone_count = 1 << rng.between(0, 10)
+  factory = any_defects(edit rng, 1 << rng.between(12, 16))
+  later = any_defects(edit rng, 1 << rng.between(0, 11))
+  defects = factory + later
+  disk = with_time_for(zone_count + defects.size, () => {
+    with_defects(geometry(zone_count), factory, later)
+  })
+
+  for _ in 0..20 {
+    sector = Location { ..defects[rng.below(defects.size)], head: rng.below(heads) }
+    block = with_time_for(0, () => disk.block_at(sector)) else continue
+    expect with_time_for(0, () => disk.locate(block)) == sector
+  }
+
+  // A transfer crosses what's between its ends' homes, which is where a new disk has those blocks.
+  new_disk = Disk(geometry(zone_count), factory)
+  for _ in 0..5 {
+    first = rng.below(disk.block_count)
+    count = rng.between(1, disk.block_count - first)
+    (from, to) = (cylinder_of(new_disk, first), cylinder_of(new_disk, first + count - 1))
+    zones_crossed = to * zone_count / cylinders - from * zone_count / cylinders
+    crossed = zones_crossed + defects.count(defect => from <= defect.cylinder <= to)
+    expect with_time_for(crossed, () => disk.transfer(Arm {}, first, count)) succeeds
+  }
 }
