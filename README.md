@@ -55,7 +55,7 @@ demo/main.stet draws a tiny disk before and after two failures. Build it with `s
 - **Limits.** A disk can have 2^56 sectors, and each has to take at least 1 ns to pass. A move can take 2^56 ns, and the clock runs to 2^63 - 1 ns.
 
 ## Speed and memory
-Memory grows only with the zones and defects. A translation takes constant time if those are spread out, and logarithmic time if they're bunched. A transfer's work grows with the zones and defects that it crosses. Now and then `add_defect` rebuilds an index at a larger size, and that call's work grows with the disk's defects.
+Memory grows only with the zones and defects. A translation takes constant time if those are spread out, and logarithmic time if they're bunched. A transfer's work is about that of a translation for each zone and defect that it crosses. Now and then `add_defect` rebuilds an index at a larger size, and that call's work grows with the disk's defects.
 
 Nearly every call reads just one cache line about the defects (core/index.stet), so on many disks at once its time is mostly one wait for memory. These are rough times on a shared Xeon, where that wait is about 150 ns.
 
@@ -96,6 +96,7 @@ The proofs stop short of these:
 - That reading straight through a flawless disk, of any size, never waits longer than a sector after a move.
 - The limits on a geometry, and which error each bad one gets.
 - That the index answers nearly every question by itself.
+- That no call does more work than is said above, however the defects are bunched (work.tests).
 - That memory doesn't grow with a disk's size, by using disks of 2^56 sectors.
 - That the answers to bench/replay.stet's whole trace have the checksum that they had before the package was tuned (test/replay.sh).
 - That `stet add` reports no unproved guard, loop or panic, and that the example above prints what it says (slow/add.sh, which isn't part of the gate).

@@ -196,16 +196,13 @@ pub fn Slips.next_break(self, block: Size, count: Size, end_block: Size) -> Int 
   proved require block < end_block <= @slot_count and count == passed(@breaks, block)
   claim result == min(@breaks.get(count) else end_block, end_block)
 
-  for bucket in block >> @shift..((end_block - 1) >> @shift) + 1 {
-    invariant count == @count or first_block(bucket, @shift) <= @breaks[count]
-
-    proof bucket_has_its_breaks(self, bucket)
-    if @starts.get(bucket + 1) > count {
-      return min((bucket << @shift) + @offsets.get(count), end_block)
-    }
-  }
-
-  end_block
+  // It's usually in the block's own bucket, but if the breaks are bunched it can be very far off.
+  first = block >> @shift
+  later = if @starts.get(first + 1) > count { 0 } else { ((end_block - 1) >> @shift) - first }
+  bucket = first + later.partition_point(step => @starts.get(first + step + 1) <= count)
+  proof bucket_has_its_breaks(self, bucket)
+  if @starts.get(bucket + 1) <= count { return end_block }
+  min((bucket << @shift) + @offsets.get(count), end_block)
 }
 
 fn Slips.bucket_with_slot(self, slot: Size) -> Size {
