@@ -1,5 +1,5 @@
 import ./plain { PlainDisk }
-import ./platter { Arm, Disk, Location, Transfer }
+import ./platter { Arm, Disk, Geometry, Location, Mechanics, Transfer, Zone }
 import ./samples { Recipe, small }
 
 const ms = 1_000_000
@@ -49,6 +49,17 @@ test "a transfer has to be on the disk, and on the clock" {
   for time_ns in [-1, most - 50 * ms, most - 1, most] {
     expect disk.transfer(Arm { time_ns }, 18, 45) fails :time_out_of_range
   }
+}
+
+test "a transfer can end at the clock's last nanosecond, and no later" {
+  // Each block takes 1 ns, and the third is in another zone.
+  zone = Zone { cylinders: 2, sectors_per_track: 1 }
+  mechanics = Mechanics { rpm: 60_000_000_000, head_switch: 0s, adjacent_seek: 0s, full_seek: 0s }
+  disk = Disk(Geometry { heads: 1, zones: [zone, zone], mechanics })
+  count = each(1..5)
+  time_ns = Int.max_value() - count
+  expect disk.transfer(Arm { time_ns }, 0, count).end.time_ns == Int.max_value()
+  expect disk.transfer(Arm { time_ns: time_ns + 1 }, 0, count) fails :time_out_of_range
 }
 
 data Request { first: u8, count: u8, idle_ns: u32 }

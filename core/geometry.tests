@@ -55,3 +55,11 @@ test "times have to make sense" {
   expect validate_moving(Mechanics { ..mechanics, full_seek: 30_000h }) fails :bad_move_time
   expect validate_moving(Mechanics { ..mechanics, full_seek: 999us }) fails :full_seek_too_short
 }
+
+test "a move takes at most 2^56 ns" {
+  longest = 72_057_594_037_927us
+  slowest = Mechanics { rpm: 1, head_switch: longest, adjacent_seek: longest, full_seek: longest }
+  expect validate_moving(slowest) succeeds
+  expect validate_moving(Mechanics { ..slowest, head_switch: longest + 1us }) fails :bad_move_time
+  expect validate_moving(Mechanics { ..slowest, full_seek: longest + 1us }) fails :bad_move_time
+}
