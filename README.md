@@ -77,7 +77,7 @@ These hold for the calls that you make, with their shortcuts, on every disk and 
 - **Slipping.** A new disk has exactly its geometry's sectors, and only the given ones are defects. Every other sector is a free spare or holds a block, so the numbering has no gaps. The blocks lie in the order of their numbers, and those that haven't moved always do.
 - **A new defect moves no other block,** and never changes the capacity. The failed sector is recorded, and stays a defect for good. No other sector's use changes, except that of the spare that gets the block. The answer says truly whether the sector held a block, was a free spare or was a defect already.
 - **A moved block is at the place that's reported.** That was a free spare, and no other was on a cylinder nearer the block's original one. The outer cylinder wins a tie, and within a cylinder the first spare does.
-- **Refusals.** A geometry is accepted just if it's valid and its defects are on it. A later defect is refused only if it's off the disk, or if its sector holds a block and no spare is free, and then nothing changes.
+- **Refusals.** A geometry is accepted just if it's valid and its defects are on it. A later defect is refused only if it's off the disk, or if its sector holds a block and no spare is free. Then nothing changes, and the error names that sector or block.
 - **`free_spare_count`** is 0 just if no spare is free, and each new defect takes 1 from it.
 - **A transfer** is refused for its blocks or its arm just if they're off the disk. Its three parts aren't negative and add up to the time that passes, and it leaves the arm on the disk.
 - **No call panics or runs forever,** unless memory or the stack runs out. The exception is `total_ns` on a `Transfer` that you made up, which requires that the sum fits in an Int.

@@ -287,8 +287,9 @@ pub fn Disk.add_defect(edit self, location: Location) -> Repair fails NotOnDisk 
 
   // It's refused just if it's off the disk, or if its block has nowhere to go.
   claim (fails NotOnDisk) == (before.contents(location) is none)
-  claim if fails NoFreeSpare(_) {
-    before.block_at(location) is not none
+  claim if fails NotOnDisk(error) { error.location == location }
+  claim if fails NoFreeSpare(error) {
+    before.block_at(location) == error.block
       and every other: Location { before.contents(other) != :free_spare }
   }
 
