@@ -97,7 +97,7 @@ The proofs stop short of these:
 - The limits on a geometry, and which error each bad one gets.
 - That the index answers nearly every question by itself.
 - That no call does more work than is said above, however the defects are bunched (work.tests).
-- That memory doesn't grow with a disk's size, by using disks of 2^56 sectors.
+- That memory is in proportion to the zones and defects (work.tests), and doesn't grow with a disk's size, by using disks of 2^56 sectors.
 - That the answers to bench/replay.stet's whole trace have the checksum that they had before the package was tuned (test/replay.sh).
 - That `stet add` reports no unproved guard, loop or panic, and that the example above prints what it says (slow/add.sh, which isn't part of the gate).
 

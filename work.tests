@@ -1,5 +1,5 @@
-// Holds each call to the work that README.md allows it. A test measures CPU time by counting steps,
-// so these limits don't depend on the machine.
+// Holds each call to the work and memory that README.md allows it. A test measures CPU time by
+// counting steps, so these limits don't depend on the machine.
 
 import random { Rng }
 import tasks
@@ -97,4 +97,15 @@ test "no call does more work than it may, however the defects are bunched" (seed
     crossed = zones_crossed + defects.count(defect => from <= defect.cylinder <= to)
     expect with_time_for(crossed, () => disk.transfer(Arm {}, first, count)) succeeds
   }
+}
+
+test "a disk's memory is in proportion to its zones and defects" (seed: u64) {
+  var rng = random.new(seed)
+  zone_count = 1 << rng.between(0, 10)
+  factory = any_defects(edit rng, 1 << rng.between(0, 14))
+  later = any_defects(edit rng, 1 << rng.between(0, 14))
+
+  // These are about twice what building one needs at its peak.
+  limits = tasks.Limits { memory: 4096 + 512 * zone_count + 64 * (factory.size + later.size) }
+  expect tasks.isolated(limits, () => with_defects(geometry(zone_count), factory, later)) succeeds
 }
