@@ -86,12 +86,12 @@ Those rest on proofs that the index is never wrong (core/index.stet), and that t
 
 The proofs stop short of these:
 - "Order" and "first" go around each track from where that track starts. They don't say that it starts in the right place, which is the stagger.
-- They don't say that a transfer's time is the right one, or that it fails with `:time_out_of_range` only when it should.
+- They don't say that a transfer takes the right time, that it leaves the arm on the right track, or that it fails with `:time_out_of_range` only when it should.
 - The claim on what's a valid geometry shares its limits' constants with the code.
 - They say nothing of speed or memory. An index that always answered "can't tell" would pass.
 
 ## What's only tested
-- The stagger, and transfer times. They're compared exactly with a plain disk that lists every sector (plain.tests), and for disks of up to 2^56 sectors with one that lists only its defects (sparse.tests), on generated geometries and defects. So is each of the answers above.
+- The stagger, and a transfer's times and the track where it ends. They're compared exactly with a plain disk that lists every sector (plain.tests), and for disks of up to 2^56 sectors with one that lists only its defects (sparse.tests), on generated geometries and defects. So is each of the answers above.
 - That a transfer of any length takes as long as its two parts do.
 - That reading straight through a flawless disk, of any size, never waits longer than a sector after a move.
 - The limits on a geometry, and which error each bad one gets.
