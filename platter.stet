@@ -341,7 +341,6 @@ pub fn Disk.add_defect(edit self, location: Location) -> Repair fails NotOnDisk 
   }
 
   proof laying.places_are_on_disk(@layout, location)
-  proof unfold @use_of(location)
   place = @layout.place_at(location) else fail NotOnDisk { location }
   repair: Repair = match @contents_of(place) {
     :factory_defect | :grown_defect => return :already_defective
