@@ -48,10 +48,10 @@ demo/main.stet draws a tiny disk before and after two failures. Build it with `s
 ## The disk
 - **Order.** Blocks go once around a track, then to the next head, and then to the next cylinder inward. Cylinder 0 is the outermost, and no zone has longer tracks than the one outside it. Sectors are physical, so sector 0 is at the same angle on every track.
 - **Spares** are the last sectors of each cylinder, in that order. A zone may have none, or nothing else.
-- **Stagger** comes from the mechanics. Each track starts late by the time of a head switch or a seek, rounded up to whole sectors.
+- **Stagger** comes from the mechanics. Each track starts late by the time of the move to it, rounded up to whole sectors. For a cylinder's first track, that's the move from the last sector before it that isn't a spare, so it's the seek alone if that sector is on head 0. Defects have no effect on the stagger.
 - **A factory defect** pushes all the later blocks along by one sector, and costs a block of capacity. On a spare, it just costs the spare.
 - **A later defect** sends its block to a free spare on the cylinder nearest the block's original one. The outer cylinder wins a tie, and within a cylinder the first spare does.
-- **Time** is in nanoseconds, from a moment when sector 0 began to pass. A seek takes from `adjacent_seek` to `full_seek`, by the square root of its distance, and includes any head switch. A moved block costs a detour to its spare and back. There's no cache, bus or reordering, and writes take as long as reads.
+- **Time** is in nanoseconds, from a moment when sector 0 began to pass. A seek takes from `adjacent_seek` to `full_seek`, by the square root of its distance. A move to another head takes `head_switch`, and one that changes both cylinder and head takes the longer of the two times. A moved block costs a detour to its spare and back. There's no cache, bus or reordering, and writes take as long as reads.
 - **Limits.** A disk can have 2^56 sectors, and each has to take at least 1 ns to pass. A move can take 2^56 ns, and the clock runs to 2^63 - 1 ns.
 
 ## Speed and memory

@@ -1,7 +1,99 @@
 // Moves that change the cylinder, the head or both, whichever of their times is longer.
 
 import random { Rng }
-import ./platter { Arm, Disk, Geometry, Location, Mechanics, NoFreeSpare, Zone }
+import ./platter { Arm, Disk, Geometry, Location, Mechanics, Move, NoFreeSpare, Transfer, Zone }
+
+const ms = 1_000_000
+
+// A sector of this zone takes 1 ms.
+const zone = Zone { cylinders: 6, sectors_per_track: 10 }
+const slow_switch = Mechanics { rpm: 6000, head_switch: 3ms, adjacent_seek: 1ms, full_seek: 9ms }
+
+fn disk_with(zones: [Zone], heads: Int = 2) -> Disk {
+  Disk(Geometry { heads, zones: copy zones, mechanics: slow_switch })
+}
+
+fn place(cylinder: Int, head: Int, sector: Int) -> Location { Location { cylinder, head, sector } }
+
+fn times(transfer: Transfer) -> (Int, Int, Int) {
+  (transfer.seek_ns, transfer.latency_ns, transfer.media_ns)
+}
+
+test "a move to another cylinder and head takes the longer of the seek and the switch" {
+  disk = disk_with([zone])
+  expect times(disk.transfer(Arm { cylinder: 1, head: 1 }, 2, 1)) == (3 * ms, 9 * ms, 1 * ms)
+  expect times(disk.transfer(Arm { cylinder: 0, head: 1 }, 2, 1)) == (3 * ms, 9 * ms, 1 * ms)
+  expect times(disk.transfer(Arm { cylinder: 1, head: 0 }, 2, 1)) == (1 * ms, 1 * ms, 1 * ms)
+  expect times(disk.transfer(Arm { cylinder: 2, head: 1 }, 2, 1)) == (5 * ms, 7 * ms, 1 * ms)
+}
+
+test "on two cylinders, the only seek is an adjacent one" {
+  disk = disk_with([Zone { ..zone, cylinders: 2 }])
+  expect times(disk.transfer(Arm { cylinder: 1, head: 0 }, 2, 1)) == (1 * ms, 1 * ms, 1 * ms)
+  expect times(disk.transfer(Arm { cylinder: 1, head: 1 }, 2, 1)) == (3 * ms, 9 * ms, 1 * ms)
+}
+
+test "a cylinder is staggered for the switch back to head 0" {
+  disk = disk_with([zone])
+  expect disk.locate(19) == place(0, 1, 2) and disk.locate(20) == place(1, 0, 6)
+  expect disk.locate(40) == place(2, 0, 2)
+
+  whole = disk.transfer(Arm {}, 0, 120)
+  expect times(whole) == (0, 0, 153 * ms) and (whole.end.cylinder, whole.end.head) == (5, 1)
+}
+
+test "if only head 0 has blocks, a cylinder is staggered for the seek alone" {
+  for disk in [disk_with([Zone { ..zone, spares_per_cylinder: 10 }]), disk_with([zone], heads: 1)] {
+    expect disk.locate(10) == place(1, 0, 1)
+    expect times(disk.transfer(Arm {}, 0, 60)) == (0, 0, 65 * ms)
+  }
+}
+
+test "one block on another head is enough to need the switch" {
+  disk = disk_with([Zone { ..zone, spares_per_cylinder: 9 }])
+  expect disk.locate(10) == place(0, 1, 3) and disk.locate(11) == place(1, 0, 7)
+  expect times(disk.transfer(Arm {}, 0, 66)) == (0, 0, 99 * ms)
+}
+
+test "the stagger allows for a switch even if a factory defect saves it" {
+  zones: List<Zone> = [Zone { ..zone, spares_per_cylinder: 9 }]
+  disk = Disk(Geometry { heads: 2, zones, mechanics: slow_switch }, [place(0, 1, 3)])
+  expect disk.locate(9) == place(0, 0, 9) and disk.locate(10) == place(1, 0, 7)
+}
+
+test "a zone is staggered for the switch back to head 0" {
+  disk = disk_with([Zone { ..zone, cylinders: 1 }, Zone { cylinders: 5, sectors_per_track: 5 }])
+  expect disk.locate(20) == place(1, 0, 3)
+  expect times(disk.transfer(Arm {}, 0, 21)) == (0, 0, 28 * ms)
+}
+
+test "a zone is staggered for the move across one that's all spares" {
+  // The seek across takes 5 ms. The last block ends 8 ms into a turn on head 1, or at 0 on head 0.
+  mechanics = Mechanics { ..slow_switch, head_switch: 8ms }
+  for (spares, sector, total_ms) in [(0, 6, 37), (10, 5, 16)] {
+    zones: List<Zone> = [
+      Zone { ..zone, cylinders: 1, spares_per_cylinder: spares },
+      Zone { ..zone, cylinders: 1, spares_per_cylinder: 20 },
+      Zone { ..zone, cylinders: 4 },
+    ]
+
+    disk = Disk(Geometry { heads: 2, zones, mechanics })
+    block = 20 - spares
+    expect disk.locate(block) == place(2, 0, sector)
+    expect times(disk.transfer(Arm {}, 0, block + 1)) == (0, 0, total_ms * ms)
+  }
+}
+
+test "a detour to a spare on another cylinder and head waits for the switch" {
+  var disk = disk_with([
+    Zone { ..zone, cylinders: 1, spares_per_cylinder: 1 },
+    Zone { ..zone, cylinders: 5 },
+  ])
+
+  expect disk.add_defect(place(1, 0, 0)) == :moved(Move { block: 24, to: place(0, 1, 2) })
+  detour = disk.transfer(Arm { cylinder: 1 }, 23, 3)
+  expect times(detour) == (0, 9 * ms, 23 * ms) and (detour.end.cylinder, detour.end.head) == (1, 0)
+}
 
 // It has one head, or else a head switch that's no slower than its adjacent seek.
 fn any_geometry_with_no_slow_switch(edit rng: Rng) -> Geometry {

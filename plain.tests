@@ -49,11 +49,7 @@ pub fn PlainDisk.add_defect(edit self, location: Location) -> Repair? {
 pub fn PlainDisk.transfer(self, start: Arm, first_block: Int, count: Int) -> Transfer {
   var arm = start, seek_ns = 0, latency_ns = 0
   for index, to in @blocks[first_block..first_block + count] {
-    var move_ns = @seek_ns((to.cylinder - arm.cylinder).abs())
-    if to.cylinder == arm.cylinder and to.head != arm.head {
-      move_ns = @geometry.mechanics.head_switch.micros() * 1000
-    }
-
+    move_ns = @move_ns((to.cylinder - arm.cylinder).abs(), arm.head, to.head)
     arrival_ns = arm.time_ns + move_ns
     sector_start_ns = to.sector * @turn_ns() / @track_sizes[to.cylinder]
     sector_end_ns = (to.sector + 1) * @turn_ns() / @track_sizes[to.cylinder]
@@ -110,9 +106,9 @@ fn flawless(geometry: Geometry) -> PlainDisk {
 
 fn PlainDisk.first_sector_after(self, last: Location, cylinder: Int, is_same_zone: Bool) -> Int {
   size = @track_sizes[cylinder]
-  seek_ns = @seek_ns(cylinder - last.cylinder)
-  if is_same_zone { return last.sector + 1 + @sectors_passing(size, seek_ns) }
-  @sectors_passing(size, (last.sector + 1) * @turn_ns() / @track_sizes[last.cylinder] + seek_ns)
+  move_ns = @move_ns(cylinder - last.cylinder, last.head, 0)
+  if is_same_zone { return last.sector + 1 + @sectors_passing(size, move_ns) }
+  @sectors_passing(size, (last.sector + 1) * @turn_ns() / @track_sizes[last.cylinder] + move_ns)
 }
 
 fn PlainDisk.sectors_passing(self, track_size: Int, time_ns: Int) -> Int {
@@ -122,6 +118,12 @@ fn PlainDisk.sectors_passing(self, track_size: Int, time_ns: Int) -> Int {
 }
 
 pub fn PlainDisk.turn_ns(self) -> Int { 60_000_000_000 / @geometry.mechanics.rpm }
+
+fn PlainDisk.move_ns(self, distance: Int, from_head: Int, to_head: Int) -> Int {
+  switch_ns = @geometry.mechanics.head_switch.micros() * 1000
+  if from_head == to_head { return @seek_ns(distance) }
+  if distance == 0 { switch_ns } else { max(@seek_ns(distance), switch_ns) }
+}
 
 fn PlainDisk.seek_ns(self, distance: Int) -> Int {
   shortest = @geometry.mechanics.adjacent_seek.micros() * 1000

@@ -32,7 +32,7 @@ pub fn SparseDisk.new(geometry: Geometry, factory_defects: [Location] = []) -> S
     if room > 0 and disk.block_count > 0 {
       last = disk.locate_slot(disk.block_count - 1)
       leaving_ns = i128(last.sector + 1) * disk.turn_ns() / disk.track_size(last.cylinder)
-      arrival_ns = leaving_ns + disk.seek_ns(first_cylinder - last.cylinder)
+      arrival_ns = leaving_ns + disk.move_ns(first_cylinder - last.cylinder, last.head, 0)
       first_sector = disk.sector_after(zone.sectors_per_track, arrival_ns)
     }
 
@@ -130,9 +130,7 @@ pub fn SparseDisk.transfer(self, start: Arm, first_block: Int, count: Int) -> Tr
   var arm = start, seek_ns = 0, latency_ns = 0
   for block in first_block..first_block + count {
     to = @locate(block)
-    var move_ns = @seek_ns((to.cylinder - arm.cylinder).abs())
-    if to.cylinder == arm.cylinder and to.head != arm.head { move_ns = @head_switch_ns() }
-
+    move_ns = @move_ns((to.cylinder - arm.cylinder).abs(), arm.head, to.head)
     arrival_ns = i128(arm.time_ns) + move_ns
     size = @track_size(to.cylinder)
     sector_start_ns = i128(to.sector) * @turn_ns() / size
@@ -184,8 +182,8 @@ fn SparseDisk.sector_in(self, placed: PlacedZone, cylinder: Int, position: Int) 
   head = position / size
   if placed.room == 0 { return Location { cylinder, head, sector: position % size } }
   per_head = i128(@sector_after(size, @head_switch_ns()))
-  per_cylinder =
-    placed.room + (placed.room - 1) / size * per_head + @sector_after(size, @seek_ns(1))
+  last_head = (placed.room - 1) / size
+  per_cylinder = placed.room + last_head * per_head + @sector_after(size, @move_ns(1, last_head, 0))
   start = placed.first_sector + (cylinder - placed.first_cylinder) * per_cylinder + head * per_head
   Location { cylinder, head, sector: Int((start + position) % size) }
 }
@@ -198,6 +196,11 @@ fn SparseDisk.sector_after(self, track_size: Int, time_ns: i128) -> Int {
 fn SparseDisk.turn_ns(self) -> Int { 60_000_000_000 / @geometry.mechanics.rpm }
 
 fn SparseDisk.head_switch_ns(self) -> Int { @geometry.mechanics.head_switch.micros() * 1000 }
+
+fn SparseDisk.move_ns(self, distance: Int, from_head: Int, to_head: Int) -> Int {
+  if from_head == to_head { return @seek_ns(distance) }
+  if distance == 0 { @head_switch_ns() } else { max(@seek_ns(distance), @head_switch_ns()) }
+}
 
 fn SparseDisk.seek_ns(self, distance: Int) -> Int {
   shortest = @geometry.mechanics.adjacent_seek.micros() * 1000

@@ -28,7 +28,7 @@ type Stagger {
   per_head: Size = 0,
   per_cylinder: Size = 0,
 
-  // How many sectors pass during a head switch, and during a seek to the next cylinder.
+  // How many sectors pass during a head switch, and during the move to the next cylinder.
   switch_ticks: Size = 0,
   seek_ticks: Size = 0,
   switches_per_cylinder: Size = 0,
@@ -152,9 +152,11 @@ fn plan_stagger(
 
   if slots_per_cylinder == 0 { return Stagger {} }  // Nothing reads straight through spares.
   switch_ticks = motion.next_tick(size, motion.head_switch_ns)
-  seek_ticks = motion.next_tick(size, motion.seek_ns(1))
   per_head = switch_ticks % size
   head_switches = (slots_per_cylinder - 1) / size
+
+  // The next cylinder starts on head 0, so the move there switches back if the slots have left it.
+  seek_ticks = motion.next_tick(size, motion.move_ns(1, switches_head: head_switches > 0))
   Stagger {
     first_sector: motion.next_tick(size, arrival_ns) % size,
     per_head,

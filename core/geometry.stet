@@ -10,7 +10,7 @@ pub data Geometry { heads: Int, zones: List<Zone>, mechanics: Mechanics }
 pub data Zone { cylinders: Int, sectors_per_track: Int, spares_per_cylinder: Int = 0 }
 
 // `adjacent_seek` is a seek to the next cylinder, and `full_seek` is one across the whole disk. A
-// seek's time includes switching heads.
+// move to another cylinder and another head takes the longer of its seek and `head_switch`.
 pub data Mechanics { rpm: Int, head_switch: Duration, adjacent_seek: Duration, full_seek: Duration }
 
 // A physical sector. All three count from 0, and sector 0 begins at the same angle on every track.

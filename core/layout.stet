@@ -143,8 +143,8 @@ pub spec fn Layout.has_extent(self, extent: Extent) -> Bool {
     and @has_track(extent.last_cylinder, extent.last_head)
 }
 
-// A cylinder, and how long after sector 0 its last slot ends.
-type Departure { cylinder: Size, time_ns: Size }
+// The track of a band's last slot, and how long after sector 0 that slot ends.
+type Departure { cylinder: Size, head: Int, time_ns: Size }
 
 pub fn Layout.new(geometry: Geometry, motion: Motion) -> Layout {
   proved require shape.is_valid(geometry)
@@ -161,7 +161,9 @@ pub fn Layout.new(geometry: Geometry, motion: Motion) -> Layout {
 
     proof shape.zone_fits(geometry.zones, geometry.heads, number)
     arrival_ns = match departure {
-      some(from) => from.time_ns + motion.seek_ns(end.cylinders - from.cylinder)
+      some(from) => {
+        from.time_ns + motion.move_ns(end.cylinders - from.cylinder, switches_head: from.head != 0)
+      }
       none => 0
     }
 
@@ -203,7 +205,7 @@ fn departure_from(band: Band, motion: Motion) -> Departure {
 
   last = band.locate_slot(band.end_slot - 1)
   time_ns = motion.tick_ns(band.track_size, last.sector + 1) else never
-  Departure { cylinder: last.cylinder, time_ns }
+  Departure { cylinder: last.cylinder, head: last.head, time_ns }
 }
 
 // It's `ahead` slots after `from`, which may be known sooner (see `band_with`).

@@ -34,9 +34,17 @@ pub fn Motion.new(geometry: Geometry) -> Motion {
   }
 }
 
+// How long it takes to reach a track that's `distance` cylinders away. The heads switch while the
+// arm seeks, and the move ends when both are done.
+pub inline fn Motion.move_ns(self, distance: Natural, switches_head: Bool) -> Natural {
+  claim result <= 1 << 56
+
+  max(@seek_ns(distance), @head_switch_ns * Int(switches_head))
+}
+
 // An arm speeds up for half of its way and brakes for the rest, so the time grows with the square
 // root of the distance.
-pub inline fn Motion.seek_ns(self, distance: Natural) -> Natural {
+inline fn Motion.seek_ns(self, distance: Natural) -> Natural {
   claim result <= 1 << 56
 
   // This has no branch, since a trace mixes seeks with requests that need none.

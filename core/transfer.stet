@@ -57,8 +57,7 @@ pub inline fn pass_over(extent: Extent, arm: Arm, motion: Motion) -> Transfer fa
   }
 
   distance = (extent.first.cylinder - arm.cylinder).abs()
-  is_head_switch = (distance == 0) & (extent.first.head != arm.head)
-  seek_ns = motion.seek_ns(distance) + motion.head_switch_ns * Int(is_head_switch)
+  seek_ns = motion.move_ns(distance, switches_head: extent.first.head != arm.head)
   arrival_ns = later(arm.time_ns, seek_ns)
 
   // These are measured from the start of the turn in which the first sector passes.
