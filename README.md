@@ -93,7 +93,9 @@ The proofs stop short of these:
 ## What's only tested
 - The stagger, and a transfer's times and the track where it ends. They're compared exactly with a plain disk that lists every sector (plain.tests), and for disks of up to 2^56 sectors with one that lists only its defects (sparse.tests), on generated geometries and defects. So is each of the answers above.
 - That a transfer of any length takes as long as its two parts do.
-- That reading straight through a flawless disk, of any size, never waits longer than a sector after a move.
+- That reading straight through a flawless disk, of any size, never waits longer than a sector after a move, whether a seek or a head switch is the slower.
+- That no move to another head is quicker than a head switch, and no move to another cylinder is quicker than that seek (moves.tests).
+- That a disk with one head, or with a head switch no slower than its adjacent seek, has the answers that it had when every seek included its head switch. That's a checksum over 500 small disks (moves.tests).
 - The limits on a geometry, and which error each bad one gets.
 - That the index answers nearly every question by itself.
 - That no call does more work than is said above, however the defects are bunched (work.tests).

@@ -2,6 +2,7 @@
 
 import random { Rng }
 import ./platter { Arm, Disk, Geometry, Location, Mechanics, Move, NoFreeSpare, Transfer, Zone }
+import ./samples { Recipe }
 
 const ms = 1_000_000
 
@@ -93,6 +94,47 @@ test "a detour to a spare on another cylinder and head waits for the switch" {
   expect disk.add_defect(place(1, 0, 0)) == :moved(Move { block: 24, to: place(0, 1, 2) })
   detour = disk.transfer(Arm { cylinder: 1 }, 23, 3)
   expect times(detour) == (0, 9 * ms, 23 * ms) and (detour.end.cylinder, detour.end.head) == (1, 0)
+}
+
+// This uses no model. A seek's time is what the disk charges an arm that has the right head.
+test "no move is quicker than its head switch or its seek" (recipe: Recipe, failures: List<u8>) {
+  geometry = recipe.geometry()
+  var disk = Disk(geometry)
+  for block in failures {
+    failing = disk.locate(block) else continue
+    _ = disk.add_defect(failing) catch NoFreeSpare(_) { break }
+  }
+
+  for block in 0..disk.block_count {
+    to = disk.locate(block) else panic("no block")
+    for cylinder in 0..geometry.zones.sum(each_zone => each_zone.cylinders) {
+      seek_ns = disk.transfer(Arm { cylinder, head: to.head }, block, 1).seek_ns
+      expect cylinder == to.cylinder or seek_ns >= geometry.mechanics.adjacent_seek.micros() * 1000
+      for head in 0..geometry.heads {
+        if head == to.head { continue }
+        move_ns = disk.transfer(Arm { cylinder, head }, block, 1).seek_ns
+        expect move_ns >= geometry.mechanics.head_switch.micros() * 1000 and move_ns >= seek_ns
+      }
+    }
+  }
+}
+
+// An adjacent seek takes 1 ms, one across the middle zone nearly 7 ms, and a turn 10 ms.
+test "reading straight through loses no turn, whichever head each zone ends on" {
+  mechanics = Mechanics { ..slow_switch, head_switch: each(999us, 1ms, 1001us, 8ms, 25ms) }
+  zones = List.filled_by(3, _ => {
+    Zone { ..zone, cylinders: 2, spares_per_cylinder: each(0, 9, 10, 20) }
+  })
+
+  disk = Disk(Geometry { heads: 2, zones, mechanics })
+  var arm = Arm {}
+  for block in 0..disk.block_count {
+    transfer = disk.transfer(arm, block, 1)
+    if block > 0 { expect transfer.latency_ns < 1 * ms }
+    arm = transfer.end
+  }
+
+  expect disk.transfer(Arm {}, 0, disk.block_count).end == arm
 }
 
 // It has one head, or else a head switch that's no slower than its adjacent seek.
