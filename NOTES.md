@@ -1,7 +1,7 @@
 # Notes
 
 ## Open questions
-None.
+- Does a moved block count as a defect that a track's map crosses, even if the sector that failed is on another track? It's taken to, as it does for a transfer, so a run or a stretch of moved blocks costs a lookup for each. Finding its end at once would need another table in every disk, and a disk's memory has to stay as small.
 
 ## Rules that must always hold
 1. Every block has a healthy sector of its own, and translating that sector back gives the block's number.
@@ -15,6 +15,10 @@ None.
 9. A transfer's work grows with the zones and defects that it crosses. The others add no more than a binary search to each of those, however they're bunched.
 10. No move to another head is quicker than a head switch, and no move to another cylinder is quicker than that seek.
 11. On a disk that has one head, or whose head switch is no slower than its adjacent seek, a move to another cylinder takes just its seek.
+12. A range's runs cover its blocks once each, in order, as far as the limit allows, where they really lie. The limit never shortens a run.
+13. A track's map covers each of its sectors once, with its real use.
+14. A timeline agrees with the transfer of its blocks to the nanosecond, and is refused just when that is, unless its whole range is bad.
+15. A query's work grows with the runs or stretches that it lists, and the zones and defects that those cross. It never grows with their sectors, or with what's beyond the limit.
 
 ## Other rules
 - One turn of the platter takes 60 / rpm seconds, rounded down to a nanosecond. A sector's start is rounded down too, without the errors adding up.
@@ -28,3 +32,5 @@ None.
 - A cylinder's first track is staggered for the move from the last sector before it that isn't a spare. If that's on head 0, the move is the seek alone. Defects have no effect on the stagger.
 - A zone that's all spares isn't staggered, and the next zone's stagger allows for the move across it.
 - A transfer of no blocks takes no time, and doesn't move the arm.
+- A run of moved blocks can pass the sector where the stagger starts its track, if the track is all spares. The track's map shows that run as two stretches, its last and its first.
+- A timeline from an arm whose time is negative is refused even if it would list no runs, as a transfer of no blocks is.
