@@ -1,6 +1,6 @@
 // A slow and obvious disk, which lists every sector. It calls none of the package's code.
 
-import ./platter { Arm, Contents, Geometry, Location, Move, Repair, Transfer }
+import ./platter { Arm, Contents, Geometry, Location, Move, Repair, Run, Transfer }
 
 // `sectors` has all of them, `blocks` has each block's, and `spares` has those that are free.
 pub data PlainDisk {
@@ -64,6 +64,30 @@ pub fn PlainDisk.transfer(self, start: Arm, first_block: Int, count: Int) -> Tra
 
   media_ns = arm.time_ns - start.time_ns - seek_ns - latency_ns
   Transfer { seek_ns, latency_ns, media_ns, end: arm }
+}
+
+// Each block joins the run before it if it can, and otherwise starts one.
+pub fn PlainDisk.runs(self, first_block: Int, count: Int, limit: Int) -> List<Run> {
+  var runs = List<Run>()
+  for block in first_block..first_block + count {
+    location = @blocks[block]
+    has_moved = @has_moved(block)
+    if block > first_block
+        and has_moved == @has_moved(block - 1)
+        and location == @next_sector(@blocks[block - 1]) {
+      runs[runs.size - 1].count += 1
+    } else {
+      runs.push(Run { first_block: block, count: 1, location, has_moved })
+    }
+  }
+
+  runs.first_items(max(limit, 0))
+}
+
+fn PlainDisk.has_moved(self, block: Int) -> Bool { @blocks[block] != @homes[block] }
+
+fn PlainDisk.next_sector(self, location: Location) -> Location {
+  Location { ..location, sector: (location.sector + 1) % @track_sizes[location.cylinder] }
 }
 
 // Turns any number into one of the disk's sectors.

@@ -2,7 +2,7 @@
 
 pub module
 
-part proofs/platter
+part queries, proofs/platter
 
 // These cover core/ too. Its modules repeat the first, or `stet add` reports some of their guards.
 must not panic
@@ -443,7 +443,7 @@ pub simd fn Disk.transfer(self, arm: Arm, first_block: Int, count: Int) -> Trans
     result.starts_from(arm) and @layout.has_track(result.end.cylinder, result.end.head)
   }
 
-  if first_block < 0 or count < 0 or count > @block_count - first_block { fail :blocks_not_on_disk }
+  if not @has_blocks(first_block, count) { fail :blocks_not_on_disk }
   if not @layout.has_track(arm.cylinder, arm.head) { fail :arm_not_on_disk }
   if arm.time_ns < 0 { fail :time_out_of_range }
 
@@ -454,6 +454,10 @@ pub simd fn Disk.transfer(self, arm: Arm, first_block: Int, count: Int) -> Trans
   }
 
   @transfer_by_extents(arm, first_block, first_block + count)
+}
+
+inline fn Disk.has_blocks(self, first_block: Int, count: Int) -> Bool {
+  first_block >= 0 and count >= 0 and count <= @block_count - first_block
 }
 
 fn Disk.transfer_by_extents(self, arm: Arm, first_block: Size, end_block: Size) -> Transfer

@@ -253,6 +253,28 @@ pub fn Layout.has_track(self, cylinder: Int, head: Int) -> Bool {
   0 <= cylinder < @cylinder_count and 0 <= head < @heads
 }
 
+pub fn Layout.track_size(self, cylinder: Size) -> Size {
+  proved require cylinder < @cylinder_count
+
+  @bands[@band_at(cylinder)].track_size.value
+}
+
+// The sector that passes the head `steps` after this one.
+pub fn Layout.sector_after(self, location: Location, steps: Size) -> Location {
+  proved require @has(location)
+
+  Location { ..location, sector: (location.sector + steps) % @track_size(location.cylinder) }
+}
+
+// How many slots there are from this one on, until its track ends or the spares begin.
+pub fn Layout.slots_left_on_track(self, location: Location) -> Size {
+  proved require @slot_at(location) is not none
+
+  band = @bands[@band_at(location.cylinder)]
+  track_end = (location.head + 1) * band.track_size.value
+  min(track_end, band.slots_per_cylinder) - band.position_of(location)
+}
+
 pub fn Layout.locate_spare(self, spare: Size) -> Location {
   proved require spare < @spare_count
   claim never panics

@@ -1,0 +1,121 @@
+// The queries that answer with a list. scales.tests tries them on larger disks, and work.tests
+// limits their work.
+
+import random { Rng }
+import ./plain { PlainDisk }
+import ./platter { Arm, Disk, Geometry, Location, Mechanics, Run, Zone }
+import ./samples { Recipe }
+
+const no_limit = 1 << 62
+
+// It has 51 blocks, and a sector takes 1 ms.
+const geometry = Geometry {
+  heads: 2,
+  zones: [Zone { cylinders: 3, sectors_per_track: 10, spares_per_cylinder: 3 }],
+  mechanics: Mechanics { rpm: 6000, head_switch: 2ms, adjacent_seek: 3ms, full_seek: 9ms },
+}
+
+fn at(cylinder: Int, head: Int, sector: Int) -> Location { Location { cylinder, head, sector } }
+
+fn after_defects(later: [Location]) -> Disk {
+  var disk = Disk(geometry)
+  for location in later { _ = disk.add_defect(location) }
+  disk
+}
+
+fn unmoved(first_block: Int, last_block: Int, location: Location) -> Run {
+  Run { first_block, count: last_block - first_block + 1, location, has_moved: false }
+}
+
+fn moved(first_block: Int, last_block: Int, location: Location) -> Run {
+  Run { ..unmoved(first_block, last_block, location), has_moved: true }
+}
+
+test "a run ends with its track, and not at sector 0" {
+  disk = Disk(geometry)
+  runs = [unmoved(5, 9, at(0, 0, 5)), unmoved(10, 16, at(0, 1, 2)), unmoved(17, 24, at(1, 0, 2))]
+  expect disk.runs(5, 20, no_limit) == runs
+  expect disk.runs(5, 20, 2) == runs[..2]
+  expect disk.runs(17, 10, no_limit) == [unmoved(17, 26, at(1, 0, 2))]
+}
+
+test "factory defects split a track" {
+  disk = Disk(geometry, [at(0, 0, 3), at(0, 0, 4)])
+  expect disk.runs(0, 10, no_limit)
+    == [unmoved(0, 2, at(0, 0, 0)), unmoved(3, 7, at(0, 0, 5)), unmoved(8, 9, at(0, 1, 2))]
+}
+
+test "moved blocks join if their spares are in order" {
+  disk = after_defects([at(0, 0, 4), at(0, 0, 5)])
+  expect disk.runs(2, 6, no_limit)
+    == [unmoved(2, 3, at(0, 0, 2)), moved(4, 5, at(0, 1, 9)), unmoved(6, 7, at(0, 0, 6))]
+}
+
+test "moved blocks stay apart if their spares are in the other order" {
+  disk = after_defects([at(0, 0, 5), at(0, 0, 4)])
+  expect disk.runs(4, 2, no_limit) == [moved(4, 4, at(0, 1, 0)), moved(5, 5, at(0, 1, 9))]
+}
+
+test "a moved block never joins an unmoved one, even in the next sector" {
+  disk = after_defects([at(1, 1, 1), at(1, 1, 2), at(1, 1, 3), at(1, 0, 2)])
+  expect disk.runs(16, 2, no_limit) == [unmoved(16, 16, at(0, 1, 8)), moved(17, 17, at(0, 1, 9))]
+}
+
+test "on a track of spares, a run goes on from the last to the first" {
+  zone = Zone { cylinders: 1, sectors_per_track: 5, spares_per_cylinder: 5 }
+  var disk = Disk(Geometry { ..geometry, zones: [zone] })
+  for sector in [3, 4, 0, 1, 2] { _ = disk.add_defect(at(0, 0, sector)) }
+  expect disk.runs(0, 5, 1) == [moved(0, 4, at(0, 1, 3))]
+}
+
+test "a bad range is refused, whatever the limit" {
+  disk = Disk(geometry)
+  (least, most) = (Int.min_value(), Int.max_value())
+  (first, count) = each((50, 2), (52, 0), (-1, 1), (0, -1), (1, most), (most, most), (least, least))
+  limit = each(least, 0, 1, most)
+  expect disk.runs(first, count, limit) fails :blocks_not_on_disk
+}
+
+test "no blocks, or a limit of 0 or less, give no runs" {
+  disk = Disk(geometry)
+  (first, count, limit) = each((51, 0, no_limit), (0, 51, 0), (0, 51, -1), (0, 51, Int.min_value()))
+  expect disk.runs(first, count, limit).is_empty()
+}
+
+// Its later defects come in bursts of neighboring blocks, so that moved blocks often share a run.
+fn any_worn_disk(recipe: Recipe, edit rng: Rng) -> (Disk, PlainDisk) {
+  sectors = PlainDisk(recipe.geometry()).sectors
+  share = rng.float() * rng.float()
+  factory = sectors.filter(_ => rng.chance(share))
+  var disk = Disk(recipe.geometry(), factory), model = PlainDisk(recipe.geometry(), factory)
+  for _ in 0..rng.below(12) {
+    var burst = copy model.blocks[rng.between(0, model.blocks.size)..].first_items(rng.below(6))
+    if rng.chance(0.5) { rng.shuffle(edit burst) }
+    burst.push(sectors[rng.below(sectors.size)])
+    for location in burst {
+      if model.add_defect(location) is some(repair) { expect disk.add_defect(location) == repair }
+    }
+  }
+
+  (disk, model)
+}
+
+test "runs agree with the plain disk's, and asking again gives the rest" (
+  recipe: Recipe,
+  seed: u64,
+) {
+  var rng = random.new(seed)
+  (disk, model) = any_worn_disk(recipe, edit rng)
+  expect disk.runs(0, disk.block_count, no_limit) == model.runs(0, disk.block_count, no_limit)
+  for _ in 0..10 {
+    first = rng.between(0, disk.block_count)
+    count = rng.between(0, disk.block_count - first)
+    limit = rng.between(-1, 8)
+    runs = disk.runs(first, count, limit)
+    expect runs == model.runs(first, count, limit)
+
+    listed = runs.sum(run => run.count)
+    rest = disk.runs(first + listed, count - listed, no_limit)
+    expect runs + rest == disk.runs(first, count, no_limit)
+  }
+}

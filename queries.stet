@@ -1,0 +1,51 @@
+// The queries that answer with a list, so that a caller needn't try every block or sector.
+
+part of platter
+
+// Consecutive blocks in consecutive sectors of one track, from `location` on. Sector 0 follows the
+// track's highest. Either all of them have moved to spares, or none has.
+pub data Run { first_block: Int, count: Int, location: Location, has_moved: Bool }
+
+// Lists the runs of `count` blocks in order, and stops after `limit` of them. Each is as long as it
+// can be, so asking again from the next block gives the rest.
+pub fn Disk.runs(self, first_block: Int, count: Int, limit: Int) -> List<Run> fails TransferError {
+  if not @has_blocks(first_block, count) { fail :blocks_not_on_disk }
+
+  end_block = first_block + count
+  var runs = List<Run>(), block = first_block
+  while block < end_block and runs.size < limit {
+    run = @run_from(block, end_block)
+    runs.push(run)
+    block += run.count
+  }
+
+  runs
+}
+
+// The longest run that starts with `block`, and stops before `end_block`.
+fn Disk.run_from(self, block: Size, end_block: Size) -> Run {
+  proved require block < end_block <= @block_count
+
+  if @blocks.spare_of(block) is some(spare) {
+    return @moved_run_from(block, end_block, @layout.locate_spare(spare))
+  }
+
+  location = @home(block)
+  stretch = @blocks.stretch(block, min(end_block, block + @layout.slots_left_on_track(location)))
+  Run { first_block: block, count: stretch.count, location, has_moved: false }
+}
+
+// This goes by sectors and not by the spares' numbers, since on a track that's all spares, the
+// first comes around right after the last.
+fn Disk.moved_run_from(self, block: Size, end_block: Size, location: Location) -> Run {
+  proved require block < end_block <= @block_count
+
+  var count = 1
+  while block + count < end_block {
+    spare = @blocks.spare_of(block + count) else break
+    if @layout.locate_spare(spare) != @layout.sector_after(location, count) { break }
+    count += 1
+  }
+
+  Run { first_block: block, count, location, has_moved: true }
+}
