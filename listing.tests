@@ -3,9 +3,10 @@
 
 import random { Rng }
 import ./plain { PlainDisk }
-import ./platter { Arm, Disk, Geometry, Location, Mechanics, Run, Zone }
+import ./platter { Arm, Disk, Geometry, Location, Mechanics, Run, TimedRun, Zone }
 import ./samples { Recipe }
 
+const ms = 1_000_000
 const no_limit = 1 << 62
 
 // It has 51 blocks, and a sector takes 1 ms.
@@ -31,6 +32,12 @@ fn moved(first_block: Int, last_block: Int, location: Location) -> Run {
   Run { ..unmoved(first_block, last_block, location), has_moved: true }
 }
 
+// Each run's move, wait and reading are given in ms.
+fn expect_times(timeline: [TimedRun], times: [(Int, Int, Int)]) {
+  expect timeline.map(timed => (timed.move_ns, timed.wait_ns, timed.read_ns))
+    == times.map(time => (time.0 * ms, time.1 * ms, time.2 * ms))
+}
+
 test "a run ends with its track, and not at sector 0" {
   disk = Disk(geometry)
   runs = [unmoved(5, 9, at(0, 0, 5)), unmoved(10, 16, at(0, 1, 2)), unmoved(17, 24, at(1, 0, 2))]
@@ -39,26 +46,40 @@ test "a run ends with its track, and not at sector 0" {
   expect disk.runs(17, 10, no_limit) == [unmoved(17, 26, at(1, 0, 2))]
 }
 
+test "each run of a timeline starts where the last one left the arm" {
+  disk = Disk(geometry)
+  timeline = disk.timeline(Arm {}, 5, 20, no_limit)
+  expect timeline.map(timed => timed.run) == disk.runs(5, 20, no_limit)
+  expect_times(timeline, [(0, 5, 5), (2, 0, 7), (3, 0, 8)])
+  expect timeline.map(timed => (timed.end.cylinder, timed.end.head, timed.end.time_ns))
+    == [(0, 0, 10 * ms), (0, 1, 19 * ms), (1, 0, 30 * ms)]
+  expect disk.timeline(Arm {}, 5, 20, 2) == timeline[..2]
+}
+
 test "factory defects split a track" {
   disk = Disk(geometry, [at(0, 0, 3), at(0, 0, 4)])
   expect disk.runs(0, 10, no_limit)
     == [unmoved(0, 2, at(0, 0, 0)), unmoved(3, 7, at(0, 0, 5)), unmoved(8, 9, at(0, 1, 2))]
+  expect_times(disk.timeline(Arm {}, 0, 10, no_limit), [(0, 0, 3), (0, 2, 5), (2, 0, 2)])
 }
 
 test "moved blocks join if their spares are in order" {
   disk = after_defects([at(0, 0, 4), at(0, 0, 5)])
   expect disk.runs(2, 6, no_limit)
     == [unmoved(2, 3, at(0, 0, 2)), moved(4, 5, at(0, 1, 9)), unmoved(6, 7, at(0, 0, 6))]
+  expect_times(disk.timeline(Arm {}, 2, 6, no_limit), [(0, 2, 2), (2, 3, 2), (2, 3, 2)])
 }
 
 test "moved blocks stay apart if their spares are in the other order" {
   disk = after_defects([at(0, 0, 5), at(0, 0, 4)])
   expect disk.runs(4, 2, no_limit) == [moved(4, 4, at(0, 1, 0)), moved(5, 5, at(0, 1, 9))]
+  expect_times(disk.timeline(Arm {}, 4, 2, no_limit), [(2, 8, 1), (0, 8, 1)])
 }
 
 test "a moved block never joins an unmoved one, even in the next sector" {
   disk = after_defects([at(1, 1, 1), at(1, 1, 2), at(1, 1, 3), at(1, 0, 2)])
   expect disk.runs(16, 2, no_limit) == [unmoved(16, 16, at(0, 1, 8)), moved(17, 17, at(0, 1, 9))]
+  expect_times(disk.timeline(Arm { head: 1 }, 16, 2, no_limit), [(0, 8, 1), (0, 0, 1)])
 }
 
 test "on a track of spares, a run goes on from the last to the first" {
@@ -74,12 +95,30 @@ test "a bad range is refused, whatever the limit" {
   (first, count) = each((50, 2), (52, 0), (-1, 1), (0, -1), (1, most), (most, most), (least, least))
   limit = each(least, 0, 1, most)
   expect disk.runs(first, count, limit) fails :blocks_not_on_disk
+  arm = each(Arm {}, Arm { cylinder: 3 }, Arm { time_ns: -1 })
+  expect disk.timeline(arm, first, count, limit) fails :blocks_not_on_disk
 }
 
 test "no blocks, or a limit of 0 or less, give no runs" {
   disk = Disk(geometry)
   (first, count, limit) = each((51, 0, no_limit), (0, 51, 0), (0, 51, -1), (0, 51, Int.min_value()))
   expect disk.runs(first, count, limit).is_empty()
+  expect disk.timeline(Arm { time_ns: Int.max_value() }, first, count, limit).is_empty()
+}
+
+test "a timeline from a bad arm is refused, even if it would have no runs" {
+  disk = Disk(geometry)
+  (count, limit) = (each(0, 20), each(-1, 0, no_limit))
+  arm = each(Arm { cylinder: 3 }, Arm { head: 2 }, Arm { cylinder: -1, time_ns: -1 })
+  expect disk.timeline(arm, 5, count, limit) fails :arm_not_on_disk
+  expect disk.timeline(Arm { time_ns: -1 }, 5, count, limit) fails :time_out_of_range
+}
+
+test "only the runs that are listed can run the clock out" {
+  disk = Disk(geometry)
+  arm = Arm { time_ns: 9_223_372_036_840_000_000 }
+  expect disk.timeline(arm, 5, 20, each(2, no_limit)) fails :time_out_of_range
+  expect_times(disk.timeline(arm, 5, 20, 1), [(0, 5, 5)])
 }
 
 // Its later defects come in bursts of neighboring blocks, so that moved blocks often share a run.
@@ -117,5 +156,17 @@ test "runs agree with the plain disk's, and asking again gives the rest" (
     listed = runs.sum(run => run.count)
     rest = disk.runs(first + listed, count - listed, no_limit)
     expect runs + rest == disk.runs(first, count, no_limit)
+  }
+}
+
+test "a timeline agrees with the plain disk's" (recipe: Recipe, seed: u64) {
+  var rng = random.new(seed)
+  (disk, model) = any_worn_disk(recipe, edit rng)
+  for limit in [no_limit, rng.between(-1, 8)] {
+    track = model.sectors[rng.below(model.sectors.size)]
+    arm = Arm { cylinder: track.cylinder, head: track.head, time_ns: rng.below(1 << 40) }
+    first = rng.between(0, disk.block_count)
+    count = rng.between(0, disk.block_count - first)
+    expect disk.timeline(arm, first, count, limit) == model.timeline(arm, first, count, limit)
   }
 }

@@ -1,6 +1,6 @@
 // A slow and obvious disk, which lists every sector. It calls none of the package's code.
 
-import ./platter { Arm, Contents, Geometry, Location, Move, Repair, Run, Transfer }
+import ./platter { Arm, Contents, Geometry, Location, Move, Repair, Run, TimedRun, Transfer }
 
 // `sectors` has all of them, `blocks` has each block's, and `spares` has those that are free.
 pub data PlainDisk {
@@ -82,6 +82,15 @@ pub fn PlainDisk.runs(self, first_block: Int, count: Int, limit: Int) -> List<Ru
   }
 
   runs.first_items(max(limit, 0))
+}
+
+pub fn PlainDisk.timeline(self, start: Arm, first: Int, count: Int, limit: Int) -> List<TimedRun> {
+  var arm = start
+  @runs(first, count, limit).map(run => {
+    Transfer { seek_ns, latency_ns, media_ns, end } = @transfer(arm, run.first_block, run.count)
+    arm = end
+    TimedRun { run, move_ns: seek_ns, wait_ns: latency_ns, read_ns: media_ns, end }
+  })
 }
 
 fn PlainDisk.has_moved(self, block: Int) -> Bool { @blocks[block] != @homes[block] }

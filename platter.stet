@@ -499,7 +499,7 @@ fn Disk.extent(self, block: Size, end_block: Size) -> Extent {
   stretch = @blocks.stretch(block, end_block)
   match stretch.place {
     :slot(slot) => @layout.slot_extent(slot, 0, stretch.count)
-    :spare(spare) => @layout.sector_extent(@layout.locate_spare(spare))
+    :spare(spare) => @layout.sector_extent(@layout.locate_spare(spare), 1)
   }
 }
 

@@ -49,3 +49,43 @@ fn Disk.moved_run_from(self, block: Size, end_block: Size, location: Location) -
 
   Run { first_block: block, count, location, has_moved: true }
 }
+
+// A run, and when it passes the head.
+pub data TimedRun {
+  run: Run,
+  move_ns: Int,  // Getting the head to its track.
+  wait_ns: Int,  // Waiting there for its first sector.
+  read_ns: Int,  // From that sector's start to the last one's end.
+  end: Arm,
+}
+
+// Lists the same runs as `runs`, with the times that they take in a transfer from `arm`.
+pub fn Disk.timeline(self, arm: Arm, first_block: Int, count: Int, limit: Int) -> List<TimedRun>
+    fails TransferError {
+  if not @has_blocks(first_block, count) { fail :blocks_not_on_disk }
+
+  // Every run has a block, so these are sure to be listed. Their transfer refuses a bad arm, and
+  // can find that the clock runs out without listing billions of runs first.
+  _ = @transfer(arm, first_block, limit.clamp(0, count))
+
+  end_block = first_block + count
+  var timeline = List<TimedRun>(), block = first_block
+  while block < end_block and timeline.size < limit {
+    run = @run_from(block, end_block)
+    timeline.push(@time_run(timeline.last()?.end else arm, run))
+    block += run.count
+  }
+
+  timeline
+}
+
+fn Disk.time_run(self, arm: Arm, run: Run) -> TimedRun fails TransferError {
+  part = timing.pass_over(@layout.sector_extent(run.location, run.count), arm, @motion)
+  TimedRun {
+    run,
+    move_ns: part.seek_ns,
+    wait_ns: part.latency_ns,
+    read_ns: part.media_ns,
+    end: part.end,
+  }
+}

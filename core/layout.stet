@@ -235,17 +235,18 @@ pub inline fn Layout.slot_extent(self, from: Size, ahead: Natural, wanted: Size)
   band.extent(slot, count)
 }
 
-pub fn Layout.sector_extent(self, location: Location) -> Extent {
-  proved require @has(location)
-  claim @has_extent(result) and result.first == location and result.count == 1
+// `count` sectors of one track, from `location` on.
+pub fn Layout.sector_extent(self, location: Location, count: Size) -> Extent {
+  proved require @has(location) and count > 0
+  claim @has_extent(result) and result.first == location and result.count == count
 
   Extent {
     first: location,
     last_cylinder: location.cylinder,
     last_head: location.head,
-    count: 1,
+    count,
     track_size: @bands[@band_at(location.cylinder)].track_size,
-    end_tick: location.sector + 1,
+    end_tick: location.sector + count,
   }
 }
 
