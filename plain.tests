@@ -1,6 +1,8 @@
 // A slow and obvious disk, which lists every sector. It calls none of the package's code.
 
-import ./platter { Arm, Contents, Geometry, Location, Move, Repair, Run, TimedRun, Transfer }
+import ./platter {
+  Arm, Contents, Geometry, Location, Move, Repair, Run, Stretch, TimedRun, Transfer, Usage,
+}
 
 // `sectors` has all of them, `blocks` has each block's, and `spares` has those that are free.
 pub data PlainDisk {
@@ -91,6 +93,36 @@ pub fn PlainDisk.timeline(self, start: Arm, first: Int, count: Int, limit: Int) 
     arm = end
     TimedRun { run, move_ns: seek_ns, wait_ns: latency_ns, read_ns: media_ns, end }
   })
+}
+
+// Each sector joins the stretch before it if it can, and otherwise starts one.
+pub fn PlainDisk.track_map(self, cylinder: Int, head: Int) -> List<Stretch>? {
+  var stretches = List<Stretch>(), joining: Usage? = none
+  for location in @sectors.filter(sector => sector.cylinder == cylinder and sector.head == head) {
+    usage = @usage(location)
+    if joining == usage {
+      stretches[stretches.size - 1].count += 1
+    } else {
+      stretches.push(Stretch { first_sector: location.sector, count: 1, usage })
+    }
+
+    joining = match usage {
+      :unmoved_blocks(block) => :unmoved_blocks(block + 1)
+      :moved_blocks(block) => :moved_blocks(block + 1)
+      :free_spares | :factory_defects | :grown_defects => usage
+    }
+  }
+
+  if stretches.is_empty() { none } else { stretches }
+}
+
+fn PlainDisk.usage(self, location: Location) -> Usage {
+  match @contents(location) {
+    :block(block) => if @has_moved(block) { :moved_blocks(block) } else { :unmoved_blocks(block) }
+    :free_spare => :free_spares
+    :factory_defect => :factory_defects
+    :grown_defect => :grown_defects
+  }
 }
 
 fn PlainDisk.has_moved(self, block: Int) -> Bool { @blocks[block] != @homes[block] }

@@ -89,3 +89,66 @@ fn Disk.time_run(self, arm: Arm, run: Run) -> TimedRun fails TransferError {
     end: part.end,
   }
 }
+
+// Consecutive sectors of one track that have one use. Sector 0 follows the track's highest.
+pub data Stretch { first_sector: Int, count: Int, usage: Usage }
+
+// An Int here is the stretch's first block, and the others follow it in order.
+pub type Usage =
+  | unmoved_blocks(Int)
+  | moved_blocks(Int)
+  | free_spares
+  | factory_defects
+  | grown_defects
+
+// Lists what a track holds, once around from the sector where the stagger starts it. Each stretch
+// is as long as it can be, but the last never joins the first. Returns none if there's no such
+// track.
+pub fn Disk.track_map(self, cylinder: Int, head: Int) -> List<Stretch>? {
+  if not @layout.has_track(cylinder, head) { return none }
+
+  start = @layout.track_start(cylinder, head)
+  size = @layout.track_size(cylinder)
+  var stretches = List<Stretch>(), steps = 0
+  while steps < size {
+    stretch = @stretch_from(@layout.sector_after(start, steps), size - steps)
+    stretches.push(stretch)
+    steps += stretch.count
+  }
+
+  stretches
+}
+
+// The longest stretch that starts at `location`, which is the first of its track's last `left`
+// sectors.
+fn Disk.stretch_from(self, location: Location, left: Size) -> Stretch {
+  first_sector = location.sector
+  place = @layout.place_at(location) else never
+  match @contents_of(place) {
+    :block(block) => {
+      run = @run_from(block, min(block + left, @block_count))
+      usage: Usage = if run.has_moved { :moved_blocks(block) } else { :unmoved_blocks(block) }
+      Stretch { first_sector, count: run.count, usage }
+    }
+    :free_spare => {
+      :spare(spare) = place else never
+      Stretch { first_sector, count: @spares.count_free_from(spare, left), usage: :free_spares }
+    }
+    :factory_defect => {
+      Stretch { first_sector, count: @count_alike(location, left), usage: :factory_defects }
+    }
+    :grown_defect => {
+      Stretch { first_sector, count: @count_alike(location, left), usage: :grown_defects }
+    }
+  }
+}
+
+// How many sectors in a row have the same contents as this one, up to `most`. It tries each of
+// them, so it's only for defects.
+fn Disk.count_alike(self, location: Location, most: Size) -> Int {
+  contents = @contents(location)
+  var count = 1
+  while count < most and @contents(@layout.sector_after(location, count)) == contents { count += 1 }
+
+  count
+}

@@ -260,6 +260,14 @@ pub fn Layout.track_size(self, cylinder: Size) -> Size {
   @bands[@band_at(cylinder)].track_size.value
 }
 
+// The sector where the stagger starts a track.
+pub fn Layout.track_start(self, cylinder: Size, head: Size) -> Location {
+  proved require @has_track(cylinder, head)
+
+  band = @bands[@band_at(cylinder)]
+  band.locate(cylinder - band.first_cylinder, head * band.track_size.value)
+}
+
 // The sector that passes the head `steps` after this one.
 pub fn Layout.sector_after(self, location: Location, steps: Size) -> Location {
   proved require @has(location)

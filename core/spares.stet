@@ -77,6 +77,12 @@ pub fn Spares.contents(self, spare: Size) -> Contents {
   contents_for(@taken.get(spare) else return :free_spare)
 }
 
+// How many spares in a row are free from this one on, up to `most`.
+pub fn Spares.count_free_from(self, spare: Size, most: Size) -> Size {
+  end = spare + most
+  (@taken.first_in(spare, end)?.key else end) - spare
+}
+
 fn contents_for(code: Int) -> Contents {
   require code >= 0
 
