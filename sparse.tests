@@ -156,6 +156,10 @@ pub fn SparseDisk.track_size(self, cylinder: Int) -> Int {
   @zone_at(cylinder).zone.sectors_per_track
 }
 
+pub fn SparseDisk.track_start(self, cylinder: Int, head: Int) -> Location {
+  @sector_in(@zone_at(cylinder), cylinder, head * @track_size(cylinder))
+}
+
 fn SparseDisk.zone_at(self, cylinder: Int) -> read PlacedZone {
   @zones.last_where(placed => placed.first_cylinder <= cylinder) else panic("no such cylinder")
 }
