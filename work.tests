@@ -99,6 +99,63 @@ test "no call does more work than it may, however the defects are bunched" (seed
   }
 }
 
+test "no query does more work than it may, however the defects are bunched" (seed: u64) {
+  var rng = random.new(seed)
+  zone_count = 1 << rng.between(0, 10)
+  factory = any_defects(edit rng, 1 << rng.between(10, 14))
+  later = any_defects(edit rng, 1 << rng.between(0, 11))
+  defects = factory + later
+  disk = with_defects(geometry(zone_count), factory, later)
+  new_disk = Disk(geometry(zone_count), factory)
+  for _ in 0..5 {
+    sector = Location { ..defects[rng.below(defects.size)], head: rng.below(heads) }
+    (cylinder, head) = (sector.cylinder, sector.head)
+    stretches = disk.track_map(cylinder, head) else panic("no such track")
+    on_track = defects.count(defect => defect.cylinder == cylinder and defect.head == head)
+    expect with_time_for(stretches.size + on_track, () => disk.track_map(cylinder, head)) succeeds
+
+    // The range goes on to the end of the disk, but only what's listed is allowed for.
+    first = new_disk.block_at(sector) else continue
+    count = disk.block_count - first
+    limit = rng.between(1, 1 << rng.below(8))
+    listed = disk.runs(first, count, limit).sum(run => run.count)
+    (from, to) = (cylinder_of(new_disk, first), cylinder_of(new_disk, first + listed - 1))
+    work = limit + defects.count(defect => from <= defect.cylinder <= to)
+    expect with_time_for(work, () => disk.runs(first, count, limit)) succeeds
+    expect with_time_for(work, () => disk.timeline(Arm {}, first, count, limit)) succeeds
+  }
+}
+
+// It has 2^56 sectors, and each cylinder has a track of blocks and a track of spares.
+const long_tracks = Geometry {
+  heads: 2,
+  zones: [Zone { cylinders: 1 << 27, sectors_per_track: 1 << 28, spares_per_cylinder: 1 << 28 }],
+  mechanics: Mechanics { rpm: 1, head_switch: 0s, adjacent_seek: 1m, full_seek: 1m },
+}
+
+test "a query doesn't pay for its sectors, a generous limit, or the defects beyond its limit" {
+  // The second run is 10,000 moved blocks.
+  later = List.filled_by(10_000, sector => Location { cylinder: 1, head: 0, sector })
+  disk = with_defects(long_tracks, [], later)
+  (count, limit) = each((disk.block_count, 1), (1 << 28, Int.max_value()))
+  expect with_time_for(1, () => disk.runs(0, count, limit)).size == 1
+  expect with_time_for(1, () => disk.timeline(Arm {}, 0, count, limit)).size == 1
+  for head in 0..2 {
+    expect with_time_for(1, () => disk.track_map(0, head))?.size == 1
+    expect with_time_for(later.size, () => disk.track_map(1, head))?.size == 2
+  }
+
+  expect with_time_for(later.size, () => disk.runs(0, disk.block_count, 2))[1].count == later.size
+}
+
+test "a timeline with no limit finds that the clock runs out without listing its runs" {
+  disk = Disk(long_tracks)
+  expect with_time_for(
+    0,
+    () => disk.timeline(Arm {}, 0, disk.block_count, Int.max_value()),
+  ) fails :time_out_of_range
+}
+
 test "a disk's memory is in proportion to its zones and defects" (seed: u64) {
   var rng = random.new(seed)
   zone_count = 1 << rng.between(0, 10)

@@ -64,6 +64,11 @@ fn measure(factory_count: Size, grown_count: Size) {
   })
 
   time("transfer, whole disk", 1, _ => disk.transfer(arm, 0, disk.block_count).total_ns())
+  time("runs, 256 blocks", calls, index => disk.runs(blocks[index], 256, 256).size)
+  time("timeline, 256 blocks", calls, index => disk.timeline(arm, blocks[index], 256, 256).size)
+  time("track_map", calls, index => {
+    disk.track_map(sectors[index].cylinder, sectors[index].head)?.size else panic("no such track")
+  })
 }
 
 fn digest(found: Location?) -> Int {
