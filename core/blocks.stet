@@ -86,6 +86,11 @@ pub fn Blocks.stretch(self, block: Size, end_block: Size) -> Stretch {
     }
   }
 
+  claim if result.place is :slot(slot) and block + result.count < end_block {
+    @moved_to(block + result.count) is not none
+      or home(@breaks(), block + result.count) != slot + result.count
+  }
+
   (count, next_break) = if @index.count(block, end_block - 1) is some(same_count) {
     (same_count, end_block)
   } else {

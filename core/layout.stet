@@ -130,6 +130,28 @@ pub spec fn Layout.steps_to(self, location: Location) -> Int {
   @bands[@zone_of(location.cylinder)].steps_to(location)
 }
 
+pub spec fn Layout.sectors_on(self, cylinder: Int) -> Int {
+  @bands[@zone_of(cylinder)].track_size.value
+}
+
+// The sector that passes the head `steps` after this one.
+pub spec fn Layout.after(self, location: Location, steps: Int) -> Location {
+  opaque
+
+  claim result.cylinder == location.cylinder and result.head == location.head
+  claim 0 <= result.sector < @sectors_on(location.cylinder)
+
+  Location {
+    ..location,
+    sector: (location.sector + steps).floor_mod(@sectors_on(location.cylinder)),
+  }
+}
+
+// How many sectors pass from this one on, before its track's start comes around.
+pub spec fn Layout.left_on_track(self, location: Location) -> Int {
+  @sectors_on(location.cylinder) - @steps_to(location)
+}
+
 // The order in which sectors are used.
 pub spec fn Layout.comes_before(self, a: Location, b: Location) -> Bool {
   if a.cylinder != b.cylinder { return a.cylinder < b.cylinder }
@@ -256,6 +278,7 @@ pub fn Layout.has_track(self, cylinder: Int, head: Int) -> Bool {
 
 pub fn Layout.track_size(self, cylinder: Size) -> Size {
   proved require cylinder < @cylinder_count
+  claim result == @sectors_on(cylinder)
 
   @bands[@band_at(cylinder)].track_size.value
 }
@@ -263,25 +286,48 @@ pub fn Layout.track_size(self, cylinder: Size) -> Size {
 // The sector where the stagger starts a track.
 pub fn Layout.track_start(self, cylinder: Size, head: Size) -> Location {
   proved require @has_track(cylinder, head)
+  claim result.cylinder == cylinder and result.head == head
+  claim @has(result) and @steps_to(result) == 0
 
-  band = @bands[@band_at(cylinder)]
+  number = @band_at(cylinder)
+  band = @bands[number]
+  proof band_is_for_zone(self, number)
+  proof place_is_on_cylinder(self, Location { cylinder, head, sector: 0 })
   band.locate(cylinder - band.first_cylinder, head * band.track_size.value)
 }
 
 // The sector that passes the head `steps` after this one.
 pub fn Layout.sector_after(self, location: Location, steps: Size) -> Location {
   proved require @has(location)
+  claim result == @after(location, steps) and @has(result)
 
+  proof band_is_for_zone(self, @zone_of(location.cylinder))
   Location { ..location, sector: (location.sector + steps) % @track_size(location.cylinder) }
 }
 
 // How many slots there are from this one on, until its track ends or the spares begin.
 pub fn Layout.slots_left_on_track(self, location: Location) -> Size {
+  spec slot = @slot_at(location) else 0
   proved require @slot_at(location) is not none
+  claim result > 0
+  claim every step in 0..result + 1 {
+    (@slot_at(@after(location, step)) == slot + step) == (step < result)
+  }
 
+  proof place_is_on_cylinder(self, location)
+  proof band_is_for_zone(self, @zone_of(location.cylinder))
   band = @bands[@band_at(location.cylinder)]
   track_end = (location.head + 1) * band.track_size.value
-  min(track_end, band.slots_per_cylinder) - band.position_of(location)
+  count = min(track_end, band.slots_per_cylinder) - band.position_of(location)
+  prove every step in 0..count + 1 {
+    (@slot_at(@after(location, step)) == slot + step) == (step < count)
+  } by {
+    steps_go_around(self, location, step)
+    unfold @slot_at(location)
+    unfold @slot_at(@after(location, step))
+  }
+
+  count
 }
 
 pub fn Layout.locate_spare(self, spare: Size) -> Location {
@@ -424,6 +470,36 @@ pub proof fn places_are_in_order(layout: Layout, a: Location, b: Location) {
 
   spec band = layout.bands[layout.zone_of(a.cylinder)]
   positions_are_in_order(band, a, b)
+}
+
+// Each sector is one step further from its track's start, until that comes around again.
+pub proof fn steps_go_around(layout: Layout, location: Location, steps: Int) {
+  require layout.has(location), 0 <= steps <= layout.left_on_track(location)
+
+  spec later = layout.after(location, steps)
+  claim layout.has(later) and (steps > 0 or later == location)
+  claim layout.steps_to(later)
+    == if steps < layout.left_on_track(location) { layout.steps_to(location) + steps } else { 0 }
+
+  spec band = layout.bands[layout.zone_of(location.cylinder)]
+  spec sum = location.sector + steps
+  band_is_for_zone(layout, layout.zone_of(location.cylinder))
+  unfold layout.after(location, steps)
+  prove later.sector == if sum < band.track_size.value { sum } else { sum - band.track_size.value }
+  unfold band.steps_to(location)
+  unfold band.steps_to(later)
+}
+
+// After a spare, the rest of its track has the next spares in order.
+pub proof fn spares_fill_track(layout: Layout, location: Location, steps: Int) {
+  require layout.has(location), 0 <= steps < layout.left_on_track(location)
+  claim if layout.spare_at(location) is some(spare) {
+    layout.spare_at(layout.after(location, steps)) == spare + steps
+  }
+
+  steps_go_around(layout, location, steps)
+  unfold layout.spare_at(location)
+  unfold layout.spare_at(layout.after(location, steps))
 }
 
 proof fn positions_are_in_order(band: Band, a: Location, b: Location) {

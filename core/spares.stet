@@ -79,6 +79,9 @@ pub fn Spares.contents(self, spare: Size) -> Contents {
 
 // How many spares in a row are free from this one on, up to `most`.
 pub fn Spares.count_free_from(self, spare: Size, most: Size) -> Size {
+  claim result <= most and (result == most or @use_of(spare + result) != :free_spare)
+  claim every other in spare..spare + result { @use_of(other) == :free_spare }
+
   end = spare + most
   (@taken.first_in(spare, end)?.key else end) - spare
 }

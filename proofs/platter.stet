@@ -105,3 +105,30 @@ proof fn new_disk_has_its_defects(disk: Disk, slipped: [Int], location: Location
   unfold disk.use_of(location)
   laying.places_are_on_disk(disk.layout, location)
 }
+
+spec fn Disk.lies_in_spare(self, block: Int, location: Location) -> Bool {
+  @blocks.moved_to(block) is some(spare) and @layout.spare_at(location) == spare
+}
+
+spec fn Disk.tables_fit_run(self, run: Run, step: Int) -> Bool {
+  @lies_at(run.first_block + step, @layout.after(run.location, step))
+    and (@blocks.moved_to(run.first_block + step) is not none) == run.has_moved
+}
+
+proof fn run_fits_tables(disk: Disk, run: Run) {
+  claim every step: Int { disk.fits_run(run, step) == disk.tables_fit_run(run, step) } by {
+    block_is_where_tables_say(disk, run.first_block + step, disk.layout.after(run.location, step))
+    laying.places_are_on_disk(disk.layout, disk.layout.after(run.location, step))
+  }
+}
+
+proof fn track_ends_with_spares(disk: Disk, location: Location, spare: Int) {
+  require disk.layout.has(location), disk.layout.spare_at(location) == spare
+
+  claim every step in 0..disk.layout.left_on_track(location) {
+    disk.use_of(disk.layout.after(location, step)) == disk.spares.use_of(spare + step)
+  } by {
+    laying.spares_fill_track(disk.layout, location, step)
+    laying.places_are_on_disk(disk.layout, disk.layout.after(location, step))
+  }
+}
