@@ -55,7 +55,6 @@ pub fn Disk.runs(self, first_block: Int, count: Int, limit: Int) -> List<Run> fa
   end_block = first_block + count
   var runs = List<Run>(), block = first_block
   while block < end_block and runs.size < limit {
-    invariant @are_runs(runs, first_block, end_block) and runs.size <= max(limit, 0)
     invariant block == block_after(runs, first_block) and first_block <= block <= end_block
     decreases end_block - block
 
@@ -259,7 +258,6 @@ pub fn Disk.track_map(self, cylinder: Int, head: Int) -> List<Stretch>? {
   size = @layout.track_size(cylinder)
   var stretches = List<Stretch>(), steps = 0
   while steps < size {
-    invariant @are_stretches(stretches, cylinder, head)
     invariant steps == sectors_in(stretches) and 0 <= steps <= size
     decreases size - steps
 
@@ -318,11 +316,7 @@ fn Disk.count_alike(self, location: Location, most: Size) -> Int {
 
   contents = @contents(location)
   var count = 1
-  while count < most and @contents(@layout.sector_after(location, count)) == contents {
-    invariant every step in 1..count { @use_of(@layout.after(location, step)) == contents }
-
-    count += 1
-  }
+  while count < most and @contents(@layout.sector_after(location, count)) == contents { count += 1 }
 
   count
 }

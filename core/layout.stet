@@ -289,9 +289,7 @@ pub fn Layout.track_start(self, cylinder: Size, head: Size) -> Location {
   claim result.cylinder == cylinder and result.head == head
   claim @has(result) and @steps_to(result) == 0
 
-  number = @band_at(cylinder)
-  band = @bands[number]
-  proof band_is_for_zone(self, number)
+  band = @bands[@band_at(cylinder)]
   proof place_is_on_cylinder(self, Location { cylinder, head, sector: 0 })
   band.locate(cylinder - band.first_cylinder, head * band.track_size.value)
 }
@@ -301,7 +299,6 @@ pub fn Layout.sector_after(self, location: Location, steps: Size) -> Location {
   proved require @has(location)
   claim result == @after(location, steps) and @has(result)
 
-  proof band_is_for_zone(self, @zone_of(location.cylinder))
   Location { ..location, sector: (location.sector + steps) % @track_size(location.cylinder) }
 }
 
@@ -486,8 +483,6 @@ pub proof fn steps_go_around(layout: Layout, location: Location, steps: Int) {
   band_is_for_zone(layout, layout.zone_of(location.cylinder))
   unfold layout.after(location, steps)
   prove later.sector == if sum < band.track_size.value { sum } else { sum - band.track_size.value }
-  unfold band.steps_to(location)
-  unfold band.steps_to(later)
 }
 
 // After a spare, the rest of its track has the next spares in order.
@@ -498,8 +493,6 @@ pub proof fn spares_fill_track(layout: Layout, location: Location, steps: Int) {
   }
 
   steps_go_around(layout, location, steps)
-  unfold layout.spare_at(location)
-  unfold layout.spare_at(layout.after(location, steps))
 }
 
 proof fn positions_are_in_order(band: Band, a: Location, b: Location) {

@@ -118,7 +118,6 @@ spec fn Disk.tables_fit_run(self, run: Run, step: Int) -> Bool {
 proof fn run_fits_tables(disk: Disk, run: Run) {
   claim every step: Int { disk.fits_run(run, step) == disk.tables_fit_run(run, step) } by {
     block_is_where_tables_say(disk, run.first_block + step, disk.layout.after(run.location, step))
-    laying.places_are_on_disk(disk.layout, disk.layout.after(run.location, step))
   }
 }
 
@@ -129,6 +128,5 @@ proof fn track_ends_with_spares(disk: Disk, location: Location, spare: Int) {
     disk.use_of(disk.layout.after(location, step)) == disk.spares.use_of(spare + step)
   } by {
     laying.spares_fill_track(disk.layout, location, step)
-    laying.places_are_on_disk(disk.layout, disk.layout.after(location, step))
   }
 }
