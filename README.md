@@ -1,6 +1,6 @@
 # platter
 
-Translates block numbers to cylinders, heads and sectors on an invented zoned disk, and back. It slides the numbering past factory defects, staggers tracks to allow for head movement, moves blocks to spares when their sectors fail, and estimates transfer times. It's a Stet package for authors of storage simulators.
+Translates block numbers to cylinders, heads and sectors on an invented zoned disk, and back. It slides the numbering past factory defects, staggers tracks to allow for head movement, moves blocks to spares when their sectors fail, and estimates transfer times. It also lists the runs of a range, a transfer's timeline and what a track holds. It's a Stet package for authors of storage simulators.
 
 Add it to a project with `stet add PATH/TO/THIS/FOLDER disks/platter`. That takes a minute or two, since it checks the proof that the package never panics. Your first build and your first `stet prove` each repeat some of that, in about half a minute.
 
@@ -30,6 +30,32 @@ fn main() {
   first = disk.transfer(Arm {}, 5000, 64)
   second = disk.transfer(first.end, 5064, 64)
   Console.print("{first.total_ns()} ns, then {second.total_ns()} ns")  // 9958332 ns, then 888889 ns
+
+  // A request splits at each track's end, and around the moved block. 10 is the most runs to list.
+  for run in disk.runs(999_950, 256, limit: 10) {
+    Console.print("{run.count} from block {run.first_block}, at {run.location}")
+  }
+  // 15 from block 999950, at cylinder 416, head 3, sector 320
+  // 35 from block 999965, at cylinder 417, head 0, sector 408
+  // 1 from block 1000000, at cylinder 417, head 3, sector 559
+  // 205 from block 1000001, at cylinder 417, head 0, sector 444
+
+  // The same runs, and when each one's data has arrived.
+  for timed in disk.timeline(second.end, 999_950, 256, limit: 10) {
+    Console.print("{timed.move_ns} + {timed.wait_ns} + {timed.read_ns} ns, to {timed.end.time_ns}")
+  }
+  // 7819751 + 2444138 + 208333 ns, to 21319443
+  // 1000000 + 13889 + 486111 ns, to 22819443
+  // 700000 + 911111 + 13889 ns, to 24444443
+  // 700000 + 6022222 + 2847222 ns, to 34013887
+
+  // What the moved block's new track holds.
+  for stretch in disk.track_map(417, 3) else panic("the disk has that track") {
+    Console.print("{stretch.count} from sector {stretch.first_sector}: {stretch.usage}")
+  }
+  // 598 from sector 561: unmoved_blocks(1001765)
+  // 1 from sector 559: moved_blocks(1000000)
+  // 1 from sector 560: free_spares
 }
 ```
 
@@ -44,6 +70,9 @@ demo/main.stet draws a tiny disk before and after two failures. Build it with `s
 | `contents(location)` | `:block(n)`, `:free_spare`, `:factory_defect` or `:grown_defect`, or none if it's off the disk. |
 | `add_defect(location)` | Records a failure, and returns `:moved(move)`, `:spare_retired` or `:already_defective`. It fails with `NotOnDisk` or `NoFreeSpare`. |
 | `transfer(arm, first_block, count)` | The `seek_ns`, `latency_ns` and `media_ns` of reading those blocks in order, and the arm at its `end`. It fails with a `TransferError`. |
+| `runs(first_block, count, limit)` | Up to `limit` of the range's runs, in order. A `Run` has its `first_block`, its `count`, the first block's `location`, and `has_moved`. It fails with `:blocks_not_on_disk`. |
+| `timeline(arm, first_block, count, limit)` | The same runs with their times. A `TimedRun` has its `run`, its `move_ns`, `wait_ns` and `read_ns`, and the arm at its `end`. It fails with a `TransferError`. |
+| `track_map(cylinder, head)` | The track's stretches, or none if it's off the disk. A `Stretch` has its `first_sector`, its `count` and its `usage`, which is `:unmoved_blocks(first)`, `:moved_blocks(first)`, `:free_spares`, `:factory_defects` or `:grown_defects`. |
 
 ## The disk
 - **Order.** Blocks go once around a track, then to the next head, and then to the next cylinder inward. Cylinder 0 is the outermost, and no zone has longer tracks than the one outside it. Sectors are physical, so sector 0 is at the same angle on every track.
@@ -54,8 +83,14 @@ demo/main.stet draws a tiny disk before and after two failures. Build it with `s
 - **Time** is in nanoseconds, from a moment when sector 0 began to pass. A seek takes from `adjacent_seek` to `full_seek`, by the square root of its distance. A move to another head takes `head_switch`, and one that changes both cylinder and head takes the longer of the two times. A moved block costs a detour to its spare and back. There's no cache, bus or reordering, and writes take as long as reads.
 - **Limits.** A disk can have 2^56 sectors, and each has to take at least 1 ns to pass. A move can take 2^56 ns, and the clock runs to 2^63 - 1 ns.
 
+## Runs, timelines and maps
+- **A run** is as many consecutive blocks of the range as lie in consecutive sectors of one track. Passing sector 0 doesn't end it. Moved blocks can share a run with each other, but never with unmoved ones.
+- **The limit** never shortens a run, so asking again from the next block gives exactly the rest. A limit of 0 or less gives no runs, and a generous one costs nothing. A range has at least a run for each of its tracks, so ask for a huge one in pieces, or the list won't fit in memory. A bad range is refused whatever the limit.
+- **A timeline** agrees with the transfer of the blocks that it lists. Its first move and wait are that transfer's seek and latency, and the rest add up to its media time. Passing over a defect is part of the next run's move or wait. Once the range is good, it's refused just when that transfer would be, so runs beyond the limit can't run the clock out.
+- **A map** goes once around its track, from the sector where the stagger starts it, even if that's a defect or a spare. In a zone that's all spares, that's sector 0. Each stretch is as long as it can be, but the last never joins the first. Its blocks have consecutive, rising numbers. Neighboring defects of one kind join, whether or not they lie on spares.
+
 ## Speed and memory
-Memory grows only with the zones and defects. A translation takes constant time if those are spread out, and logarithmic time if they're bunched. A transfer's work is about that of a translation for each zone and defect that it crosses. Now and then `add_defect` rebuilds an index at a larger size, and that call's work grows with the disk's defects.
+Memory grows only with the zones and defects. A translation takes constant time if those are spread out, and logarithmic time if they're bunched. A transfer's work is about that of a translation for each zone and defect that it crosses. So is that of `runs`, `timeline` and `track_map`, with a few more for each run or stretch that they list. A moved block counts as a defect. Their work never grows with the sectors that they cover, or with what's beyond the limit. Now and then `add_defect` rebuilds an index at a larger size, and that call's work grows with the disk's defects.
 
 Nearly every call reads just one cache line about the defects (core/index.stet), so on many disks at once its time is mostly one wait for memory. These are rough times on a shared Xeon, where that wait is about 150 ns.
 
@@ -69,10 +104,10 @@ bench/main.stet times each call on one such disk, at random places:
 | 10,000 and 1,000 | 15 ns | 30 ns | 0.5 µs | 50 ns |
 | A million of each | 90 ns | 120 ns | 1.3 µs | 470 ns |
 
-It peaks at about 70 MB, including its own inputs.
+`runs` or `timeline` of 256 blocks, or a `track_map`, takes about 0.1 µs on the first two disks, and 0.5 to 1 µs on the last. The program peaks at about 70 MB, including its own inputs.
 
 ## What's proved
-These hold for the calls that you make, with their shortcuts, on every disk and after any defects. The claims are in platter.stet, and those that span several calls in proved.stet.
+These hold for the calls that you make, with their shortcuts, on every disk and after any defects. The claims are in platter.stet and queries.stet, and those that span several calls in proved.stet.
 - **Every block has a healthy sector of its own.** `locate` has an answer for exactly the blocks from 0 to `block_count - 1`. That sector was never given as a factory defect or accepted as a later one, no other block has it, and `block_at` gives the block back. Whatever block `block_at` finds in a sector, `locate` finds it there.
 - **Slipping.** A new disk has exactly its geometry's sectors, and only the given ones are defects. Every other sector is a free spare or holds a block, so the numbering has no gaps. The blocks lie in the order of their numbers, and those that haven't moved always do.
 - **A new defect moves no other block,** and never changes the capacity. The failed sector is recorded, and stays a defect for good. No other sector's use changes, except that of the spare that gets the block. The answer says truly whether the sector held a block, was a free spare or was a defect already.
@@ -80,18 +115,23 @@ These hold for the calls that you make, with their shortcuts, on every disk and 
 - **Refusals.** A geometry is accepted just if it's valid and its defects are on it. A later defect is refused only if it's off the disk, or if its sector holds a block and no spare is free. Then nothing changes, and the error names that sector or block.
 - **`free_spare_count`** is 0 just if no spare is free, and each new defect takes 1 from it.
 - **A transfer** is refused for its blocks or its arm just if they're off the disk. Its three parts aren't negative and add up to the time that passes, and it leaves the arm on the disk.
+- **Runs tell the truth.** They cover the range's blocks once each, in order, until the range ends or the limit is reached. Each block is in the sector that its run gives it, and that's a spare just if the run says that it has moved. No run could take in the range's next block. A range is refused just if it's off the disk.
+- **A timeline's runs** meet the same rules. Each starts from the arm that the one before it left, has times that aren't negative and that add up to the time that passes, and ends on its own track. It's refused for its blocks or its arm just if they're off the disk, and for its blocks if both are.
+- **Maps tell the truth.** Just the disk's tracks have one. It covers each sector once, in order from the track's start, with its real use. No stretch but the last could take in the next sector.
 - **No call panics or runs forever,** unless memory or the stack runs out. The exception is `total_ns` on a `Transfer` that you made up, which requires that the sum fits in an Int.
 
 Those rest on proofs that the index is never wrong (core/index.stet), and that the packed tables give back what was put in them (core/packed_list.stet, core/slips.stet and core/packed_map.stet).
 
 The proofs stop short of these:
 - "Order" and "first" go around each track from where that track starts. They don't say that it starts in the right place, which is the stagger.
-- They don't say that a transfer takes the right time, that it leaves the arm on the right track, or that it fails with `:time_out_of_range` only when it should.
+- They don't say that a transfer takes the right time, that it leaves the arm on the right track, or that it fails with `:time_out_of_range` only when it should. Nor do they say that a timeline has the right times, or runs the clock out just when it should.
 - The claim on what's a valid geometry shares its limits' constants with the code.
 - They say nothing of speed or memory. An index that always answered "can't tell" would pass.
 
 ## What's only tested
 - The stagger, and a transfer's times and the track where it ends. They're compared exactly with a plain disk that lists every sector (plain.tests), and for disks of up to 2^56 sectors with one that lists only its defects (sparse.tests), on generated geometries and defects. So is each of the answers above.
+- A timeline's times, which are compared exactly with the plain disk's (listing.tests), and that it agrees with the transfer of its blocks, and runs the clock out just when that does (scales.tests).
+- That a map starts at the right sector, against both of those disks.
 - That a transfer of any length takes as long as its two parts do.
 - That reading straight through a flawless disk, of any size, never waits longer than a sector after a move, whether a seek or a head switch is the slower.
 - That no move to another head is quicker than a head switch, and no move to another cylinder is quicker than that seek (moves.tests).

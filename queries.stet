@@ -284,6 +284,8 @@ fn Disk.stretch_from(self, location: Location, left: Size) -> Stretch {
     :block(block) => {
       proof block_is_where_tables_say(self, block, location)
       proof block_has_one_sector(self, block, location)
+
+      // A run of moved blocks could go on past the track's start, where the map ends.
       run = @run_from(block, min(block + left, @block_count))
       proof laying.steps_go_around(@layout, run.location, 0)
       prove @fits_run(run, 0)

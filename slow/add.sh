@@ -16,4 +16,15 @@ stet prove
 stet build
 [ "$(tmp/main)" = "cylinder 417, head 0, sector 443
 cylinder 417, head 3, sector 559
-9958332 ns, then 888889 ns" ]
+9958332 ns, then 888889 ns
+15 from block 999950, at cylinder 416, head 3, sector 320
+35 from block 999965, at cylinder 417, head 0, sector 408
+1 from block 1000000, at cylinder 417, head 3, sector 559
+205 from block 1000001, at cylinder 417, head 0, sector 444
+7819751 + 2444138 + 208333 ns, to 21319443
+1000000 + 13889 + 486111 ns, to 22819443
+700000 + 911111 + 13889 ns, to 24444443
+700000 + 6022222 + 2847222 ns, to 34013887
+598 from sector 561: unmoved_blocks(1001765)
+1 from sector 559: moved_blocks(1000000)
+1 from sector 560: free_spares" ]
