@@ -126,9 +126,8 @@ pub data TimedRun {
 // True if its times add up to the time from `arm` to its end, none of them is negative, and it ends
 // on its own track.
 pub spec fn TimedRun.starts_from(self, arm: Arm) -> Bool {
-  Transfer { seek_ns: @move_ns, latency_ns: @wait_ns, media_ns: @read_ns, end: @end }.starts_from(
-    arm
-  )
+  part = Transfer { seek_ns: @move_ns, latency_ns: @wait_ns, media_ns: @read_ns, end: @end }
+  part.starts_from(arm)
     and @end.cylinder == @run.location.cylinder
     and @end.head == @run.location.head
 }
