@@ -1,7 +1,7 @@
 # Notes
 
 ## Open questions
-- Does a moved block count as a defect that a track's map crosses, even if the sector that failed is on another track? It's taken to, as it does for a transfer, so a run or a stretch of moved blocks costs a lookup for each. Finding its end at once would need another table in every disk, and a disk's memory has to stay as small.
+None.
 
 ## Rules that must always hold
 1. Every block has a healthy sector of its own, and translating that sector back gives the block's number.
@@ -18,7 +18,10 @@
 12. A range's runs cover its blocks once each, in order, as far as the limit allows, where they really lie. The limit never shortens a run.
 13. A track's map covers each of its sectors once, with its real use.
 14. A timeline agrees with the transfer of its blocks to the nanosecond, and is refused just when that is, unless its whole range is bad.
-15. A query's work grows with the runs or stretches that it lists, and the zones and defects that those cross. It never grows with their sectors, or with what's beyond the limit.
+15. A query's work grows with the runs or stretches that it lists, and the zones and defects that those cross. It never grows with their sectors, or with what's beyond the limit. A moved block counts as a defect that a run or a map crosses, wherever its failed sector is.
+16. Once a track has been accepted as failed, each of its sectors is a defect, and those that were defects already keep their kind. A track that's refused changes nothing, even if some of its blocks could have moved.
+17. A failed track's answer lists exactly the blocks that moved, once each and in rising order, where they now lie.
+18. Each sector of a reported track counts as one defect, for work and memory.
 
 ## Other rules
 - One turn of the platter takes 60 / rpm seconds, rounded down to a nanosecond. A sector's start is rounded down too, without the errors adding up.
@@ -27,6 +30,7 @@
 - A spare is never freed or reused.
 - If a block's sector fails and no spare is left, the defect is refused, and no block is recorded as lost. `locate` still gives that sector, and `transfer` still reads it.
 - When a spare that holds a block fails, "nearest" is still measured from the block's original cylinder.
+- A failed track's free spares become defects before its blocks move. So no block is sent to one, and they don't count toward the spares that its blocks need.
 - A head switch may be slower than a seek. A move that changes both cylinder and head takes the longer of the two. That holds for every move: a transfer's first, those between cylinders and zones, and the detours to a spare and back.
 - On a disk of two cylinders the only seek is an adjacent one. `full_seek` needn't equal it.
 - A cylinder's first track is staggered for the move from the last sector before it that isn't a spare. If that's on head 0, the move is the seek alone. Defects have no effect on the stagger.
