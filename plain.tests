@@ -1,7 +1,8 @@
 // A slow and obvious disk, which lists every sector. It calls none of the package's code.
 
 import ./platter {
-  Arm, Contents, Geometry, Location, Move, Repair, Run, Stretch, TimedRun, Transfer, Usage,
+  Arm, Contents, Geometry, Location, Move, NoFreeSpare, Repair, Run, Stretch, TimedRun, Transfer,
+  Usage,
 }
 
 // `sectors` has all of them, `blocks` has each block's, and `spares` has those that are free.
@@ -45,6 +46,28 @@ pub fn PlainDisk.add_defect(edit self, location: Location) -> Repair? {
   @blocks[block] = to
   @grown_defects.push(location)
   :moved(Move { block, to })
+}
+
+// It works on a copy, which it only keeps if every block finds a spare.
+pub fn PlainDisk.add_track_defect(edit self, cylinder: Int, head: Int) -> List<Move> {
+  track = @track(cylinder, head)
+  var after = copy self, moves = List<Move>()
+  for spare in @spares {
+    if track.has(spare) { _ = after.add_defect(spare) }
+  }
+
+  for block, location in @blocks {
+    if not track.has(location) { continue }
+    some(:moved(move)) = after.add_defect(location) else fail NoFreeSpare { block }
+    moves.push(move)
+  }
+
+  self = after
+  moves
+}
+
+pub fn PlainDisk.track(self, cylinder: Int, head: Int) -> List<Location> {
+  @sectors.filter(sector => sector.cylinder == cylinder and sector.head == head)
 }
 
 // For each block in turn, it moves the head, waits for the sector, and lets that pass.
@@ -98,7 +121,7 @@ pub fn PlainDisk.timeline(self, start: Arm, first: Int, count: Int, limit: Int) 
 // Each sector joins the stretch before it if it can, and otherwise starts one.
 pub fn PlainDisk.track_map(self, cylinder: Int, head: Int) -> List<Stretch>? {
   var stretches = List<Stretch>(), joining: Usage? = none
-  for location in @sectors.filter(sector => sector.cylinder == cylinder and sector.head == head) {
+  for location in @track(cylinder, head) {
     usage = @usage(location)
     if joining == usage {
       stretches[stretches.size - 1].count += 1

@@ -107,6 +107,13 @@ test "a defect that's known already, or isn't on the disk, costs no spare" {
   expect disk.free_spare_count() == 6
 }
 
+fn expect_same_repair(edit disk: Disk, edit model: PlainDisk, location: Location) {
+  match model.add_defect(location) {
+    some(repair) => expect disk.add_defect(location) == repair
+    none => expect disk.add_defect(location) fails NoFreeSpare { .. }
+  }
+}
+
 test "a disk that grows defects agrees with the plain one" (
   recipe: Recipe,
   factory: List<u16>,
@@ -116,14 +123,41 @@ test "a disk that grows defects agrees with the plain one" (
   defects = factory.map(number => flawless.pick(number))
   var disk = Disk(recipe.geometry(), defects), model = PlainDisk(recipe.geometry(), defects)
   for number in grown {
-    location = model.pick(number)
-    match model.add_defect(location) {
-      some(repair) => expect disk.add_defect(location) == repair
-      none => expect disk.add_defect(location) fails NoFreeSpare { .. }
+    expect_same_repair(edit disk, edit model, flawless.pick(number))
+  }
+
+  expect_same_map(disk, model)
+}
+
+type Failure = sector(u16) | track(u16)
+
+test "a disk that loses sectors and whole tracks agrees with the plain one" (
+  recipe: Recipe,
+  factory: List<u16>,
+  failures: List<Failure>,
+) {
+  flawless = PlainDisk(recipe.geometry())
+  defects = factory.map(number => flawless.pick(number))
+  var disk = Disk(recipe.geometry(), defects), model = PlainDisk(recipe.geometry(), defects)
+  for failure in failures {
+    match failure {
+      :sector(number) => expect_same_repair(edit disk, edit model, flawless.pick(number))
+      :track(number) => expect_same_moves(edit disk, edit model, flawless.pick(number))
     }
   }
 
   expect_same_map(disk, model)
+}
+
+// The whole of a sector's track fails.
+fn expect_same_moves(edit disk: Disk, edit model: PlainDisk, location: Location) {
+  Location { cylinder, head, .. } = location
+  moves = model.add_track_defect(cylinder, head) catch refusal {
+    expect disk.add_track_defect(cylinder, head) fails NoFreeSpare { block: refusal.block }
+    return
+  }
+
+  expect disk.add_track_defect(cylinder, head) == moves
 }
 
 // This doesn't rely on the plain disk's rules, and only uses it for a list of the sectors.
