@@ -29,8 +29,8 @@ test "the sparse disk agrees with the plain one" (
 // A number from 1 to 2^bits, with each width about as likely as the others.
 fn any_scale(edit rng: Rng, bits: Int) -> Int { rng.between(1, 1 << rng.between(0, bits)) }
 
-fn any_geometry(edit rng: Rng) -> Geometry {
-  track_bits = rng.between(0, 35)
+fn any_geometry(edit rng: Rng, max_track_bits: Int = 35) -> Geometry {
+  track_bits = rng.between(0, max_track_bits)
   head_bits = rng.between(0, 52 - track_bits) / rng.between(1, 8)
   heads = any_scale(edit rng, head_bits)
   zones = List.filled_by(rng.between(1, 16), _ => {
@@ -107,6 +107,12 @@ fn expect_same_around(disk: Disk, model: SparseDisk, near: Int, edit rng: Rng) {
   }
 }
 
+fn expect_same_changes(disk: Disk, model: SparseDisk) {
+  expect disk.block_count == model.block_count and disk.free_spare_count() == model.free_spare_count
+  for location, contents in model.changed { expect disk.contents(location) == contents }
+  for block, location in model.moved { expect disk.locate(block) == location }
+}
+
 fn expect_same_answers(geometry: Geometry, factory_count: Int, grown_count: Int, edit rng: Rng) {
   factory = any_defects(edit rng, SparseDisk(geometry), factory_count)
   var disk = Disk(geometry, factory), model = SparseDisk(geometry, factory)
@@ -125,9 +131,7 @@ fn expect_same_answers(geometry: Geometry, factory_count: Int, grown_count: Int,
     }
   }
 
-  expect disk.block_count == model.block_count and disk.free_spare_count() == model.free_spare_count
-  for location, contents in model.changed { expect disk.contents(location) == contents }
-  for block, location in model.moved { expect disk.locate(block) == location }
+  expect_same_changes(disk, model)
 
   moved = model.moved.keys()
   for _ in 0..40 {
@@ -224,6 +228,10 @@ test "a transfer of any length takes as long as its two parts do" (seed: u64) {
 
 fn any_worn_disk(edit rng: Rng) -> (Disk, SparseDisk) {
   geometry = any_geometry(edit rng)
+  with_any_wear(edit rng, geometry)
+}
+
+fn with_any_wear(edit rng: Rng, geometry: Geometry) -> (Disk, SparseDisk) {
   factory = any_defects(edit rng, SparseDisk(geometry), any_scale(edit rng, 7) - 1)
   var disk = Disk(geometry, factory), model = SparseDisk(geometry, factory)
   for location in any_defects(edit rng, model, any_scale(edit rng, 6) - 1) {
@@ -360,4 +368,33 @@ test "a timeline of any scale agrees with its transfer, up to the end of the clo
       expect_timeline_is_transfer(disk, arm, first, count, rng.below(40))
     }
   }
+}
+
+// It leaves a track's worth, all on one cylinder.
+fn make_spares_scarce(edit rng: Rng, edit zones: [Zone]) {
+  for edit zone in zones { zone.spares_per_cylinder = 0 }
+  edit chosen = zones[rng.below(zones.size)]
+  chosen.cylinders = 1
+  chosen.spares_per_cylinder = chosen.sectors_per_track
+}
+
+// Each sector becomes a defect, so the tracks are short. The cylinders and heads are of any scale.
+test "a disk of any scale loses whole tracks as the sparse one does" (seed: u64) {
+  var rng = random.new(seed)
+  var geometry = any_geometry(edit rng, max_track_bits: 6)
+  if rng.chance(0.5) { make_spares_scarce(edit rng, edit geometry.zones) }
+  var (disk, model) = with_any_wear(edit rng, geometry)
+  for _ in 0..4 {
+    // It's nearly always a track that has a defect or a moved block.
+    tracks = model.changed.keys() + [any_sector(edit rng, model)]
+    Location { cylinder, head, .. } = tracks[rng.below(tracks.size)]
+    moves = model.add_track_defect(cylinder, head) catch refusal {
+      expect disk.add_track_defect(cylinder, head) fails NoFreeSpare { block: refusal.block }
+      continue
+    }
+
+    expect disk.add_track_defect(cylinder, head) == moves
+  }
+
+  expect_same_changes(disk, model)
 }

@@ -1,8 +1,12 @@
-// Tracks that fail whole.
+// Tracks that fail whole. platter.tests compares them with the plain disk's, scales.tests tries
+// them on larger disks, and work.tests limits their work.
 
+import random
+import ./plain { PlainDisk }
 import ./platter {
   Disk, Geometry, Location, Mechanics, Move, NoFreeSpare, NotOnDisk, Stretch, Zone,
 }
+import ./samples { Recipe }
 
 // With 2 spares a cylinder it has 24 blocks. A sector takes 1 ms.
 fn geometry(spares_per_cylinder: Int = 2) -> Geometry {
@@ -93,4 +97,37 @@ test "a track that's a spare short changes nothing, and one that has just enough
   expect fail_track(edit disk, 3, 0).size == 3
   expect fail_track(edit disk, 3, 0).is_empty()
   expect disk.free_spare_count() == 0
+}
+
+// This doesn't rely on the plain disk's rules, and only uses it for a list of the sectors.
+test "as every track fails, no block is lost, shared or moved unannounced" (
+  recipe: Recipe,
+  seed: u8,
+) {
+  plain = PlainDisk(recipe.geometry())
+  var disk = Disk(recipe.geometry()), order = plain.sectors.filter(location => location.sector == 0)
+  var rng = random.new(seed), failed = Set<Location>()
+  rng.shuffle(edit order)
+  for first in order {
+    track = plain.track(first.cylinder, first.head)
+    before = copy disk
+    moves = disk.add_track_defect(first.cylinder, first.head) catch NoFreeSpare(_) {
+      expect disk.free_spare_count() < track.size
+      expect plain.sectors.all(location => disk.contents(location) == before.contents(location))
+      continue
+    }
+
+    expect track.all(location => disk.contents(location) == :grown_defect)
+    failed.extend(track)
+    var seen = List<Move>()
+    for block in 0..before.block_count {
+      was = before.locate(block) else panic("no block")
+      now = disk.locate(block) else panic("block {block} was lost")
+      expect not failed.has(now) and disk.block_at(now) == block
+      expect was == now or track.has(was)
+      if was != now { seen.push(Move { block, to: now }) }
+    }
+
+    expect moves == seen
+  }
 }

@@ -1,7 +1,7 @@
 // A slow and obvious disk that can be of any size, since it lists only its defects. It divides
 // plainly, in 128 bits where that's needed, and calls none of the package's code.
 
-import ./platter { Arm, Contents, Geometry, Location, Move, Repair, Transfer, Zone }
+import ./platter { Arm, Contents, Geometry, Location, Move, NoFreeSpare, Repair, Transfer, Zone }
 
 pub data SparseDisk {
   geometry: Geometry,
@@ -91,6 +91,27 @@ pub fn SparseDisk.add_defect(edit self, location: Location) -> Repair? {
   @changed[location] = :grown_defect
   @free_spare_count -= 1
   repair
+}
+
+// It works on a copy, which it only keeps if every block finds a spare.
+pub fn SparseDisk.add_track_defect(edit self, cylinder: Int, head: Int) -> List<Move> {
+  var after = copy self, blocks = List<Int>(), moves = List<Move>()
+  for sector in 0..@track_size(cylinder) {
+    location = Location { cylinder, head, sector }
+    if @contents(location) is :block(block) {
+      blocks.push(block)
+    } else {
+      _ = after.add_defect(location)
+    }
+  }
+
+  for block in blocks.sorted() {
+    some(:moved(move)) = after.add_defect(@locate(block)) else fail NoFreeSpare { block }
+    moves.push(move)
+  }
+
+  self = after
+  moves
 }
 
 // Each zone offers its nearest free spare on either side, and the outer of the nearest wins.
