@@ -13,6 +13,9 @@ const track_size = 600
 // For a call, and for each zone or defect that it deals with. Most take about 1 µs.
 const allowance = 5us
 
+// For each sector of a failed track. Reporting those singly takes 4 to 6 µs each.
+const sector_allowance = 10us
+
 fn geometry(zone_count: Size) -> Geometry {
   zone = Zone {
     cylinders: cylinders / zone_count,
@@ -64,6 +67,13 @@ fn any_defects(edit rng: Rng, count: Size) -> List<Location> {
 fn with_defects(geometry: Geometry, factory: [Location], later: [Location]) -> Disk {
   var disk = Disk(geometry, factory)
   for location in later { _ = disk.add_defect(location) }
+  disk
+}
+
+// The whole of each sector's track fails.
+fn with_failed_tracks(geometry: Geometry, factory: [Location], sectors: [Location]) -> Disk {
+  var disk = Disk(geometry, factory)
+  for sector in sectors { _ = disk.add_track_defect(sector.cylinder, sector.head) }
   disk
 }
 
@@ -126,6 +136,15 @@ test "no query does more work than it may, however the defects are bunched" (see
   }
 }
 
+test "a failed track's work is that of its sectors, however the defects are bunched" (seed: u64) {
+  var rng = random.new(seed)
+  factory = any_defects(edit rng, 1 << rng.between(0, 12))
+  tracks = any_defects(edit rng, rng.between(1, 8))
+  time = allowance * factory.size + sector_allowance * (tracks.size * track_size)
+  limits = tasks.Limits { cpu: :total(time) }
+  expect tasks.isolated(limits, () => with_failed_tracks(geometry(1), factory, tracks)) succeeds
+}
+
 // It has 2^56 sectors, and each cylinder has a track of blocks and a track of spares.
 const long_tracks = Geometry {
   heads: 2,
@@ -165,4 +184,14 @@ test "a disk's memory is in proportion to its zones and defects" (seed: u64) {
   // These are about twice what building one needs at its peak.
   limits = tasks.Limits { memory: 4096 + 512 * zone_count + 64 * (factory.size + later.size) }
   expect tasks.isolated(limits, () => with_defects(geometry(zone_count), factory, later)) succeeds
+}
+
+test "a long track's failure takes work and memory in proportion to its sectors" {
+  // Its spares are on the next track, or one to a cylinder. Those on head 1 then fail too.
+  size = 1 << 15
+  zone = Zone { cylinders: 1 << 30, sectors_per_track: size, spares_per_cylinder: each(size, 1) }
+  scratched = Geometry { ..long_tracks, zones: [zone] }
+  tracks = [0, 1].map(head => Location { cylinder: 1 << 29, head, sector: 0 })
+  limits = tasks.Limits { cpu: :total(sector_allowance * 2 * size), memory: 64 * 2 * size }
+  expect tasks.isolated(limits, () => with_failed_tracks(scratched, [], tracks)) succeeds
 }

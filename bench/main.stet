@@ -69,6 +69,10 @@ fn measure(factory_count: Size, grown_count: Size) {
   time("track_map", calls, index => {
     disk.track_map(sectors[index].cylinder, sectors[index].head)?.size else panic("no such track")
   })
+
+  time("add_track_defect", 1000, index => {
+    disk.add_track_defect(sectors[index].cylinder, sectors[index].head).size
+  })
 }
 
 fn digest(found: Location?) -> Int {
