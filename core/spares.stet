@@ -206,3 +206,28 @@ fn Spares.last_free_outside(self, layout: Layout, cylinder: Size) -> Size? {
 
   location.cylinder
 }
+
+// The count of taken spares leaves room for any that are free.
+pub proof fn free_are_not_taken(spares: Spares, free: [Int]) {
+  require every spare in free {
+    0 <= spare < spares.count and spares.use_of(spare) == :free_spare
+  }
+
+  require free.all_distinct(spare => spare)
+
+  spec all = range_list(0, spares.count)
+  claim spares.taken_count() + free.size
+    == all.count(spare => spares.taken.at(spare) is not none or free.has(spare))
+  claim spares.taken_count() + free.size <= spares.count
+
+  if free.last() is some(last) {
+    spec rest = free[..free.size - 1]
+    free_are_not_taken(spares, rest)
+    count_differs_at(
+      all,
+      last,
+      spare => spares.taken.at(spare) is not none or free.has(spare),
+      spare => spares.taken.at(spare) is not none or rest.has(spare),
+    )
+  }
+}
