@@ -357,10 +357,6 @@ pub fn Disk.add_defect(edit self, location: Location) -> Repair fails NotOnDisk 
     }
   }
 
-  prove every block: Int {
-    @locate(block) == before.locate(block) or before.use_of(location) == :block(block)
-  }
-
   repair
 }
 

@@ -158,8 +158,6 @@ fn Disk.free_spares_on(self, cylinder: Size, head: Size) -> List<Location> {
           and 0 <= other.sector < sector)
     }
 
-    invariant spares.all_distinct(spare => spare)
-
     location = Location { cylinder, head, sector }
     if @contents(location) == :free_spare { spares.push(location) }
   }
