@@ -1,6 +1,6 @@
 # platter
 
-Translates block numbers to cylinders, heads and sectors on an invented zoned disk, and back. It slides the numbering past factory defects, staggers tracks to allow for head movement, moves blocks to spares when their sectors fail, and estimates transfer times. It also lists the runs of a range, a transfer's timeline and what a track holds. It's a Stet package for authors of storage simulators.
+Translates block numbers to cylinders, heads and sectors on an invented zoned disk, and back. It slides the numbering past factory defects, staggers tracks to allow for head movement, moves blocks to spares when their sectors or whole tracks fail, and estimates transfer times. It also lists the runs of a range, a transfer's timeline and what a track holds. It's a Stet package for authors of storage simulators.
 
 Add it to a project with `stet add PATH/TO/THIS/FOLDER disks/platter`. That takes a minute or two, since it checks the proof that the package never panics. Your first build and your first `stet prove` each repeat some of that, in about half a minute.
 
@@ -56,6 +56,13 @@ fn main() {
   // 598 from sector 561: unmoved_blocks(1001765)
   // 1 from sector 559: moved_blocks(1000000)
   // 1 from sector 560: free_spares
+
+  // A scratch takes out that whole track, so the moved block has to move again.
+  moves = disk.add_track_defect(417, 3)
+  Console.print("{moves.size} blocks moved")  // 599 blocks moved
+  for move in moves.first_items(2) { Console.print("block {move.block} to {move.to}") }
+  // block 1000000 to cylinder 416, head 3, sector 335
+  // block 1001765 to cylinder 416, head 3, sector 336
 }
 ```
 
@@ -69,6 +76,7 @@ demo/main.stet draws a tiny disk before and after two failures. Build it with `s
 | `block_at(location)` | The sector's block, or none if it holds none. |
 | `contents(location)` | `:block(n)`, `:free_spare`, `:factory_defect` or `:grown_defect`, or none if it's off the disk. |
 | `add_defect(location)` | Records a failure, and returns `:moved(move)`, `:spare_retired` or `:already_defective`. It fails with `NotOnDisk` or `NoFreeSpare`. |
+| `add_track_defect(cylinder, head)` | Records that a whole track has failed, and returns a `Move` for each block that lay on it, lowest first. A `Move` has its `block`, and the place that it went `to`. It fails with `NotOnDisk`, for the track's sector 0, or `NoFreeSpare`, for the lowest block that can't have one. |
 | `transfer(arm, first_block, count)` | The `seek_ns`, `latency_ns` and `media_ns` of reading those blocks in order, and the arm at its `end`. It fails with a `TransferError`. |
 | `runs(first_block, count, limit)` | Up to `limit` of the range's runs, in order. A `Run` has its `first_block`, its `count`, the first block's `location`, and `has_moved`. It fails with `:blocks_not_on_disk`. |
 | `timeline(arm, first_block, count, limit)` | The same runs with their times. A `TimedRun` has its `run`, its `move_ns`, `wait_ns` and `read_ns`, and the arm at its `end`. It fails with a `TransferError`. |
@@ -80,6 +88,7 @@ demo/main.stet draws a tiny disk before and after two failures. Build it with `s
 - **Stagger** comes from the mechanics. Each track starts late by the time of the move to it, rounded up to whole sectors. For a cylinder's first track, that's the move from the last sector before it that isn't a spare, so it's the seek alone if that sector is on head 0. Defects have no effect on the stagger.
 - **A factory defect** pushes all the later blocks along by one sector, and costs a block of capacity. On a spare, it just costs the spare.
 - **A later defect** sends its block to a free spare on the cylinder nearest the block's original one. The outer cylinder wins a tie, and within a cylinder the first spare does.
+- **A failed track** has a later defect at each sector, except that a factory defect stays one. Its free spares are lost first. Then its blocks go to spares by the same rule, lowest first, including any that had moved there. If the other tracks have too few free spares, it's refused and nothing changes. Reporting it again gives an empty answer.
 - **Time** is in nanoseconds, from a moment when sector 0 began to pass. A seek takes from `adjacent_seek` to `full_seek`, by the square root of its distance. A move to another head takes `head_switch`, and one that changes both cylinder and head takes the longer of the two times. A moved block costs a detour to its spare and back. There's no cache, bus or reordering, and writes take as long as reads.
 - **Limits.** A disk can have 2^56 sectors, and each has to take at least 1 ns to pass. A move can take 2^56 ns, and the clock runs to 2^63 - 1 ns.
 
@@ -90,7 +99,9 @@ demo/main.stet draws a tiny disk before and after two failures. Build it with `s
 - **A map** goes once around its track, from the sector where the stagger starts it, even if that's a defect or a spare. In a zone that's all spares, that's sector 0. Each stretch is as long as it can be, but the last never joins the first. Its blocks have consecutive, rising numbers. Neighboring defects of one kind join, whether or not they lie on spares.
 
 ## Speed and memory
-Memory grows only with the zones and defects. A translation takes constant time if those are spread out, and logarithmic time if they're bunched. A transfer's work is about that of a translation for each zone and defect that it crosses. So is that of `runs`, `timeline` and `track_map`, with a few more for each run or stretch that they list. A moved block counts as a defect. Their work never grows with the sectors that they cover, or with what's beyond the limit. Now and then `add_defect` rebuilds an index at a larger size, and that call's work grows with the disk's defects.
+Memory grows only with the zones and defects. A translation takes constant time if those are spread out, and logarithmic time if they're bunched. A transfer's work is about that of a translation for each zone and defect that it crosses. So is that of `runs`, `timeline` and `track_map`, with a few more for each run or stretch that they list. A moved block counts as a defect, wherever its failed sector is. Their work never grows with the sectors that they cover, or with what's beyond the limit. Now and then `add_defect` rebuilds an index at a larger size, and that call's work grows with the disk's defects.
+
+For `add_track_defect`, each of the track's sectors counts as one defect, for both work and memory. So it may cost about as much as reporting them singly and keeping the answers, even if it's refused. A track of billions of sectors won't fit in memory.
 
 Nearly every call reads just one cache line about the defects (core/index.stet), so on many disks at once its time is mostly one wait for memory. These are rough times on a shared Xeon, where that wait is about 150 ns.
 
@@ -104,15 +115,18 @@ bench/main.stet times each call on one such disk, at random places:
 | 10,000 and 1,000 | 15 ns | 30 ns | 0.5 µs | 50 ns |
 | A million of each | 90 ns | 120 ns | 1.3 µs | 470 ns |
 
-`runs` or `timeline` of 256 blocks, or a `track_map`, takes about 0.1 µs on the first two disks, and 0.5 to 1 µs on the last. The program peaks at about 70 MB, including its own inputs.
+`runs` or `timeline` of 256 blocks, or a `track_map`, takes about 0.1 µs on the first two disks, and 0.5 to 1 µs on the last. `add_track_defect` takes about as long as an `add_defect` for each sector. The program peaks at about 75 MB, including its own inputs.
 
 ## What's proved
-These hold for the calls that you make, with their shortcuts, on every disk and after any defects. The claims are in platter.stet and queries.stet, and those that span several calls in proved.stet.
+These hold for the calls that you make, with their shortcuts, on every disk and after any defects. The claims are in platter.stet, queries.stet and tracks.stet, and those that span several calls in proved.stet.
 - **Every block has a healthy sector of its own.** `locate` has an answer for exactly the blocks from 0 to `block_count - 1`. That sector was never given as a factory defect or accepted as a later one, no other block has it, and `block_at` gives the block back. Whatever block `block_at` finds in a sector, `locate` finds it there.
 - **Slipping.** A new disk has exactly its geometry's sectors, and only the given ones are defects. Every other sector is a free spare or holds a block, so the numbering has no gaps. The blocks lie in the order of their numbers, and those that haven't moved always do.
 - **A new defect moves no other block,** and never changes the capacity. The failed sector is recorded, and stays a defect for good. No other sector's use changes, except that of the spare that gets the block. The answer says truly whether the sector held a block, was a free spare or was a defect already.
 - **A moved block is at the place that's reported.** That was a free spare, and no other was on a cylinder nearer the block's original one. The outer cylinder wins a tie, and within a cylinder the first spare does.
 - **Refusals.** A geometry is accepted just if it's valid and its defects are on it. A later defect is refused only if it's off the disk, or if its sector holds a block and no spare is free. Then nothing changes, and the error names that sector or block.
+- **A failed track is all defects.** Its factory defects stay so, and its other sectors are later ones. No block is lost or left on it, the capacity and the stagger stay as they were, and no other sector's use changes, except those of the spares that get its blocks.
+- **A failed track's answer** lists exactly the blocks that moved, which are those that lay on it, once each and in rising order, where they now lie. Each got a free spare, and by the rule above, none would sooner have had one that's still free or that a higher block got.
+- **A track is refused** just if it's off the disk, or has more blocks than `free_spare_count` less its own free spares. Then nothing changes, and the error names its sector 0, or the lowest block that's left over.
 - **`free_spare_count`** is 0 just if no spare is free, and each new defect takes 1 from it.
 - **A transfer** is refused for its blocks or its arm just if they're off the disk. Its three parts aren't negative and add up to the time that passes, and it leaves the arm on the disk.
 - **Runs tell the truth.** They cover the range's blocks once each, in order, until the range ends or the limit is reached. Each block is in the sector that its run gives it, and that's a spare just if the run says that it has moved. No run could take in the range's next block. A range is refused just if it's off the disk.

@@ -27,4 +27,7 @@ cylinder 417, head 3, sector 559
 700000 + 6022222 + 2847222 ns, to 34013887
 598 from sector 561: unmoved_blocks(1001765)
 1 from sector 559: moved_blocks(1000000)
-1 from sector 560: free_spares" ]
+1 from sector 560: free_spares
+599 blocks moved
+block 1000000 to cylinder 416, head 3, sector 335
+block 1001765 to cylinder 416, head 3, sector 336" ]
