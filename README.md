@@ -118,29 +118,30 @@ bench/main.stet times each call on one such disk, at random places:
 `runs` or `timeline` of 256 blocks, or a `track_map`, takes about 0.1 µs on the first two disks, and 0.5 to 1 µs on the last. `add_track_defect` takes about as long as an `add_defect` for each sector. The program peaks at about 75 MB, including its own inputs.
 
 ## What's proved
-These hold for the calls that you make, with their shortcuts, on every disk and after any defects. The claims are in platter.stet, queries.stet and tracks.stet, and those that span several calls in proved.stet.
-- **Every block has a healthy sector of its own.** `locate` has an answer for exactly the blocks from 0 to `block_count - 1`. That sector was never given as a factory defect or accepted as a later one, no other block has it, and `block_at` gives the block back. Whatever block `block_at` finds in a sector, `locate` finds it there.
-- **Slipping.** A new disk has exactly its geometry's sectors, and only the given ones are defects. Every other sector is a free spare or holds a block, so the numbering has no gaps. The blocks lie in the order of their numbers, and those that haven't moved always do.
+These hold on every disk, after any defects. The claims are in platter.stet, queries.stet and tracks.stet, and those that span several calls in proved.stet.
+- **Every block has a healthy sector of its own.** `locate` has an answer for exactly the blocks from 0 to `block_count - 1`. That sector was never given as a factory defect or accepted as a later one, no other block has it, and `block_at` gives the block back. Whatever block `block_at` finds in a sector, `locate` finds it there. A failure that's refused for want of a spare isn't recorded, so its blocks stay where they were and still count as healthy.
+- **Slipping.** A new disk has exactly its geometry's sectors, and only the given ones are defects. Every other sector is a free spare or holds a block, so the numbering has no gaps. Blocks that haven't moved lie in the order of their numbers.
 - **A new defect moves no other block,** and never changes the capacity. The failed sector is recorded, and stays a defect for good. No other sector's use changes, except that of the spare that gets the block. The answer says truly whether the sector held a block, was a free spare or was a defect already.
-- **A moved block is at the place that's reported.** That was a free spare, and no other was on a cylinder nearer the block's original one. The outer cylinder wins a tie, and within a cylinder the first spare does.
-- **Refusals.** A geometry is accepted just if it's valid and its defects are on it. A later defect is refused only if it's off the disk, or if its sector holds a block and no spare is free. Then nothing changes, and the error names that sector or block.
-- **A failed track is all defects.** Its factory defects stay so, and its other sectors are later ones. No block is lost or left on it, the capacity and the stagger stay as they were, and no other sector's use changes, except those of the spares that get its blocks.
-- **A failed track's answer** lists exactly the blocks that moved, which are those that lay on it, once each and in rising order, where they now lie. Each got a free spare, and by the rule above, none would sooner have had one that's still free or that a higher block got.
-- **A track is refused** just if it's off the disk, or has more blocks than `free_spare_count` less its own free spares. Then nothing changes, and the error names its sector 0, or the lowest block that's left over.
-- **`free_spare_count`** is 0 just if no spare is free, and each new defect takes 1 from it.
-- **A transfer** is refused for its blocks or its arm just if they're off the disk. Its three parts aren't negative and add up to the time that passes, and it leaves the arm on the disk.
-- **Runs tell the truth.** They cover the range's blocks once each, in order, until the range ends or the limit is reached. Each block is in the sector that its run gives it, and that's a spare just if the run says that it has moved. No run could take in the range's next block. A range is refused just if it's off the disk.
-- **A timeline's runs** meet the same rules. Each starts from the arm that the one before it left, has times that aren't negative and that add up to the time that passes, and ends on its own track. It's refused for its blocks or its arm just if they're off the disk, and for its blocks if both are.
-- **Maps tell the truth.** Just the disk's tracks have one. It covers each sector once, in order from the track's start, with its real use. No stretch but the last could take in the next sector.
-- **No call panics or runs forever,** unless memory or the stack runs out. The exception is `total_ns` on a `Transfer` that you made up, which requires that the sum fits in an Int.
+- **A moved block is at the place that's reported.** That was a free spare, and no free one was on a cylinder nearer the block's original one. The outer cylinder wins a tie, and within a cylinder the first spare does.
+- **Refusals.** A geometry is accepted exactly when it's valid, as `is_valid` in core/geometry.stet defines that, and its defects are on it. A later defect is refused only if it's off the disk, or if its sector holds a block and no spare is free. Then nothing changes, and the error names that sector or block.
+- **A failed track is all defects,** once it's accepted. Its factory defects stay factory defects, and its other sectors become later defects. No block is lost or left on it, and the capacity and the stagger stay as they were. No other sector's use changes, except those of the spares that get its blocks.
+- **A failed track's answer** lists the blocks that lay on it, once each and in rising order, with their new places. No other block moves. Lowest first, each gets the nearest free spare that's left on another track, with ties settled as above.
+- **A track is refused** exactly when it's off the disk, or has more blocks than the other tracks have free spares. The error names its sector 0, or the lowest block that can't have a spare. Nothing changes, so all of its blocks stay on it, and not just the one that's named.
+- **`free_spare_count`** is 0 exactly when no spare is free, and each sector that becomes a later defect takes 1 from it.
+- **A transfer's times add up.** Its three parts aren't negative, their sum is the time that passes, and it leaves the arm on the disk.
+- **Runs tell the truth.** They cover the range's blocks once each, in order, until the range ends or the limit is reached. Each block is in the sector that its run gives it, and `has_moved` says truly whether that's a spare. Each run is as long as it can be.
+- **A timeline's runs** meet the same rules. Each starts from the arm that the one before it left, and ends on its own track. Its times add up as a transfer's do.
+- **A bad range or arm is refused.** `transfer`, `runs` and `timeline` fail with `:blocks_not_on_disk` exactly when the range is off the disk. Otherwise `runs` succeeds, and the other two fail with `:arm_not_on_disk` exactly when the arm is off it.
+- **Maps tell the truth.** Every track on the disk has one, and no other does. It covers each sector once, in order from the track's start, with its real use. Each stretch is as long as it can be, except that the last never joins the first.
+- **No call panics or runs forever,** unless memory or the stack runs out, as memory can for a huge failed track or list of runs. The exception is `total_ns` on a `Transfer` that you made up, which requires that the sum fits in an Int.
 
 Those rest on proofs that the index is never wrong (core/index.stet), and that the packed tables give back what was put in them (core/packed_list.stet, core/slips.stet and core/packed_map.stet).
 
 The proofs stop short of these:
-- "Order" and "first" go around each track from where that track starts. They don't say that it starts in the right place, which is the stagger.
-- They don't say that a transfer takes the right time, that it leaves the arm on the right track, or that it fails with `:time_out_of_range` only when it should. Nor do they say that a timeline has the right times, or runs the clock out just when it should.
-- The claim on what's a valid geometry shares its limits' constants with the code.
-- They say nothing of speed or memory. An index that always answered "can't tell" would pass.
+- **The stagger.** "Order" and "first" count from where each track starts. That it starts at the right sector is only tested.
+- **Times.** That a transfer or a timeline has the right times is only tested, and so is the track where a transfer ends. So is `:time_out_of_range`: the proofs would allow it for any range and arm that are on the disk.
+- **The limits on a geometry.** The proof takes their values from the code, so those are only tested.
+- **Speed and memory** are only tested.
 
 ## What's only tested
 - The stagger, and a transfer's times and the track where it ends. They're compared exactly with a plain disk that lists every sector (plain.tests), and for disks of up to 2^56 sectors with one that lists only its defects (sparse.tests), on generated geometries and defects. So is each of the answers above.
