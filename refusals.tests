@@ -1,0 +1,63 @@
+// Calls that have to be refused, and that would fill memory if they were begun. Each runs under a
+// limit on its work and memory, as in work.tests.
+
+import tasks
+import ./platter { Disk, Geometry, Location, Mechanics, NoFreeSpare, Zone }
+
+// The test fails if the call takes more time or memory than this many zones and defects allow.
+fn with_room_for<R: Copy + Owned, E: Copy>(count: Int, call: concurrent fn() -> R fails E) -> R
+    fails E | tasks.StopReport {
+  limits = tasks.Limits { cpu: :total(5us * (count + 1)), memory: 4096 + 512 * count }
+  tasks.isolated(limits, () => call())
+}
+
+fn at(cylinder: Int, head: Int, sector: Int) -> Location { Location { cylinder, head, sector } }
+
+// It reports the track on a copy of the disk, so `zones_and_defects` has to count all of them.
+fn expect_track_refused(disk: Disk, cylinder: Int, head: Int, block: Int, zones_and_defects: Int) {
+  (stranded, after) = with_room_for(zones_and_defects, () => {
+    var tried = copy disk
+    var named: Int? = none
+    _ = tried.add_track_defect(cylinder, head) catch NoFreeSpare(error) { named = error.block }
+    (named, tried)
+  })
+
+  expect stranded == block
+  expect after.free_spare_count() == disk.free_spare_count()
+  expect after.track_map(cylinder, head) == disk.track_map(cylinder, head)
+}
+
+fn long_zone(cylinders: Int, spares: Int) -> Zone {
+  Zone { cylinders, sectors_per_track: 1 << 35, spares_per_cylinder: spares }
+}
+
+fn long_disk(zones: [Zone], factory_defects: [Location] = []) -> Disk {
+  mechanics = Mechanics { rpm: 1, head_switch: 0s, adjacent_seek: 0s, full_seek: 0s }
+  Disk(Geometry { heads: 1, zones, mechanics }, factory_defects)
+}
+
+test "with no spares, a long track is refused for its first block" {
+  (cylinder, block) = each((0, 0), (1, 34_359_738_368))
+  disk = long_disk([long_zone(cylinders: 2, spares: 0)])
+  expect_track_refused(disk, cylinder, 0, block, zones_and_defects: 1)
+}
+
+test "a long track's own spares don't count" {
+  disk = long_disk([long_zone(cylinders: 2, spares: 1 << 33)])
+  expect disk.free_spare_count() == 1 << 34
+  expect_track_refused(disk, 0, 0, block: 8_589_934_592, zones_and_defects: 1)
+}
+
+test "blocks that had moved to a long track count in the order of their numbers" {
+  var disk = long_disk([long_zone(cylinders: 3, spares: 2)])
+  for sector in [5, 6, 9, 7] { _ = disk.add_defect(at(0, 0, sector)) }
+  expect_track_refused(disk, 1, 0, block: 34_359_738_366, zones_and_defects: 5)
+  _ = disk.add_defect(at(0, 0, 20))
+  expect_track_refused(disk, 1, 0, block: 9, zones_and_defects: 6)
+}
+
+test "a long track that's one spare short is refused for its last block" {
+  zones = [long_zone(cylinders: 1, spares: 0), long_zone(cylinders: 1, spares: 1 << 35)]
+  disk = long_disk(zones, [at(1, 0, 0)])
+  expect_track_refused(disk, 0, 0, block: 34_359_738_367, zones_and_defects: 2)
+}
