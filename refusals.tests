@@ -1,8 +1,11 @@
 // Calls that have to be refused, and that would fill memory if they were begun. Each runs under a
 // limit on its work and memory, as in work.tests.
 
+import random { Rng }
 import tasks
 import ./platter { Disk, Geometry, Location, Mechanics, NoFreeSpare, Zone }
+import ./scales { any_geometry, any_scale, any_sector, make_spares_scarce, sector_after }
+import ./sparse { SparseDisk }
 
 // The test fails if the call takes more time or memory than this many zones and defects allow.
 fn with_room_for<R: Copy + Owned, E: Copy>(count: Int, call: concurrent fn() -> R fails E) -> R
@@ -60,4 +63,45 @@ test "a long track that's one spare short is refused for its last block" {
   zones = [long_zone(cylinders: 1, spares: 0), long_zone(cylinders: 1, spares: 1 << 35)]
   disk = long_disk(zones, [at(1, 0, 0)])
   expect_track_refused(disk, 0, 0, block: 34_359_738_367, zones_and_defects: 2)
+}
+
+// Bursts of sectors on the same tracks as these.
+fn any_bursts(edit rng: Rng, model: SparseDisk, tracks: [Location]) -> List<Location> {
+  var sectors = List<Location>()
+  for _ in 1..any_scale(edit rng, 5) {
+    first = sector_after(model, tracks[rng.below(tracks.size)], any_scale(edit rng, 36))
+    for step in 0..any_scale(edit rng, 3) { sectors.push(sector_after(model, first, step)) }
+  }
+
+  sectors
+}
+
+fn expect_any_tracks_refused(edit rng: Rng) {
+  var geometry = any_geometry(edit rng)
+  make_spares_scarce(edit rng, edit geometry.zones)
+  for edit zone in geometry.zones {
+    zone.spares_per_cylinder = min(zone.spares_per_cylinder, any_scale(edit rng, 36))
+  }
+
+  // The defects are on two tracks. One has all the spares, so blocks move there in no order.
+  flawless = SparseDisk(geometry)
+  spared = flawless.zones.max_by(placed => placed.zone.spares_per_cylinder) else panic("no zone")
+  tracks = [at(spared.first_cylinder, geometry.heads - 1, 0), any_sector(edit rng, flawless)]
+  factory = any_bursts(edit rng, flawless, tracks)
+  later = any_bursts(edit rng, flawless, tracks)
+  var disk = Disk(geometry, factory), model = SparseDisk(geometry, factory)
+  for location in later {
+    if model.add_defect(location) is some(repair) { expect disk.add_defect(location) == repair }
+  }
+
+  zones_and_defects = geometry.zones.size + factory.size + later.size
+  for track in tracks {
+    block = model.first_stranded(track.cylinder, track.head) else continue
+    expect_track_refused(disk, track.cylinder, track.head, block, zones_and_defects)
+  }
+}
+
+test "a track of any length is refused for the right block, at its defects' cost" (seed: u64) {
+  var rng = random.new(seed)
+  for _ in 0..50 { expect_any_tracks_refused(edit rng) }
 }

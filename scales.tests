@@ -27,9 +27,9 @@ test "the sparse disk agrees with the plain one" (
 }
 
 // A number from 1 to 2^bits, with each width about as likely as the others.
-fn any_scale(edit rng: Rng, bits: Int) -> Int { rng.between(1, 1 << rng.between(0, bits)) }
+pub fn any_scale(edit rng: Rng, bits: Int) -> Int { rng.between(1, 1 << rng.between(0, bits)) }
 
-fn any_geometry(edit rng: Rng, max_track_bits: Int = 35) -> Geometry {
+pub fn any_geometry(edit rng: Rng, max_track_bits: Int = 35) -> Geometry {
   track_bits = rng.between(0, max_track_bits)
   head_bits = rng.between(0, 52 - track_bits) / rng.between(1, 8)
   heads = any_scale(edit rng, head_bits)
@@ -72,7 +72,7 @@ fn any_defects(edit rng: Rng, model: SparseDisk, count: Int) -> List<Location> {
   defects
 }
 
-fn any_sector(edit rng: Rng, model: SparseDisk) -> Location {
+pub fn any_sector(edit rng: Rng, model: SparseDisk) -> Location {
   placed = model.zones[rng.below(model.zones.size)]
   cylinder = if rng.chance(0.8) {
     rng.below(model.cylinder_count)
@@ -250,7 +250,7 @@ fn any_range(edit rng: Rng, model: SparseDisk) -> (Int, Int) {
   (first, min(any_scale(edit rng, 56), model.block_count - first))
 }
 
-fn sector_after(model: SparseDisk, location: Location, steps: Int) -> Location {
+pub fn sector_after(model: SparseDisk, location: Location, steps: Int) -> Location {
   Location { ..location, sector: (location.sector + steps) % model.track_size(location.cylinder) }
 }
 
@@ -371,7 +371,7 @@ test "a timeline of any scale agrees with its transfer, up to the end of the clo
 }
 
 // It leaves a track's worth, all on one cylinder.
-fn make_spares_scarce(edit rng: Rng, edit zones: [Zone]) {
+pub fn make_spares_scarce(edit rng: Rng, edit zones: [Zone]) {
   for edit zone in zones { zone.spares_per_cylinder = 0 }
   edit chosen = zones[rng.below(zones.size)]
   chosen.cylinders = 1

@@ -114,6 +114,30 @@ pub fn SparseDisk.add_track_defect(edit self, cylinder: Int, head: Int) -> List<
   moves
 }
 
+// The block that a track of any length would be refused for. That's the first one to bring the
+// count of the track's blocks past that of the free spares on other tracks.
+pub fn SparseDisk.first_stranded(self, cylinder: Int, head: Int) -> Int? {
+  track = (cylinder, head)
+  size = @track_size(cylinder)
+  spares = ((head + 1) * size - @zone_at(cylinder).room).clamp(0, size)
+  taken =
+    @changed.count((location, _) => track_of(location) == track and @slot_at(location) is none)
+  free_elsewhere = @free_spare_count - (spares - taken)
+
+  // These blocks were laid out on the track.
+  first = @block_count.partition_point(block => track_of(@home(block)) < track)
+  end = @block_count.partition_point(block => track_of(@home(block)) <= track)
+  stranded = @block_count.partition_point(last => {
+    gone = @moved.count((block, _) => block <= last and first <= block < end)
+    come = @moved.count((block, to) => block <= last and track_of(to) == track)
+    (last + 1).clamp(first, end) - first - gone + come <= free_elsewhere
+  })
+
+  if stranded < @block_count { stranded } else { none }
+}
+
+fn track_of(location: Location) -> (Int, Int) { (location.cylinder, location.head) }
+
 // Each zone offers its nearest free spare on either side, and the outer of the nearest wins.
 fn SparseDisk.nearest_free_spare(self, home: Int) -> Location? {
   var offers = List<Location>()
