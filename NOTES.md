@@ -21,7 +21,7 @@ None.
 15. A query's work grows with the runs or stretches that it lists, and the zones and defects that those cross. It never grows with their sectors, or with what's beyond the limit. A moved block counts as a defect that a run or a map crosses, wherever its failed sector is.
 16. Once a track has been accepted as failed, each of its sectors is a defect, and those that were defects already keep their kind. A track that's refused changes nothing, even if some of its blocks could have moved.
 17. A failed track's answer lists exactly the blocks that moved, once each and in rising order, where they now lie.
-18. Each sector of a reported track counts as one defect, for work and memory.
+18. Each sector of an accepted track counts as one defect, for work and memory. A refused track's work and memory grow with the defects and moved blocks on it, and never with its sectors.
 
 ## Other rules
 - One turn of the platter takes 60 / rpm seconds, rounded down to a nanosecond. A sector's start is rounded down too, without the errors adding up.

@@ -101,7 +101,7 @@ demo/main.stet draws a tiny disk before and after two failures. Build it with `s
 ## Speed and memory
 Memory grows only with the zones and defects. A translation takes constant time if those are spread out, and logarithmic time if they're bunched. A transfer's work is about that of a translation for each zone and defect that it crosses. So is that of `runs`, `timeline` and `track_map`, with a few more for each run or stretch that they list. A moved block counts as a defect, wherever its failed sector is. Their work never grows with the sectors that they cover, or with what's beyond the limit. Now and then `add_defect` rebuilds an index at a larger size, and that call's work grows with the disk's defects.
 
-For `add_track_defect`, each of the track's sectors counts as one defect, for both work and memory. So it may cost about as much as reporting them singly and keeping the answers, even if it's refused. A track of billions of sectors won't fit in memory.
+A track that `add_track_defect` refuses costs about as much work and memory as its map, however many sectors it has. If it's accepted, each of its sectors counts as one defect, so it may cost about as much as reporting them singly and keeping the answers. An accepted track of billions of sectors won't fit in memory.
 
 Nearly every call reads just one cache line about the defects (core/index.stet), so on many disks at once its time is mostly one wait for memory. These are rough times on a shared Xeon, where that wait is about 150 ns.
 
@@ -154,6 +154,7 @@ The proofs stop short of these:
 - The limits on a geometry, and which error each bad one gets.
 - That the index answers nearly every question by itself.
 - That no call does more work than is said above, however the defects are bunched (work.tests).
+- That a refused track of any length stays within the work and memory that its defects allow (refusals.tests).
 - That memory is in proportion to the zones and defects (work.tests), and doesn't grow with a disk's size, by using disks of 2^56 sectors.
 - That the answers to bench/replay.stet's whole trace have the checksum that they had before the package was tuned (test/replay.sh).
 - That `stet add` reports no unproved guard, loop or panic, and that the example above prints what it says (slow/add.sh, which isn't part of the gate).

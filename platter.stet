@@ -2,7 +2,7 @@
 
 pub module
 
-part queries, tracks, proofs/platter
+part queries, tracks, proofs/platter, proofs/tracks
 
 // These cover core/ too. Its modules repeat the first, or `stet add` reports some of their guards.
 must not panic

@@ -30,7 +30,8 @@ pub spec fn Disk.gave_best_spares(self, moves: [Move]) -> Bool {
 
 // Records that every sector of a track has failed. Its blocks move to spares on other tracks,
 // lowest block first, and the answer lists them in that order. If any can't have a spare, nothing
-// changes. It costs about as much work and memory as calling `add_defect` for each sector.
+// changes, and it costs about as much as the track's map. Otherwise it costs about as much work and
+// memory as calling `add_defect` for each sector.
 pub fn Disk.add_track_defect(edit self, cylinder: Int, head: Int) -> List<Move>
     fails NotOnDisk | NoFreeSpare {
   spec before = old self
@@ -89,10 +90,10 @@ pub fn Disk.add_track_defect(edit self, cylinder: Int, head: Int) -> List<Move>
     fail NotOnDisk { location: Location { cylinder, head, sector: 0 } }
   }
 
+  if @find_stranded(cylinder, head) is some(block) { fail NoFreeSpare { block } }
+
   blocks = @blocks_on(cylinder, head)
   lost_spares = @free_spares_on(cylinder, head)
-  spares_left = @free_spare_count() - lost_spares.size
-  if blocks.size > spares_left { fail NoFreeSpare { block: blocks[spares_left] } }
 
   // These go first, or a block could be moved to one of them.
   @retire_all(lost_spares)
@@ -108,9 +109,66 @@ pub fn Disk.add_track_defect(edit self, cylinder: Int, head: Int) -> List<Move>
   moves
 }
 
+// Blocks with consecutive numbers.
+data BlockRange { first: Int, count: Int }
+
+// This goes by the track's map, since it may have too many sectors to try.
+fn Disk.find_stranded(self, cylinder: Size, head: Size) -> Int? {
+  proved require @layout.has_track(cylinder, head)
+  claim result == @first_stranded(cylinder, head)
+
+  // No sector costs more than one spare.
+  proof track_has_room(self, cylinder, head)
+  if @free_spare_count() >= @layout.track_size(cylinder) { return none }
+
+  map = @track_map(cylinder, head) else never
+  proof map_counts_free_spares(self, map, cylinder, head)
+  var spares_left = @free_spare_count()
+  for done, stretch in map {
+    invariant spares_left == @free_spare_count() - map[..done].sum(free_spares_in)
+
+    spares_left -= free_spares_in(stretch)
+  }
+
+  var ranges = map.filter_map(blocks_in)
+  ranges.sort_by_int(range => range.first)
+  proof map_lists_blocks(self, map, cylinder, head, ranges)
+  nth_block(ranges, spares_left)
+}
+
+fn blocks_in(stretch: Stretch) -> BlockRange? {
+  match stretch.usage {
+    :unmoved_blocks(first) | :moved_blocks(first) => BlockRange { first, count: stretch.count }
+    :free_spares | :factory_defects | :grown_defects => none
+  }
+}
+
+fn free_spares_in(stretch: Stretch) -> Int {
+  if stretch.usage is :free_spares { stretch.count } else { 0 }
+}
+
+// The block that would be at `index` if these ranges were written out in turn.
+fn nth_block(ranges: [BlockRange], index: Int) -> Int? {
+  proved require index >= 0 and every range in ranges { range.is_valid() }
+  claim result == written_out(ranges).get(index)
+
+  var left = index
+  for done, range in ranges {
+    invariant left >= 0 and left == index - written_out(ranges[..done]).size
+
+    proof range_is_written_out(ranges, done, left)
+    if left < range.count { return range.first + left }
+    left -= range.count
+  }
+
+  none
+}
+
 // The blocks that lie on a track, lowest first.
 fn Disk.blocks_on(self, cylinder: Size, head: Size) -> List<Int> {
   proved require @layout.has_track(cylinder, head)
+  claim never panics except ["deep recursion"]
+  claim terminates
   claim every block: Int {
     result.has(block)
       == (@locate(block) is some(location) and is_on_track(location, cylinder, head))
@@ -129,7 +187,7 @@ fn Disk.blocks_on(self, cylinder: Size, head: Size) -> List<Int> {
           and 0 <= location.sector < sector)
     }
 
-    invariant blocks.all_distinct(block => block)
+    invariant blocks.all_distinct(block => block) and blocks.size <= sector
 
     if @block_at(Location { cylinder, head, sector }) is some(block) { blocks.push(block) }
   }
@@ -141,6 +199,8 @@ fn Disk.blocks_on(self, cylinder: Size, head: Size) -> List<Int> {
 
 fn Disk.free_spares_on(self, cylinder: Size, head: Size) -> List<Location> {
   proved require @layout.has_track(cylinder, head)
+  claim never panics except ["deep recursion"]
+  claim terminates
   claim every location: Location {
     result.has(location)
       == (is_on_track(location, cylinder, head) and @use_of(location) == :free_spare)

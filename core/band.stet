@@ -18,6 +18,7 @@ pub type Band {
   pub readonly spares_per_cylinder: Size,
   stagger: Stagger,
 }
+  claim @track_size.value <= 1 << 36  // So a List has room for a track's sectors.
   claim @slot_divisor.value == max(@slots_per_cylinder, 1)
   claim @stagger.suits(@track_size.value, @slots_per_cylinder)
 

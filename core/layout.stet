@@ -485,6 +485,18 @@ pub proof fn steps_go_around(layout: Layout, location: Location, steps: Int) {
   prove later.sector == if sum < band.track_size.value { sum } else { sum - band.track_size.value }
 }
 
+// Any later sector of a track is reached by the difference in their steps.
+pub proof fn steps_reach_sector(layout: Layout, from: Location, to: Location) {
+  require layout.has(from), layout.has(to), from.cylinder == to.cylinder, from.head == to.head
+
+  spec steps = layout.steps_to(to) - layout.steps_to(from)
+  claim if steps >= 0 { layout.after(from, steps) == to }
+
+  if steps < 0 { return }
+  steps_go_around(layout, from, steps)
+  positions_are_in_order(layout.bands[layout.zone_of(to.cylinder)], layout.after(from, steps), to)
+}
+
 // After a spare, the rest of its track has the next spares in order.
 pub proof fn spares_fill_track(layout: Layout, location: Location, steps: Int) {
   require layout.has(location), 0 <= steps < layout.left_on_track(location)

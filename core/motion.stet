@@ -17,6 +17,7 @@ pub type Motion {
   distance_spread: F64,  // How many more cylinders it crosses, or 1 if that's none.
 }
   claim @adjacent_seek_ns + @seek_spread_ns <= 1 << 56
+  claim @revolution_ns.value <= 1 << 36
 
 pub spec fn Motion.turn_ns(self) -> Int { @revolution_ns.value }
 
