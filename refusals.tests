@@ -3,7 +3,7 @@
 
 import random { Rng }
 import tasks
-import ./platter { Disk, Geometry, Location, Mechanics, NoFreeSpare, Zone }
+import ./platter { Arm, Disk, Geometry, Location, Mechanics, NoFreeSpare, Zone }
 import ./scales { any_geometry, any_scale, any_sector, make_spares_scarce, sector_after }
 import ./sparse { SparseDisk }
 
@@ -104,4 +104,36 @@ fn expect_any_tracks_refused(edit rng: Rng) {
 test "a track of any length is refused for the right block, at its defects' cost" (seed: u64) {
   var rng = random.new(seed)
   for _ in 0..50 { expect_any_tracks_refused(edit rng) }
+}
+
+// The range goes on to the end of the disk. Only what's within the limit counts.
+fn expect_timeline_refused(disk: Disk, arm: Arm, first: Int, limit: Int, zones_and_defects: Int) {
+  expect with_room_for(
+    zones_and_defects,
+    () => disk.timeline(arm, first, disk.block_count - first, limit),
+  ) fails :time_out_of_range
+}
+
+const wide = Geometry {
+  heads: 16,
+  zones: [Zone { cylinders: 1 << 42, sectors_per_track: 1024 }],
+  mechanics: Mechanics { rpm: 7200, head_switch: 700us, adjacent_seek: 1ms, full_seek: 16ms },
+}
+
+test "a timeline of a trillion runs is refused if it would run the clock out" {
+  limit = each(Int.max_value(), 10_000_000_000_000, 1_018_071_413_630)
+  expect_timeline_refused(Disk(wide), Arm {}, 0, limit, zones_and_defects: 1)
+}
+
+test "with a defect that splits a track, it takes one more run" {
+  disk = Disk(wide, [at(0, 0, 3)])
+  expect_timeline_refused(disk, Arm {}, 0, limit: 1_018_071_413_631, zones_and_defects: 2)
+}
+
+test "a long timeline is listed up to the last run that the clock has room for" {
+  disk = Disk(wide, [at(0, 0, 3)])
+  arm = Arm { time_ns: 9_223_371_130_890_140_007 }
+  timeline = disk.timeline(arm, 0, disk.block_count, 100_001)
+  expect timeline.size == 100_001 and timeline.last()?.end.time_ns == 9_223_372_036_854_272_062
+  expect_timeline_refused(disk, arm, 0, limit: 100_002, zones_and_defects: 2)
 }
