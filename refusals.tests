@@ -4,7 +4,10 @@
 import random { Rng }
 import tasks
 import ./platter { Arm, Disk, Geometry, Location, Mechanics, NoFreeSpare, Zone }
-import ./scales { any_geometry, any_scale, any_sector, make_spares_scarce, sector_after }
+import ./scales {
+  any_geometry, any_range, any_scale, any_sector, any_worn_disk, end_of, make_spares_scarce,
+  sector_after,
+}
 import ./sparse { SparseDisk }
 
 // The test fails if the call takes more time or memory than this many zones and defects allow.
@@ -136,4 +139,54 @@ test "a long timeline is listed up to the last run that the clock has room for" 
   timeline = disk.timeline(arm, 0, disk.block_count, 100_001)
   expect timeline.size == 100_001 and timeline.last()?.end.time_ns == 9_223_372_036_854_272_062
   expect_timeline_refused(disk, arm, 0, limit: 100_002, zones_and_defects: 2)
+}
+
+test "a refused timeline doesn't pay for the zones and defects beyond its limit" {
+  outer = Zone { cylinders: 1 << 40, sectors_per_track: 1024 }
+  inner =
+    List.filled(10_000, Zone { cylinders: 1, sectors_per_track: 1024, spares_per_cylinder: 1 })
+  factory = List.filled_by(10_000, index => at((1 << 36) + index, 0, 0))
+  var disk = Disk(Geometry { ..wide, zones: [outer] + inner }, factory)
+  for defect in factory { _ = disk.add_defect(Location { ..defect, head: 1 }) }
+  expect_timeline_refused(disk, Arm {}, 0, limit: 16 << 36, zones_and_defects: 1)
+}
+
+// How many zones and defects lie within the first `limit` runs from a block.
+fn zones_and_defects_within(model: SparseDisk, first: Int, limit: Int) -> Int {
+  left = model.block_count - first
+  end = first + left.partition_point(ahead => model.run_count(first, first + ahead) <= limit)
+  zone_starts = model.zones.map(placed => {
+    placed.first_slot - model.slipped.count(slot => slot < placed.first_slot)
+  })
+
+  1 + (zone_starts + model.breaks() + model.moved.keys()).count(block => first <= block <= end)
+}
+
+test "a timeline of any length is refused with its transfer, at its defects' cost" (seed: u64) {
+  var rng = random.new(seed)
+  (disk, model) = any_worn_disk(edit rng)
+  for _ in 0..5 {
+    (first, _) = any_range(edit rng, model)
+    count = disk.block_count - first
+    track = any_sector(edit rng, model)
+    time_ns = Int.max_value() - rng.between(0, 1 << rng.between(30, 62))
+    arm = Arm { cylinder: track.cylinder, head: track.head, time_ns }
+    in_time = count.partition_point(ahead => end_of(disk, arm, first, ahead + 1) is not none)
+    if in_time == count { continue }
+
+    least = model.run_count(first, first + in_time)
+    for limit in [least, least + any_scale(edit rng, 62)] {
+      expect_timeline_refused(
+        disk,
+        arm,
+        first,
+        limit,
+        zones_and_defects_within(model, first, limit),
+      )
+    }
+
+    if least <= 5000 {
+      expect disk.timeline(arm, first, count, least - 1).size == least - 1
+    }
+  }
 }

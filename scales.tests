@@ -192,7 +192,7 @@ test "a flawless disk of any scale never waits for more than a sector after a mo
 }
 
 // The arm after a transfer, or none if the clock runs out.
-fn end_of(disk: Disk, arm: Arm, first_block: Int, count: Int) -> Arm? {
+pub fn end_of(disk: Disk, arm: Arm, first_block: Int, count: Int) -> Arm? {
   transfer = disk.transfer(arm, first_block, count) catch e {
     expect e == :time_out_of_range
     return none
@@ -226,7 +226,7 @@ test "a transfer of any length takes as long as its two parts do" (seed: u64) {
   }
 }
 
-fn any_worn_disk(edit rng: Rng) -> (Disk, SparseDisk) {
+pub fn any_worn_disk(edit rng: Rng) -> (Disk, SparseDisk) {
   geometry = any_geometry(edit rng)
   with_any_wear(edit rng, geometry)
 }
@@ -242,10 +242,9 @@ fn with_any_wear(edit rng: Rng, geometry: Geometry) -> (Disk, SparseDisk) {
 }
 
 // A first block and a count. It often starts a little before an edge or a defect.
-fn any_range(edit rng: Rng, model: SparseDisk) -> (Int, Int) {
-  breaks = List.filled_by(model.slipped.size, index => model.slipped[index] - index)
+pub fn any_range(edit rng: Rng, model: SparseDisk) -> (Int, Int) {
   edge = any_edge(edit rng, model)
-  near = [edge, rng.choice(breaks) else edge, rng.choice(model.moved.keys()) else edge]
+  near = [edge, rng.choice(model.breaks()) else edge, rng.choice(model.moved.keys()) else edge]
   first = (near[rng.below(3)] + 1 - any_scale(edit rng, rng.below(36))).clamp(0, model.block_count)
   (first, min(any_scale(edit rng, 56), model.block_count - first))
 }

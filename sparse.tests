@@ -197,6 +197,40 @@ pub fn SparseDisk.transfer(self, start: Arm, first_block: Int, count: Int) -> Tr
   Transfer { seek_ns, latency_ns, media_ns, end: arm }
 }
 
+// How many runs the blocks from `first` to `last` have. Each new track starts one, except beside a
+// defect, where it depends on where the two blocks lie.
+pub fn SparseDisk.run_count(self, first: Int, last: Int) -> Int {
+  var beside_defects = Set.of(@breaks())
+  for block, _ in @moved { beside_defects.extend([block, block + 1]) }
+  var count = 1 + @tracks_before(last) - @tracks_before(first)
+  for block in beside_defects {
+    if not (first < block <= last) { continue }
+    count += Int(@starts_run(block)) - (@tracks_before(block) - @tracks_before(block - 1))
+  }
+
+  count
+}
+
+// The first block after each slipped slot.
+pub fn SparseDisk.breaks(self) -> List<Int> {
+  List.filled_by(@slipped.size, index => @slipped[index] - index)
+}
+
+fn SparseDisk.starts_run(self, block: Int) -> Bool {
+  before = @locate(block - 1)
+  next = Location { ..before, sector: (before.sector + 1) % @track_size(before.cylinder) }
+  @locate(block) != next or @moved.has(block) != @moved.has(block - 1)
+}
+
+// How many tracks come before a block's original one, leaving out those that are all spares.
+fn SparseDisk.tracks_before(self, block: Int) -> Int {
+  home = @home(block)
+  home.head + @zones.sum(placed => {
+    cylinders = (home.cylinder - placed.first_cylinder).clamp(0, placed.zone.cylinders)
+    cylinders * placed.room.ceil_div(placed.zone.sectors_per_track)
+  })
+}
+
 pub fn SparseDisk.track_size(self, cylinder: Int) -> Int {
   @zone_at(cylinder).zone.sectors_per_track
 }
