@@ -18,7 +18,7 @@ None.
 12. A range's runs cover its blocks once each, in order, as far as the limit allows, where they really lie. The limit never shortens a run.
 13. A track's map covers each of its sectors once, with its real use.
 14. A timeline agrees with the transfer of its blocks to the nanosecond, and is refused just when that is, unless its whole range is bad.
-15. A query's work grows with the runs or stretches that it lists, and the zones and defects that those cross. It never grows with their sectors, or with what's beyond the limit. A moved block counts as a defect that a run or a map crosses, wherever its failed sector is.
+15. A query's work grows with the runs or stretches that it lists, and the zones and defects that those cross. It never grows with their sectors, or with what's beyond the limit. A moved block counts as a defect that a run or a map crosses, wherever its failed sector is. A refused timeline's work and memory grow with the zones and defects within its limit, and never with its tracks or sectors.
 16. Once a track has been accepted as failed, each of its sectors is a defect, and those that were defects already keep their kind. A track that's refused changes nothing, even if some of its blocks could have moved.
 17. A failed track's answer lists exactly the blocks that moved, once each and in rising order, where they now lie.
 18. Each sector of an accepted track counts as one defect, for work and memory. A refused track's work and memory grow with the defects and moved blocks on it, and never with its sectors.

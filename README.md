@@ -99,7 +99,7 @@ demo/main.stet draws a tiny disk before and after two failures. Build it with `s
 - **A map** goes once around its track, from the sector where the stagger starts it, even if that's a defect or a spare. In a zone that's all spares, that's sector 0. Each stretch is as long as it can be, but the last never joins the first. Its blocks have consecutive, rising numbers. Neighboring defects of one kind join, whether or not they lie on spares.
 
 ## Speed and memory
-Memory grows only with the zones and defects. A translation takes constant time if those are spread out, and logarithmic time if they're bunched. A transfer's work is about that of a translation for each zone and defect that it crosses. So is that of `runs`, `timeline` and `track_map`, with a few more for each run or stretch that they list. A moved block counts as a defect, wherever its failed sector is. Their work never grows with the sectors that they cover, or with what's beyond the limit. Now and then `add_defect` rebuilds an index at a larger size, and that call's work grows with the disk's defects.
+Memory grows only with the zones and defects. A translation takes constant time if those are spread out, and logarithmic time if they're bunched. A transfer's work is about that of a translation for each zone and defect that it crosses. So is that of `runs`, `timeline` and `track_map`, with a few more for each run or stretch that they list. A moved block counts as a defect, wherever its failed sector is. Their work never grows with the sectors that they cover, or with what's beyond the limit. A timeline that's refused lists nothing first, so it only pays for the zones and defects within its limit, however many tracks that has. Now and then `add_defect` rebuilds an index at a larger size, and that call's work grows with the disk's defects.
 
 A track that `add_track_defect` refuses costs about as much work and memory as its map, however many sectors it has. If it's accepted, each of its sectors counts as one defect, so it may cost about as much as reporting them singly and keeping the answers. An accepted track of billions of sectors won't fit in memory.
 
@@ -145,7 +145,7 @@ The proofs stop short of these:
 
 ## What's only tested
 - The stagger, and a transfer's times and the track where it ends. They're compared exactly with a plain disk that lists every sector (plain.tests), and for disks of up to 2^56 sectors with one that lists only its defects (sparse.tests), on generated geometries and defects. So is each of the answers above.
-- A timeline's times, which are compared exactly with the plain disk's (listing.tests), and that it agrees with the transfer of its blocks, and runs the clock out just when that does (scales.tests).
+- A timeline's times, which are compared exactly with the plain disk's (listing.tests), and that it agrees with the transfer of its blocks, and runs the clock out just when that does (scales.tests and refusals.tests).
 - That a map starts at the right sector, against both of those disks.
 - That a transfer of any length takes as long as its two parts do.
 - That reading straight through a flawless disk, of any size, never waits longer than a sector after a move, whether a seek or a head switch is the slower.
@@ -154,7 +154,7 @@ The proofs stop short of these:
 - The limits on a geometry, and which error each bad one gets.
 - That the index answers nearly every question by itself.
 - That no call does more work than is said above, however the defects are bunched (work.tests).
-- That a refused track of any length stays within the work and memory that its defects allow (refusals.tests).
+- That a refused track or timeline of any length stays within the work and memory that its zones and defects allow (refusals.tests).
 - That memory is in proportion to the zones and defects (work.tests), and doesn't grow with a disk's size, by using disks of 2^56 sectors.
 - That the answers to bench/replay.stet's whole trace have the checksum that they had before the package was tuned (test/replay.sh).
 - That `stet add` reports no unproved guard, loop or panic, and that the example above prints what it says (slow/add.sh, which isn't part of the gate).

@@ -1,5 +1,6 @@
 import random
 import ./plain { PlainDisk }
+import ./refusals { wide }
 import ./samples { Recipe, small }
 
 fn at(cylinder: Int, head: Int, sector: Int) -> Location { Location { cylinder, head, sector } }
@@ -184,4 +185,12 @@ test "as every sector fails, no block is lost, shared or moved without cause" (
   }
 
   expect disk.free_spare_count() == 0
+}
+
+// These are a run short of those in refusals.tests, and far too long to list.
+test "a trillion runs that the clock has room for aren't refused" {
+  flawless = Disk(wide)
+  expect flawless.check_clock(Arm {}, 0, flawless.block_count, 1_018_071_413_629) succeeds
+  flawed = Disk(wide, [Location { cylinder: 0, head: 0, sector: 3 }])
+  expect flawed.check_clock(Arm {}, 0, flawed.block_count, 1_018_071_413_630) succeeds
 }

@@ -151,12 +151,16 @@ pub fn Disk.timeline(self, arm: Arm, first_block: Int, count: Int, limit: Int) -
   }
 
   if not @has_blocks(first_block, count) { fail :blocks_not_on_disk }
+  if not @layout.has_track(arm.cylinder, arm.head) { fail :arm_not_on_disk }
+  if arm.time_ns < 0 { fail :time_out_of_range }
 
-  // Every run has a block, so these are sure to be listed. Their transfer refuses a bad arm, and
-  // can find that the clock runs out without listing billions of runs first.
-  _ = @transfer(arm, first_block, limit.clamp(0, count))
-
+  // There may be billions of runs, so a refusal has to come before any are listed.
   end_block = first_block + count
+  most_runs = limit.clamp(0, count)
+  if not timing.has_time_for(most_runs, arm, @motion) {
+    @check_clock(arm, first_block, end_block, most_runs)
+  }
+
   var timeline = List<TimedRun>(), block = first_block, now = arm
   spec var runs: [Run] = []
   while block < end_block and timeline.size < limit {
@@ -175,6 +179,45 @@ pub fn Disk.timeline(self, arm: Arm, first_block: Int, count: Int, limit: Int) -
   }
 
   timeline
+}
+
+// Fails if the clock runs out within a range's first runs. The work grows with the zones and
+// defects that those cross, and not with their number.
+fn Disk.check_clock(self, arm: Arm, first_block: Size, end_block: Size, most_runs: Size)
+    fails TransferError {
+  proved require end_block <= @block_count and arm.cylinder >= 0 and arm.time_ns >= 0
+  claim if fails { fails :time_out_of_range }
+
+  var block = first_block, runs_left: Int = most_runs, now = arm
+  while block < end_block and runs_left > 0 {
+    invariant now.cylinder >= 0 and now.time_ns >= 0
+    decreases end_block - block
+
+    (extent, runs) = @extent_of_runs(block, end_block, runs_left)
+    now = timing.pass_over(extent, now, @motion).end
+    block += extent.count
+    runs_left -= runs
+  }
+}
+
+// Up to `most_runs` whole runs from `block` on, and how many they are. It stops at the next zone or
+// defect, or after one run of moved blocks.
+fn Disk.extent_of_runs(self, block: Size, end_block: Size, most_runs: Int) -> (Extent, Int) {
+  proved require block < end_block <= @block_count and most_runs > 0
+  claim @layout.has_extent(result.0) and result.0.count <= end_block - block
+  claim 0 < result.1 <= most_runs
+
+  stretch = @blocks.stretch(block, end_block)
+  match stretch.place {
+    :slot(slot) => {
+      span = @layout.slot_span(slot, stretch.count, most_tracks: most_runs)
+      (@layout.slot_extent(slot, 0, span.count), span.tracks)
+    }
+    :spare(spare) => {
+      run = @moved_run_from(block, end_block, @layout.locate_spare(spare))
+      (@layout.sector_extent(run.location, run.count), 1)
+    }
+  }
 }
 
 fn Disk.time_run(self, arm: Arm, run: Run) -> TimedRun fails TransferError {

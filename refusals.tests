@@ -117,7 +117,7 @@ fn expect_timeline_refused(disk: Disk, arm: Arm, first: Int, limit: Int, zones_a
   ) fails :time_out_of_range
 }
 
-const wide = Geometry {
+pub const wide = Geometry {
   heads: 16,
   zones: [Zone { cylinders: 1 << 42, sectors_per_track: 1024 }],
   mechanics: Mechanics { rpm: 7200, head_switch: 700us, adjacent_seek: 1ms, full_seek: 16ms },
@@ -162,7 +162,7 @@ fn zones_and_defects_within(model: SparseDisk, first: Int, limit: Int) -> Int {
   1 + (zone_starts + model.breaks() + model.moved.keys()).count(block => first <= block <= end)
 }
 
-test "a timeline of any length is refused with its transfer, at its defects' cost" (seed: u64) {
+fn expect_any_timelines_refused(seed: u64) {
   var rng = random.new(seed)
   (disk, model) = any_worn_disk(edit rng)
   for _ in 0..5 {
@@ -189,4 +189,12 @@ test "a timeline of any length is refused with its transfer, at its defects' cos
       expect disk.timeline(arm, first, count, least - 1).size == least - 1
     }
   }
+}
+
+test "a timeline of any length is refused with its transfer, at its defects' cost" (seed: u64) {
+  expect_any_timelines_refused(seed)
+}
+
+test "a refused timeline that crosses 93 scattered moved blocks stays within their cost" {
+  expect_any_timelines_refused(16_950_489_553_377_554_581)
 }

@@ -56,6 +56,9 @@ pub data Extent {
   end_tick: Int?,  // None if it's too large for an Int.
 }
 
+// A count of slots in a row, and how many tracks they lie on.
+pub data Span { count: Int, tracks: Int }
+
 pub spec fn Extent.is_in_order(self) -> Bool {
   0 <= @first.sector < @track_size.value and (@end_tick else @first.sector) >= @first.sector
 }
@@ -111,6 +114,11 @@ pub spec fn Band.is_within_limit(self, tracks: Int) -> Bool {
 // How many cylinders into the band a slot is, and its position there.
 pub spec fn Band.split(self, slot: Int) -> (Int, Int) {
   ((slot - @first_slot) / @slot_divisor.value, (slot - @first_slot) % @slot_divisor.value)
+}
+
+// The number of a slot's track, among those of the band that have slots.
+pub spec fn Band.track_of(self, slot: Int) -> Int {
+  @split(slot).0 * @tracks_per_cylinder() + @split(slot).1 / @track_size.value
 }
 
 // The head arrives over its first track `arrival_ns` after sector 0.
@@ -215,6 +223,77 @@ proof fn switches_fit(slots: Int, size: Int, position: Int, ahead: Int) {
   spec per_cylinder = (slots - 1) / size
   claim 0 <= seeks * per_cylinder <= position + ahead
   claim position / size <= seeks * per_cylinder + (position + ahead) % slots / size
+}
+
+// As many of the `count` slots from `slot` on as lie on the first `most_tracks` of their tracks.
+pub fn Band.span(self, slot: Int, count: Size, most_tracks: Int) -> Span {
+  proved require @first_slot <= slot < slot + count <= @end_slot
+  proved require @slots_per_cylinder > 0 and most_tracks > 0
+  claim 0 < result.count <= count and 0 < result.tracks <= most_tracks
+
+  // It counts the tracks of the slots that it takes, and the next slot would be a track too far.
+  claim result.tracks == @track_of(slot + result.count - 1) - @track_of(slot) + 1
+  claim result.count == count or @track_of(slot + result.count) - @track_of(slot) >= most_tracks
+
+  first_track = @tracks_before(slot)
+  tracks = @tracks_before(slot + count - 1) - first_track + 1
+  proof track_starts_after_earlier_slots(self, first_track)
+  if tracks <= most_tracks { return Span { count, tracks } }
+
+  proof track_starts_after_earlier_slots(self, first_track + most_tracks - 1)
+  proof track_starts_after_earlier_slots(self, first_track + most_tracks)
+  cylinders_in = (first_track + most_tracks) / @tracks_per_cylinder()
+  head = (first_track + most_tracks) % @tracks_per_cylinder()
+  end_slot = @first_slot + cylinders_in * @slots_per_cylinder + head * @track_size.value
+  Span { count: end_slot - slot, tracks: most_tracks }
+}
+
+// This leaves out the tracks that are all spares.
+fn Band.tracks_per_cylinder(self) -> Int { @stagger.switches_per_cylinder + 1 }
+
+// How many of the band's tracks have slots, and come before this slot's own.
+fn Band.tracks_before(self, slot: Int) -> Int {
+  proved require @first_slot <= slot <= @end_slot
+  claim result == @track_of(slot) and 0 <= result <= slot
+
+  cylinders = @slot_divisor.divide(slot - @first_slot)
+  cylinders.quotient * @tracks_per_cylinder() + @track_size.divide(cylinders.remainder).quotient
+}
+
+proof fn track_starts_after_earlier_slots(band: Band, track: Int) {
+  require band.slots_per_cylinder > 0, track >= 0
+
+  spec start = slots_before(band.slots_per_cylinder, band.track_size.value, track)
+  claim start < slots_before(band.slots_per_cylinder, band.track_size.value, track + 1)
+  claim every slot: Int {
+    if slot >= band.first_slot {
+      (band.track_of(slot) < track) == (slot < band.first_slot + start)
+    }
+  } by {
+    slot_is_before_track(
+      band.slots_per_cylinder,
+      band.track_size.value,
+      slot - band.first_slot,
+      track,
+    )
+  }
+}
+
+// How many slots come before a track, if each cylinder has `slots` and each full track `size`.
+spec fn slots_before(slots: Int, size: Int, track: Int) -> Int {
+  require slots > 0, size > 0
+
+  per_cylinder = (slots - 1) / size + 1
+  track / per_cylinder * slots + track % per_cylinder * size
+}
+
+proof fn slot_is_before_track(slots: Int, size: Int, slot: Int, track: Int) {
+  require slots > 0, size > 0, track >= 0
+
+  spec own_track = slot / slots * ((slots - 1) / size + 1) + slot % slots / size
+  claim if slot >= 0 {
+    (own_track < track) == (slot < slots_before(slots, size, track))
+  }
 }
 
 inline fn Stagger.with_gaps(self, ticks: Int, switches: Int, seeks: Int) -> Int? {

@@ -9,7 +9,7 @@
 
 must not panic
 
-import ./band { Band, Counts, Extent }
+import ./band { Band, Counts, Extent, Span }
 import ./divisor { Natural }
 import ./geometry as shape { Geometry, Location, Zone }
 import ./motion { Motion }
@@ -255,6 +255,18 @@ pub inline fn Layout.slot_extent(self, from: Size, ahead: Natural, wanted: Size)
   proof slot_is_in_band(band, @zones[number], @heads, slot)
   proof slot_is_in_band(band, @zones[number], @heads, slot + count - 1)
   band.extent(slot, count)
+}
+
+// Up to `wanted` slots from `slot` on, on up to `most_tracks` tracks. It stops at the end of a
+// zone.
+pub fn Layout.slot_span(self, slot: Size, wanted: Size, most_tracks: Int) -> Span {
+  proved require slot < @slot_count and wanted > 0 and most_tracks > 0
+  claim 0 < result.count <= wanted and 0 < result.tracks <= most_tracks
+
+  number = @band_with(slot, 0)
+  band = @bands[number]
+  proof band_is_for_zone(self, number)
+  band.span(slot, min(wanted, band.end_slot - slot), most_tracks)
 }
 
 // `count` sectors of one track, from `location` on.

@@ -38,9 +38,14 @@ pub fn Motion.new(geometry: Geometry) -> Motion {
 // How long it takes to reach a track that's `distance` cylinders away. The heads switch while the
 // arm seeks, and the move ends when both are done.
 pub inline fn Motion.move_ns(self, distance: Natural, switches_head: Bool) -> Natural {
-  claim result <= 1 << 56
+  claim result <= 1 << 56 and result + 2 * @turn_ns() <= @longest_run_ns()
 
   max(@seek_ns(distance), @head_switch_ns * Int(switches_head))
+}
+
+// No run takes longer than the slowest move, a turn's wait and a turn's read.
+pub fn Motion.longest_run_ns(self) -> Natural {
+  max(@adjacent_seek_ns + @seek_spread_ns, @head_switch_ns) + 2 * @revolution_ns.value
 }
 
 // An arm speeds up for half of its way and brakes for the rest, so the time grows with the square

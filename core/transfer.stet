@@ -56,6 +56,11 @@ pub inline fn pass_over(extent: Extent, arm: Arm, motion: Motion) -> Transfer fa
       and result.end.head == extent.last_head
   }
 
+  // This is what `has_time_for` relies on.
+  claim if succeeds and (extent.end_tick else 0) <= extent.first.sector + extent.track_size.value {
+    result.end.time_ns - arm.time_ns <= motion.longest_run_ns()
+  }
+
   distance = (extent.first.cylinder - arm.cylinder).abs()
   seek_ns = motion.move_ns(distance, switches_head: extent.first.head != arm.head)
   arrival_ns = later(arm.time_ns, seek_ns)
@@ -75,6 +80,11 @@ pub inline fn pass_over(extent: Extent, arm: Arm, motion: Motion) -> Transfer fa
   time_ns = later(later(arrival_ns, latency_ns), media_ns)
   end = Arm { cylinder: extent.last_cylinder, head: extent.last_head, time_ns }
   Transfer { seek_ns, latency_ns, media_ns, end }
+}
+
+// True if the clock has room for this many runs, wherever they lie.
+pub fn has_time_for(runs: Size, arm: Arm, motion: Motion) -> Bool {
+  i128(runs) * motion.longest_run_ns() + arm.time_ns <= Int.max_value()
 }
 
 inline fn later(time_ns: Int, by_ns: Int) -> Int fails TransferError {
@@ -97,4 +107,7 @@ proof fn ticks_are_in_order(sector: Int, end_tick: Int, track_size: Int, turn_ns
   require 0 <= sector < track_size, sector <= end_tick, turn_ns > 0
   claim 0 <= sector * turn_ns / track_size < turn_ns
   claim sector * turn_ns / track_size <= end_tick * turn_ns / track_size
+  claim if end_tick <= sector + track_size {
+    end_tick * turn_ns / track_size <= sector * turn_ns / track_size + turn_ns
+  }
 }
