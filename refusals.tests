@@ -100,7 +100,11 @@ fn expect_any_tracks_refused(edit rng: Rng) {
   zones_and_defects = geometry.zones.size + factory.size + later.size
   for track in tracks {
     block = model.first_stranded(track.cylinder, track.head) else continue
-    expect_track_refused(disk, track.cylinder, track.head, block, zones_and_defects)
+
+    // A block that has moved to the track counts as one more defect.
+    moved_here =
+      model.moved.count((_, to) => (to.cylinder, to.head) == (track.cylinder, track.head))
+    expect_track_refused(disk, track.cylinder, track.head, block, zones_and_defects + moved_here)
   }
 }
 
