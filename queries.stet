@@ -168,7 +168,6 @@ pub fn Disk.timeline(self, arm: Arm, first_block: Int, count: Int, limit: Int) -
     invariant @are_runs(runs, first_block, end_block) and runs.size <= max(limit, 0)
     invariant block == block_after(runs, first_block) and first_block <= block <= end_block
     invariant is_unbroken(timeline, arm) and now == (timeline.last()?.end else arm)
-    invariant now.cylinder >= 0 and now.time_ns >= 0
     decreases end_block - block
 
     next = @time_run(now, @run_from(block, end_block))
@@ -190,7 +189,6 @@ fn Disk.check_clock(self, arm: Arm, first_block: Size, end_block: Size, most_run
 
   var block = first_block, runs_left: Int = most_runs, now = arm
   while block < end_block and runs_left > 0 {
-    invariant now.cylinder >= 0 and now.time_ns >= 0
     decreases end_block - block
 
     (extent, runs) = @extent_of_runs(block, end_block, runs_left)

@@ -124,11 +124,7 @@ fn Disk.find_stranded(self, cylinder: Size, head: Size) -> Int? {
   map = @track_map(cylinder, head) else never
   proof map_counts_free_spares(self, map, cylinder, head)
   var spares_left = @free_spare_count()
-  for done, stretch in map {
-    invariant spares_left == @free_spare_count() - map[..done].sum(free_spares_in)
-
-    spares_left -= free_spares_in(stretch)
-  }
+  for stretch in map { spares_left -= free_spares_in(stretch) }
 
   var ranges = map.filter_map(blocks_in)
   ranges.sort_by_int(range => range.first)
@@ -156,7 +152,6 @@ fn nth_block(ranges: [BlockRange], index: Int) -> Int? {
   for done, range in ranges {
     invariant left >= 0 and left == index - written_out(ranges[..done]).size
 
-    proof range_is_written_out(ranges, done, left)
     if left < range.count { return range.first + left }
     left -= range.count
   }

@@ -237,7 +237,6 @@ pub fn Band.span(self, slot: Int, count: Size, most_tracks: Int) -> Span {
 
   first_track = @tracks_before(slot)
   tracks = @tracks_before(slot + count - 1) - first_track + 1
-  proof track_starts_after_earlier_slots(self, first_track)
   if tracks <= most_tracks { return Span { count, tracks } }
 
   proof track_starts_after_earlier_slots(self, first_track + most_tracks - 1)

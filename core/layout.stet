@@ -265,7 +265,6 @@ pub fn Layout.slot_span(self, slot: Size, wanted: Size, most_tracks: Int) -> Spa
 
   number = @band_with(slot, 0)
   band = @bands[number]
-  proof band_is_for_zone(self, number)
   band.span(slot, min(wanted, band.end_slot - slot), most_tracks)
 }
 
@@ -493,7 +492,6 @@ pub proof fn steps_go_around(layout: Layout, location: Location, steps: Int) {
   spec band = layout.bands[layout.zone_of(location.cylinder)]
   spec sum = location.sector + steps
   band_is_for_zone(layout, layout.zone_of(location.cylinder))
-  unfold layout.after(location, steps)
   prove later.sector == if sum < band.track_size.value { sum } else { sum - band.track_size.value }
 }
 

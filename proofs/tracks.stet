@@ -19,15 +19,6 @@ spec fn written_out(ranges: [BlockRange]) -> [Int] {
   written_out(ranges[..ranges.size - 1]) + range_list(last.first, last.first + last.count)
 }
 
-proof fn range_is_written_out(ranges: [BlockRange], at: Int, step: Int) {
-  require 0 <= at < ranges.size
-  claim if 0 <= step < ranges[at].count {
-    written_out(ranges).get(written_out(ranges[..at]).size + step) == ranges[at].first + step
-  }
-
-  if at < ranges.size - 1 { range_is_written_out(ranges[..ranges.size - 1], at, step) }
-}
-
 proof fn written_out_in_order(ranges: [BlockRange]) {
   require every later, range in ranges {
     every at in 0..later { ranges[at].first + ranges[at].count <= range.first }
@@ -44,14 +35,6 @@ proof fn written_out_in_order(ranges: [BlockRange]) {
   spec added = range_list(last.first, last.first + last.count)
   prove every block: Int { added.has(block) == last.has(block) } by {
     prove if last.has(block) { added[block - last.first] == block }
-  }
-}
-
-proof fn sorting_keeps_ranges(sorted: [BlockRange], ranges: [BlockRange]) {
-  require is_permutation(sorted, ranges), are_apart(ranges)
-  claim are_apart(sorted)
-  claim every block: Int {
-    (any range in sorted { range.has(block) }) == any range in ranges { range.has(block) }
   }
 }
 
@@ -89,15 +72,12 @@ proof fn stretch_has_block(disk: Disk, stretch: Stretch, first: Location, block:
 
   if blocks_in(stretch) is some(range) and range.has(block) {
     prove disk.fits_stretch(first, stretch.usage, block - range.first)
-    laying.steps_go_around(disk.layout, first, block - range.first)
     blocks_are_on_disk(disk, block)
   } else if disk.steps_to_block(block, first.cylinder, first.head) is some(steps) {
     spec step = steps - disk.layout.steps_to(first)
     location = disk.locate(block) else return
     if not (0 <= step < stretch.count) { return }
-    sectors_have_uses(disk)
     laying.steps_reach_sector(disk.layout, first, location)
-    prove disk.fits_stretch(first, stretch.usage, step)
   }
 }
 
@@ -122,6 +102,7 @@ proof fn stretches_have_blocks(disk: Disk, map: [Stretch], cylinder: Size, head:
       == (disk.steps_to_block(block, cylinder, head) is some(steps)
         and sectors_in(rest) <= steps < sectors_in(map))
   } by {
+    // The last stretch has just the blocks that lie beyond the others.
     stretch_has_block(disk, last, first, block)
   }
 
@@ -132,7 +113,6 @@ proof fn stretches_have_blocks(disk: Disk, map: [Stretch], cylinder: Size, head:
     range.first + range.count <= added.first or added.first + added.count <= range.first
   } by {
     stretch_has_block(disk, last, first, range.first)
-    prove not range.has(added.first) and not added.has(range.first)
   }
 }
 
@@ -159,7 +139,6 @@ proof fn map_lists_blocks(
   }
 
   stretches_have_blocks(disk, map, cylinder, head)
-  sorting_keeps_ranges(ranges, map.filter_map(blocks_in))
   ranges_list_blocks(ranges, blocks)
 }
 
@@ -194,7 +173,6 @@ proof fn stretch_counts_free_spares(
   if count == 0 { return }
   stretch_counts_free_spares(disk, stretch, first, spares, count - 1)
   laying.steps_go_around(disk.layout, first, count - 1)
-  prove disk.fits_stretch(first, stretch.usage, count - 1)
   sectors_have_uses(disk)
   one_more_sector(disk, spares, disk.layout.after(first, count - 1))
 }
@@ -212,7 +190,6 @@ proof fn one_more_sector(disk: Disk, sectors: [Location], location: Location) {
   last = sectors.last() else return
   one_more_sector(disk, sectors[..sectors.size - 1], location)
   laying.steps_reach_sector(disk.layout, location, last)
-  laying.steps_reach_sector(disk.layout, location, location)
 }
 
 proof fn stretches_count_free_spares(
@@ -247,6 +224,7 @@ proof fn map_counts_free_spares(disk: Disk, map: [Stretch], cylinder: Size, head
   prove every stretch in map { free_spares_in(stretch) >= 0 }
 }
 
+// A track has no more blocks and free spares than it has sectors.
 proof fn track_has_room(disk: Disk, cylinder: Size, head: Size) {
   require disk.layout.has_track(cylinder, head)
 
