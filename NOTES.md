@@ -11,7 +11,7 @@ None.
 5. Reading straight through a flawless disk never loses a turn of the platter to a head switch or a seek, whichever of the two takes longer.
 6. A transfer takes as long as reading its blocks one by one, from where they really are.
 7. Memory grows with the zones and defects, and never with the number of blocks or cylinders.
-8. No call on a disk panics or runs forever, whatever its arguments are.
+8. No call on a disk panics or runs forever, whatever its arguments are. The exception is that a call that isn't refused may need more memory than there is, for a huge track or a huge list. No limit stops that.
 9. A transfer's work grows with the zones and defects that it crosses. The others add no more than a binary search to each of those, however they're bunched.
 10. No move to another head is quicker than a head switch, and no move to another cylinder is quicker than that seek.
 11. On a disk that has one head, or whose head switch is no slower than its adjacent seek, a move to another cylinder takes just its seek.
@@ -19,7 +19,7 @@ None.
 13. A track's map covers each of its sectors once, with its real use.
 14. A timeline agrees with the transfer of its blocks to the nanosecond, and is refused just when that is, unless its whole range is bad.
 15. A query's work grows with the runs or stretches that it lists, and the zones and defects that those cross. It never grows with their sectors, or with what's beyond the limit. A moved block counts as a defect that a run or a map crosses, wherever its failed sector is. A refused timeline's work and memory grow with the zones and defects within its limit, and never with its tracks or sectors.
-16. Once a track has been accepted as failed, each of its sectors is a defect, and those that were defects already keep their kind. A track that's refused changes nothing, even if some of its blocks could have moved.
+16. Once a track has been accepted as failed, each of its sectors is a defect, and those that were defects already keep their kind. A track that's refused changes nothing, even if some of its blocks could have moved, and its error names just the lowest block that can't have a spare.
 17. A failed track's answer lists exactly the blocks that moved, once each and in rising order, where they now lie.
 18. Each sector of an accepted track counts as one defect, for work and memory. A refused track's work and memory grow with the defects and moved blocks on it, and never with its sectors.
 

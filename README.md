@@ -88,7 +88,7 @@ demo/main.stet draws a tiny disk before and after two failures. Build it with `s
 - **Stagger** comes from the mechanics. Each track starts late by the time of the move to it, rounded up to whole sectors. For a cylinder's first track, that's the move from the last sector before it that isn't a spare, so it's the seek alone if that sector is on head 0. Defects have no effect on the stagger.
 - **A factory defect** pushes all the later blocks along by one sector, and costs a block of capacity. On a spare, it just costs the spare.
 - **A later defect** sends its block to a free spare on the cylinder nearest the block's original one. The outer cylinder wins a tie, and within a cylinder the first spare does.
-- **A failed track** has a later defect at each sector, except that a factory defect stays one. Its free spares are lost first. Then its blocks go to spares by the same rule, lowest first, including any that had moved there. If the other tracks have too few free spares, it's refused and nothing changes. Reporting it again gives an empty answer.
+- **A failed track** has a later defect at each sector, except that a factory defect stays one. Its free spares are lost first. Then its blocks go to spares by the same rule, lowest first, including any that had moved there. If the other tracks have too few free spares, it's refused and nothing changes. The error names one block, and the track's `track_map` gives all the blocks that are left on it. Reporting an accepted track again gives an empty answer.
 - **Time** is in nanoseconds, from a moment when sector 0 began to pass. A seek takes from `adjacent_seek` to `full_seek`, by the square root of its distance. A move to another head takes `head_switch`, and one that changes both cylinder and head takes the longer of the two times. A moved block costs a detour to its spare and back. There's no cache, bus or reordering, and writes take as long as reads.
 - **Limits.** A disk can have 2^56 sectors, and each has to take at least 1 ns to pass. A move can take 2^56 ns, and the clock runs to 2^63 - 1 ns.
 
@@ -133,7 +133,7 @@ These hold on every disk, after any defects. The claims are in platter.stet, que
 - **A timeline's runs** meet the same rules. Each starts from the arm that the one before it left, and ends on its own track. Its times add up as a transfer's do.
 - **A bad range or arm is refused.** `transfer`, `runs` and `timeline` fail with `:blocks_not_on_disk` exactly when the range is off the disk. Otherwise `runs` succeeds, and the other two fail with `:arm_not_on_disk` exactly when the arm is off it.
 - **Maps tell the truth.** Every track on the disk has one, and no other does. It covers each sector once, in order from the track's start, with its real use. Each stretch is as long as it can be, except that the last never joins the first.
-- **No call panics or runs forever,** unless memory or the stack runs out, as memory can for a huge failed track or list of runs. The exception is `total_ns` on a `Transfer` that you made up, which requires that the sum fits in an Int.
+- **No call panics or runs forever,** unless memory or the stack runs out. A call that isn't refused may need more memory than there is, for a huge failed track or a huge list, and no limit stops that. The other exception is `total_ns` on a `Transfer` that you made up, which requires that the sum fits in an Int.
 
 Those rest on proofs that the index is never wrong (core/index.stet), and that the packed tables give back what was put in them (core/packed_list.stet, core/slips.stet and core/packed_map.stet).
 
