@@ -38,6 +38,11 @@ proof fn written_out_in_order(ranges: [BlockRange]) {
   }
 }
 
+proof fn sorting_keeps_apart(sorted: [BlockRange], ranges: [BlockRange]) {
+  require is_permutation(sorted, ranges), are_apart(ranges)
+  claim are_apart(sorted)
+}
+
 proof fn ranges_list_blocks(ranges: [BlockRange], blocks: [Int]) {
   require are_apart(ranges), every range in ranges { range.is_valid() }
   require ranges.sorted((a, b) => a.first < b.first), blocks.strictly_sorted((a, b) => a < b)
@@ -45,6 +50,7 @@ proof fn ranges_list_blocks(ranges: [BlockRange], blocks: [Int]) {
     blocks.has(block) == any range in ranges { range.has(block) }
   }
 
+  require every block in blocks { 0 <= block < 1 << 56 }
   claim written_out(ranges) == blocks
 
   written_out_in_order(ranges)
@@ -139,6 +145,9 @@ proof fn map_lists_blocks(
   }
 
   stretches_have_blocks(disk, map, cylinder, head)
+
+  // Without this, the search takes seconds to find that the sorted ranges are still apart.
+  sorting_keeps_apart(ranges, map.filter_map(blocks_in))
   ranges_list_blocks(ranges, blocks)
 }
 
