@@ -144,7 +144,7 @@ The proofs stop short of these:
 - **Speed and memory** are only tested.
 
 ## What's only tested
-- The stagger, and a transfer's times and the track where it ends. They're compared exactly with a plain disk that lists every sector (plain.tests), and for disks of up to 2^56 sectors with one that lists only its defects (sparse.tests), on generated geometries and defects. So is each of the answers above.
+- The stagger, and a transfer's times and the track where it ends. They're compared exactly with a plain disk that lists every sector (support/plain.tests), and for disks of up to 2^56 sectors with one that lists only its defects (support/sparse.tests), on generated geometries and defects. So is each of the answers above.
 - A timeline's times, which are compared exactly with the plain disk's (listing.tests), and that it agrees with the transfer of its blocks, and runs the clock out just when that does (scales.tests and refusals.tests).
 - That a map starts at the right sector, against both of those disks.
 - That a transfer of any length takes as long as its two parts do.

@@ -2,9 +2,9 @@
 // limits their work.
 
 import random { Rng }
-import ./plain { PlainDisk }
+import ./support/plain { PlainDisk }
 import ./platter { Arm, Disk, Geometry, Location, Mechanics, Run, TimedRun, Usage, Zone }
-import ./samples { Recipe }
+import ./support/samples { Recipe }
 
 const ms = 1_000_000
 const no_limit = 1 << 62

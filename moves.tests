@@ -2,7 +2,7 @@
 
 import random { Rng }
 import ./platter { Arm, Disk, Geometry, Location, Mechanics, Move, NoFreeSpare, Transfer, Zone }
-import ./samples { Recipe }
+import ./support/samples { Recipe }
 
 const ms = 1_000_000
 

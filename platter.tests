@@ -1,7 +1,7 @@
 import random
-import ./plain { PlainDisk }
+import ./support/plain { PlainDisk }
 import ./refusals { wide }
-import ./samples { Recipe, small }
+import ./support/samples { Recipe, small }
 
 fn at(cylinder: Int, head: Int, sector: Int) -> Location { Location { cylinder, head, sector } }
 

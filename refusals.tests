@@ -8,7 +8,7 @@ import ./scales {
   any_geometry, any_range, any_scale, any_sector, any_worn_disk, end_of, make_spares_scarce,
   sector_after,
 }
-import ./sparse { SparseDisk }
+import ./support/sparse { SparseDisk }
 
 // The test fails if the call takes more time or memory than this many zones and defects allow.
 fn with_room_for<R: Copy + Owned, E: Copy>(count: Int, call: concurrent fn() -> R fails E) -> R

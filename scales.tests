@@ -2,12 +2,12 @@
 // defects and zones' edges, where a shortcut is likeliest to be wrong.
 
 import random { Rng }
-import ./plain { PlainDisk }
+import ./support/plain { PlainDisk }
 import ./platter {
   Arm, Disk, Geometry, Location, Mechanics, NoFreeSpare, Run, Stretch, Transfer, Usage, Zone,
 }
-import ./samples { Recipe }
-import ./sparse { SparseDisk }
+import ./support/samples { Recipe }
+import ./support/sparse { SparseDisk }
 
 test "the sparse disk agrees with the plain one" (
   recipe: Recipe,

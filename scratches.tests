@@ -2,11 +2,11 @@
 // them on larger disks, and work.tests limits their work.
 
 import random
-import ./plain { PlainDisk }
+import ./support/plain { PlainDisk }
 import ./platter {
   Disk, Geometry, Location, Mechanics, Move, NoFreeSpare, NotOnDisk, Stretch, Zone,
 }
-import ./samples { Recipe }
+import ./support/samples { Recipe }
 
 // With 2 spares a cylinder it has 24 blocks. A sector takes 1 ms.
 fn geometry(spares_per_cylinder: Int = 2) -> Geometry {

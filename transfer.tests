@@ -1,6 +1,6 @@
-import ./plain { PlainDisk }
+import ./support/plain { PlainDisk }
 import ./platter { Arm, Disk, Geometry, Location, Mechanics, Transfer, Zone }
-import ./samples { Recipe, small }
+import ./support/samples { Recipe, small }
 
 const ms = 1_000_000
 

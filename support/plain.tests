@@ -1,6 +1,6 @@
 // A slow and obvious disk, which lists every sector. It calls none of the package's code.
 
-import ./platter {
+import ../platter {
   Arm, Contents, Geometry, Location, Move, NoFreeSpare, Repair, Run, Stretch, TimedRun, Transfer,
   Usage,
 }

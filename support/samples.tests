@@ -1,6 +1,6 @@
 // Disks for tests.
 
-import ./platter { Geometry, Mechanics, Zone }
+import ../platter { Geometry, Mechanics, Zone }
 
 // One turn takes 10 ms, so a sector of the outer zone takes 1 ms, and one of the inner zone 2 ms.
 // Its cylinders have 18, 18, 9, 9 and 9 blocks.

@@ -1,7 +1,7 @@
 // A slow and obvious disk that can be of any size, since it lists only its defects. It divides
 // plainly, in 128 bits where that's needed, and calls none of the package's code.
 
-import ./platter { Arm, Contents, Geometry, Location, Move, NoFreeSpare, Repair, Transfer, Zone }
+import ../platter { Arm, Contents, Geometry, Location, Move, NoFreeSpare, Repair, Transfer, Zone }
 
 pub data SparseDisk {
   geometry: Geometry,
