@@ -3,9 +3,7 @@
 
 import random
 import ./platter { Arm, Disk, Geometry, Location, Mechanics, Zone }
-
-const instant = Mechanics { rpm: 1, head_switch: 0s, adjacent_seek: 0s, full_seek: 0s }
-const usual = Mechanics { rpm: 7200, head_switch: 700us, adjacent_seek: 1ms, full_seek: 16ms }
+import ./support/samples { instant, usual }
 
 fn one_zone(heads: Int, zone: Zone, mechanics: Mechanics) -> Geometry {
   Geometry { heads, zones: [zone], mechanics }

@@ -4,9 +4,8 @@
 import random { Rng }
 import ./support/plain { PlainDisk }
 import ./platter { Arm, Disk, Geometry, Location, Mechanics, Run, TimedRun, Usage, Zone }
-import ./support/samples { Recipe }
+import ./support/samples { Recipe, at, instant, ms, with_defects }
 
-const ms = 1_000_000
 const no_limit = 1 << 62
 
 // It has 51 blocks, and a sector takes 1 ms.
@@ -14,14 +13,6 @@ const geometry = Geometry {
   heads: 2,
   zones: [Zone { cylinders: 3, sectors_per_track: 10, spares_per_cylinder: 3 }],
   mechanics: Mechanics { rpm: 6000, head_switch: 2ms, adjacent_seek: 3ms, full_seek: 9ms },
-}
-
-fn at(cylinder: Int, head: Int, sector: Int) -> Location { Location { cylinder, head, sector } }
-
-fn after_defects(later: [Location]) -> Disk {
-  var disk = Disk(geometry)
-  for location in later { _ = disk.add_defect(location) }
-  disk
 }
 
 fn unmoved(first_block: Int, last_block: Int, location: Location) -> Run {
@@ -72,7 +63,7 @@ test "factory defects split a track" {
 }
 
 test "moved blocks join if their spares are in order" {
-  disk = after_defects([at(0, 0, 4), at(0, 0, 5)])
+  disk = with_defects(geometry, [], [at(0, 0, 4), at(0, 0, 5)])
   expect disk.runs(2, 6, no_limit)
     == [unmoved(2, 3, at(0, 0, 2)), moved(4, 5, at(0, 1, 9)), unmoved(6, 7, at(0, 0, 6))]
   expect_times(disk.timeline(Arm {}, 2, 6, no_limit), [(0, 2, 2), (2, 3, 2), (2, 3, 2)])
@@ -81,7 +72,7 @@ test "moved blocks join if their spares are in order" {
 }
 
 test "moved blocks stay apart if their spares are in the other order" {
-  disk = after_defects([at(0, 0, 5), at(0, 0, 4)])
+  disk = with_defects(geometry, [], [at(0, 0, 5), at(0, 0, 4)])
   expect disk.runs(4, 2, no_limit) == [moved(4, 4, at(0, 1, 0)), moved(5, 5, at(0, 1, 9))]
   expect_times(disk.timeline(Arm {}, 4, 2, no_limit), [(2, 8, 1), (0, 8, 1)])
   expect map_of(disk, 0, 1) == [
@@ -93,7 +84,7 @@ test "moved blocks stay apart if their spares are in the other order" {
 }
 
 test "a moved block never joins an unmoved one, even in the next sector" {
-  disk = after_defects([at(1, 1, 1), at(1, 1, 2), at(1, 1, 3), at(1, 0, 2)])
+  disk = with_defects(geometry, [], [at(1, 1, 1), at(1, 1, 2), at(1, 1, 3), at(1, 0, 2)])
   expect disk.runs(16, 2, no_limit) == [unmoved(16, 16, at(0, 1, 8)), moved(17, 17, at(0, 1, 9))]
   expect_times(disk.timeline(Arm { head: 1 }, 16, 2, no_limit), [(0, 8, 1), (0, 0, 1)])
   expect map_of(disk, 0, 1)
@@ -110,7 +101,7 @@ test "on a track of spares, a run goes on from the last to the first, and a stre
 
 test "neighboring defects of one kind join, whether or not they lie on spares" {
   defects = [at(0, 1, 8), at(0, 1, 9)]
-  expect map_of(after_defects(defects), 0, 1) == [
+  expect map_of(with_defects(geometry, [], defects), 0, 1) == [
     (2, 6, :unmoved_blocks(10)),
     (8, 2, :grown_defects),
     (0, 1, :moved_blocks(16)),
@@ -144,7 +135,7 @@ test "a disk of 2^56 sectors answers at once" {
   size = 1 << 28
   half = 1 << 27
   zone = Zone { cylinders: 1 << 28, sectors_per_track: size, spares_per_cylinder: half }
-  mechanics = Mechanics { rpm: 60, head_switch: 0s, adjacent_seek: 0s, full_seek: 0s }
+  mechanics = Mechanics { ..instant, rpm: 60 }
   disk = Disk(Geometry { heads: 1, zones: [zone], mechanics }, [at(0, 0, size - 2)])
   expect disk.runs(0, disk.block_count, 2)
     == [unmoved(0, half - 1, at(0, 0, 0)), unmoved(half, size - 1, at(1, 0, half))]

@@ -2,9 +2,7 @@
 
 import random { Rng }
 import ./platter { Arm, Disk, Geometry, Location, Mechanics, Move, NoFreeSpare, Transfer, Zone }
-import ./support/samples { Recipe }
-
-const ms = 1_000_000
+import ./support/samples { Recipe, at, ms }
 
 // A sector of this zone takes 1 ms.
 const zone = Zone { cylinders: 6, sectors_per_track: 10 }
@@ -13,8 +11,6 @@ const slow_switch = Mechanics { rpm: 6000, head_switch: 3ms, adjacent_seek: 1ms,
 fn disk_with(zones: [Zone], heads: Int = 2) -> Disk {
   Disk(Geometry { heads, zones: copy zones, mechanics: slow_switch })
 }
-
-fn place(cylinder: Int, head: Int, sector: Int) -> Location { Location { cylinder, head, sector } }
 
 fn times(transfer: Transfer) -> (Int, Int, Int) {
   (transfer.seek_ns, transfer.latency_ns, transfer.media_ns)
@@ -36,8 +32,8 @@ test "on two cylinders, the only seek is an adjacent one" {
 
 test "a cylinder is staggered for the switch back to head 0" {
   disk = disk_with([zone])
-  expect disk.locate(19) == place(0, 1, 2) and disk.locate(20) == place(1, 0, 6)
-  expect disk.locate(40) == place(2, 0, 2)
+  expect disk.locate(19) == at(0, 1, 2) and disk.locate(20) == at(1, 0, 6)
+  expect disk.locate(40) == at(2, 0, 2)
 
   whole = disk.transfer(Arm {}, 0, 120)
   expect times(whole) == (0, 0, 153 * ms) and (whole.end.cylinder, whole.end.head) == (5, 1)
@@ -45,26 +41,26 @@ test "a cylinder is staggered for the switch back to head 0" {
 
 test "if only head 0 has blocks, a cylinder is staggered for the seek alone" {
   for disk in [disk_with([Zone { ..zone, spares_per_cylinder: 10 }]), disk_with([zone], heads: 1)] {
-    expect disk.locate(10) == place(1, 0, 1)
+    expect disk.locate(10) == at(1, 0, 1)
     expect times(disk.transfer(Arm {}, 0, 60)) == (0, 0, 65 * ms)
   }
 }
 
 test "one block on another head is enough to need the switch" {
   disk = disk_with([Zone { ..zone, spares_per_cylinder: 9 }])
-  expect disk.locate(10) == place(0, 1, 3) and disk.locate(11) == place(1, 0, 7)
+  expect disk.locate(10) == at(0, 1, 3) and disk.locate(11) == at(1, 0, 7)
   expect times(disk.transfer(Arm {}, 0, 66)) == (0, 0, 99 * ms)
 }
 
 test "the stagger allows for a switch even if a factory defect saves it" {
   zones: List<Zone> = [Zone { ..zone, spares_per_cylinder: 9 }]
-  disk = Disk(Geometry { heads: 2, zones, mechanics: slow_switch }, [place(0, 1, 3)])
-  expect disk.locate(9) == place(0, 0, 9) and disk.locate(10) == place(1, 0, 7)
+  disk = Disk(Geometry { heads: 2, zones, mechanics: slow_switch }, [at(0, 1, 3)])
+  expect disk.locate(9) == at(0, 0, 9) and disk.locate(10) == at(1, 0, 7)
 }
 
 test "a zone is staggered for the switch back to head 0" {
   disk = disk_with([Zone { ..zone, cylinders: 1 }, Zone { cylinders: 5, sectors_per_track: 5 }])
-  expect disk.locate(20) == place(1, 0, 3)
+  expect disk.locate(20) == at(1, 0, 3)
   expect times(disk.transfer(Arm {}, 0, 21)) == (0, 0, 28 * ms)
 }
 
@@ -80,7 +76,7 @@ test "a zone is staggered for the move across one that's all spares" {
 
     disk = Disk(Geometry { heads: 2, zones, mechanics })
     block = 20 - spares
-    expect disk.locate(block) == place(2, 0, sector)
+    expect disk.locate(block) == at(2, 0, sector)
     expect times(disk.transfer(Arm {}, 0, block + 1)) == (0, 0, total_ms * ms)
   }
 }
@@ -91,7 +87,7 @@ test "a detour to a spare on another cylinder and head waits for the switch" {
     Zone { ..zone, cylinders: 5 },
   ])
 
-  expect disk.add_defect(place(1, 0, 0)) == :moved(Move { block: 24, to: place(0, 1, 2) })
+  expect disk.add_defect(at(1, 0, 0)) == :moved(Move { block: 24, to: at(0, 1, 2) })
   detour = disk.transfer(Arm { cylinder: 1 }, 23, 3)
   expect times(detour) == (0, 9 * ms, 23 * ms) and (detour.end.cylinder, detour.end.head) == (1, 0)
 }
@@ -166,13 +162,20 @@ test "a disk with one head or a quick head switch keeps its answers" {
     var arm = Arm {}
     for _ in 0..disk.block_count {
       block = rng.below(disk.block_count)
-      at = disk.locate(block) else panic("no block")
+      from = disk.locate(block) else panic("no block")
       transfer = disk.transfer(arm, block, rng.between(1, disk.block_count - block))
       arm = copy transfer.end
-      answers = [at.cylinder, at.head, at.sector, transfer.seek_ns, transfer.media_ns, arm.time_ns]
+      answers = [
+        from.cylinder,
+        from.head,
+        from.sector,
+        transfer.seek_ns,
+        transfer.media_ns,
+        arm.time_ns,
+      ]
       for answer in answers { checksum = checksum *% 1_000_003 +% answer }
       if rng.chance(0.2) {
-        _ = disk.add_defect(at) catch NoFreeSpare(_) { continue }
+        _ = disk.add_defect(from) catch NoFreeSpare(_) { continue }
       }
     }
   }

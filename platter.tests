@@ -1,9 +1,6 @@
 import random
 import ./support/plain { PlainDisk }
-import ./refusals { wide }
-import ./support/samples { Recipe, small }
-
-fn at(cylinder: Int, head: Int, sector: Int) -> Location { Location { cylinder, head, sector } }
+import ./support/samples { Recipe, at, small, wide }
 
 fn expect_same_map(disk: Disk, model: PlainDisk) {
   expect disk.block_count == model.blocks.size and disk.free_spare_count() == model.spares.size

@@ -3,11 +3,12 @@
 
 import random { Rng }
 import tasks
-import ./platter { Arm, Disk, Geometry, Location, Mechanics, NoFreeSpare, Zone }
+import ./platter { Arm, Disk, Geometry, Location, NoFreeSpare, Zone }
 import ./scales {
   any_geometry, any_range, any_scale, any_sector, any_worn_disk, end_of, make_spares_scarce,
   sector_after,
 }
+import ./support/samples { at, instant, wide }
 import ./support/sparse { SparseDisk }
 
 // The test fails if the call takes more time or memory than this many zones and defects allow.
@@ -16,8 +17,6 @@ fn with_room_for<R: Copy + Owned, E: Copy>(count: Int, call: concurrent fn() -> 
   limits = tasks.Limits { cpu: :total(5us * (count + 1)), memory: 4096 + 512 * count }
   tasks.isolated(limits, () => call())
 }
-
-fn at(cylinder: Int, head: Int, sector: Int) -> Location { Location { cylinder, head, sector } }
 
 // It reports the track on a copy of the disk, so `zones_and_defects` has to count all of them.
 fn expect_track_refused(disk: Disk, cylinder: Int, head: Int, block: Int, zones_and_defects: Int) {
@@ -38,8 +37,7 @@ fn long_zone(cylinders: Int, spares: Int) -> Zone {
 }
 
 fn long_disk(zones: [Zone], factory_defects: [Location] = []) -> Disk {
-  mechanics = Mechanics { rpm: 1, head_switch: 0s, adjacent_seek: 0s, full_seek: 0s }
-  Disk(Geometry { heads: 1, zones, mechanics }, factory_defects)
+  Disk(Geometry { heads: 1, zones, mechanics: instant }, factory_defects)
 }
 
 test "with no spares, a long track is refused for its first block" {
@@ -119,12 +117,6 @@ fn expect_timeline_refused(disk: Disk, arm: Arm, first: Int, limit: Int, zones_a
     zones_and_defects,
     () => disk.timeline(arm, first, disk.block_count - first, limit),
   ) fails :time_out_of_range
-}
-
-pub const wide = Geometry {
-  heads: 16,
-  zones: [Zone { cylinders: 1 << 42, sectors_per_track: 1024 }],
-  mechanics: Mechanics { rpm: 7200, head_switch: 700us, adjacent_seek: 1ms, full_seek: 16ms },
 }
 
 test "a timeline of a trillion runs is refused if it would run the clock out" {

@@ -4,9 +4,9 @@
 import random { Rng }
 import ./support/plain { PlainDisk }
 import ./platter {
-  Arm, Disk, Geometry, Location, Mechanics, NoFreeSpare, Run, Stretch, Transfer, Usage, Zone,
+  Arm, Disk, Geometry, Location, Mechanics, NoFreeSpare, Run, Transfer, Usage, Zone,
 }
-import ./support/samples { Recipe }
+import ./support/samples { Recipe, usual }
 import ./support/sparse { SparseDisk }
 
 test "the sparse disk agrees with the plain one" (
@@ -164,9 +164,8 @@ test "a disk of real size agrees with the sparse one" {
     spares_per_cylinder: 4,
   })
 
-  mechanics = Mechanics { rpm: 7200, head_switch: 700us, adjacent_seek: 1ms, full_seek: 16ms }
   var rng = random.new(1)
-  expect_same_answers(Geometry { heads: 18, zones, mechanics }, 20_000, 1000, edit rng)
+  expect_same_answers(Geometry { heads: 18, zones, mechanics: usual }, 20_000, 1000, edit rng)
 }
 
 // Blocks on either side of a change of zone, cylinder or head, in a disk with no defects.

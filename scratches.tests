@@ -6,7 +6,7 @@ import ./support/plain { PlainDisk }
 import ./platter {
   Disk, Geometry, Location, Mechanics, Move, NoFreeSpare, NotOnDisk, Stretch, Zone,
 }
-import ./support/samples { Recipe }
+import ./support/samples { Recipe, at }
 
 // With 2 spares a cylinder it has 24 blocks. A sector takes 1 ms.
 fn geometry(spares_per_cylinder: Int = 2) -> Geometry {
@@ -16,8 +16,6 @@ fn geometry(spares_per_cylinder: Int = 2) -> Geometry {
     mechanics: Mechanics { rpm: 15_000, head_switch: 1ms, adjacent_seek: 2ms, full_seek: 3ms },
   }
 }
-
-fn at(cylinder: Int, head: Int, sector: Int) -> Location { Location { cylinder, head, sector } }
 
 // Each block that moves, and its new place.
 fn fail_track(edit disk: Disk, cylinder: Int, head: Int) -> List<(Int, Location)> {

@@ -1,8 +1,6 @@
 import ./support/plain { PlainDisk }
 import ./platter { Arm, Disk, Geometry, Location, Mechanics, Transfer, Zone }
-import ./support/samples { Recipe, small }
-
-const ms = 1_000_000
+import ./support/samples { Recipe, instant, ms, small }
 
 test "a transfer is a seek, a wait, and the sectors that pass" {
   // Block 19 is sector 4 of cylinder 1.
@@ -54,7 +52,7 @@ test "a transfer has to be on the disk, and on the clock" {
 test "a transfer can end at the clock's last nanosecond, and no later" {
   // Each block takes 1 ns, and the third is in another zone.
   zone = Zone { cylinders: 2, sectors_per_track: 1 }
-  mechanics = Mechanics { rpm: 60_000_000_000, head_switch: 0s, adjacent_seek: 0s, full_seek: 0s }
+  mechanics = Mechanics { ..instant, rpm: 60_000_000_000 }
   disk = Disk(Geometry { heads: 1, zones: [zone, zone], mechanics })
   count = each(1..5)
   time_ns = Int.max_value() - count

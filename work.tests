@@ -4,6 +4,7 @@
 import random { Rng }
 import tasks
 import ./platter { Arm, Disk, Geometry, Location, Mechanics, Zone }
+import ./support/samples { usual, with_defects }
 
 const heads = 18
 const cylinder_bits = 19
@@ -23,8 +24,7 @@ fn geometry(zone_count: Size) -> Geometry {
     spares_per_cylinder: 4,
   }
 
-  mechanics = Mechanics { rpm: 7200, head_switch: 700us, adjacent_seek: 1ms, full_seek: 16ms }
-  Geometry { heads, zones: List.filled(zone_count, zone), mechanics }
+  Geometry { heads, zones: List.filled(zone_count, zone), mechanics: usual }
 }
 
 // The test fails if the call takes longer than this many zones and defects allow.
@@ -62,12 +62,6 @@ fn any_defects(edit rng: Rng, count: Size) -> List<Location> {
     cylinder = first + rng.below(width)
     Location { cylinder, head: rng.below(heads), sector: rng.below(track_size) }
   })
-}
-
-fn with_defects(geometry: Geometry, factory: [Location], later: [Location]) -> Disk {
-  var disk = Disk(geometry, factory)
-  for location in later { _ = disk.add_defect(location) }
-  disk
 }
 
 // The whole of each sector's track fails.

@@ -1,6 +1,28 @@
-// Disks for tests.
+// The disks, places and units that the tests share.
 
-import ../platter { Geometry, Mechanics, Zone }
+import ../platter { Disk, Geometry, Location, Mechanics, Zone }
+
+pub const ms = 1_000_000
+
+pub fn at(cylinder: Int, head: Int, sector: Int) -> Location { Location { cylinder, head, sector } }
+
+pub fn with_defects(geometry: Geometry, factory: [Location], later: [Location]) -> Disk {
+  var disk = Disk(geometry, factory)
+  for location in later { _ = disk.add_defect(location) }
+  disk
+}
+
+pub const usual = Mechanics { rpm: 7200, head_switch: 700us, adjacent_seek: 1ms, full_seek: 16ms }
+
+// Its moves take no time, and it turns slowly enough for the longest tracks.
+pub const instant = Mechanics { rpm: 1, head_switch: 0s, adjacent_seek: 0s, full_seek: 0s }
+
+// It has 2^56 sectors, and too many tracks to read before the clock runs out.
+pub const wide = Geometry {
+  heads: 16,
+  zones: [Zone { cylinders: 1 << 42, sectors_per_track: 1024 }],
+  mechanics: usual,
+}
 
 // One turn takes 10 ms, so a sector of the outer zone takes 1 ms, and one of the inner zone 2 ms.
 // Its cylinders have 18, 18, 9, 9 and 9 blocks.
