@@ -2,6 +2,7 @@
 // limits their work.
 
 import random { Rng }
+import ./support/pairs { add_defect_to_both }
 import ./support/plain { PlainDisk }
 import ./platter { Arm, Disk, Geometry, Location, Mechanics, Run, TimedRun, Usage, Zone }
 import ./support/samples { Recipe, at, instant, ms, with_defects }
@@ -190,9 +191,7 @@ fn any_worn_disk(recipe: Recipe, edit rng: Rng) -> (Disk, PlainDisk) {
     var burst = copy model.blocks[rng.between(0, model.blocks.size)..].first_items(rng.below(6))
     if rng.chance(0.5) { rng.shuffle(edit burst) }
     burst.push(sectors[rng.below(sectors.size)])
-    for location in burst {
-      if model.add_defect(location) is some(repair) { expect disk.add_defect(location) == repair }
-    }
+    for location in burst { _ = add_defect_to_both(edit disk, edit model, location) }
   }
 
   (disk, model)

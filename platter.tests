@@ -1,15 +1,7 @@
 import random
+import ./support/pairs { add_defect_to_both, add_track_defect_to_both, expect_same_map, plain_pair }
 import ./support/plain { PlainDisk }
 import ./support/samples { Recipe, at, small, wide }
-
-fn expect_same_map(disk: Disk, model: PlainDisk) {
-  expect disk.block_count == model.blocks.size and disk.free_spare_count() == model.spares.size
-  for block, location in model.blocks { expect disk.locate(block) == location }
-  for location in model.sectors {
-    expect disk.block_at(location) == model.blocks.find(location)
-    expect disk.contents(location) == model.contents(location)
-  }
-}
 
 test "blocks fill each track, then each cylinder, and then each zone" {
   disk = Disk(small)
@@ -64,9 +56,8 @@ test "a factory defect has to be on the disk" {
 }
 
 test "a disk with factory defects agrees with the plain one" (recipe: Recipe, picks: List<u16>) {
-  flawless = PlainDisk(recipe.geometry())
-  defects = picks.map(number => flawless.pick(number))
-  expect_same_map(Disk(recipe.geometry(), defects), PlainDisk(recipe.geometry(), defects))
+  (disk, model) = plain_pair(recipe, picks)
+  expect_same_map(disk, model)
 }
 
 fn fail_block(edit disk: Disk, block: Int) -> Location {
@@ -105,23 +96,14 @@ test "a defect that's known already, or isn't on the disk, costs no spare" {
   expect disk.free_spare_count() == 6
 }
 
-fn expect_same_repair(edit disk: Disk, edit model: PlainDisk, location: Location) {
-  match model.add_defect(location) {
-    some(repair) => expect disk.add_defect(location) == repair
-    none => expect disk.add_defect(location) fails NoFreeSpare { .. }
-  }
-}
-
 test "a disk that grows defects agrees with the plain one" (
   recipe: Recipe,
   factory: List<u16>,
   grown: List<u16>,
 ) {
-  flawless = PlainDisk(recipe.geometry())
-  defects = factory.map(number => flawless.pick(number))
-  var disk = Disk(recipe.geometry(), defects), model = PlainDisk(recipe.geometry(), defects)
+  var (disk, model) = plain_pair(recipe, factory)
   for number in grown {
-    expect_same_repair(edit disk, edit model, flawless.pick(number))
+    _ = add_defect_to_both(edit disk, edit model, model.pick(number))
   }
 
   expect_same_map(disk, model)
@@ -134,28 +116,17 @@ test "a disk that loses sectors and whole tracks agrees with the plain one" (
   factory: List<u16>,
   failures: List<Failure>,
 ) {
-  flawless = PlainDisk(recipe.geometry())
-  defects = factory.map(number => flawless.pick(number))
-  var disk = Disk(recipe.geometry(), defects), model = PlainDisk(recipe.geometry(), defects)
+  var (disk, model) = plain_pair(recipe, factory)
   for failure in failures {
     match failure {
-      :sector(number) => expect_same_repair(edit disk, edit model, flawless.pick(number))
-      :track(number) => expect_same_moves(edit disk, edit model, flawless.pick(number))
+      :sector(number) => {
+        _ = add_defect_to_both(edit disk, edit model, model.pick(number))
+      }
+      :track(number) => add_track_defect_to_both(edit disk, edit model, model.pick(number))
     }
   }
 
   expect_same_map(disk, model)
-}
-
-// The whole of a sector's track fails.
-fn expect_same_moves(edit disk: Disk, edit model: PlainDisk, location: Location) {
-  Location { cylinder, head, .. } = location
-  moves = model.add_track_defect(cylinder, head) catch refusal {
-    expect disk.add_track_defect(cylinder, head) fails NoFreeSpare { block: refusal.block }
-    return
-  }
-
-  expect disk.add_track_defect(cylinder, head) == moves
 }
 
 // This doesn't rely on the plain disk's rules, and only uses it for a list of the sectors.

@@ -8,6 +8,7 @@ import ./scales {
   any_geometry, any_range, any_scale, any_sector, any_worn_disk, end_of, make_spares_scarce,
   sector_after,
 }
+import ./support/pairs { add_defect_to_both }
 import ./support/samples { at, instant, wide }
 import ./support/sparse { SparseDisk }
 
@@ -91,9 +92,7 @@ fn expect_any_tracks_refused(edit rng: Rng) {
   factory = any_bursts(edit rng, flawless, tracks)
   later = any_bursts(edit rng, flawless, tracks)
   var disk = Disk(geometry, factory), model = SparseDisk(geometry, factory)
-  for location in later {
-    if model.add_defect(location) is some(repair) { expect disk.add_defect(location) == repair }
-  }
+  for location in later { _ = add_defect_to_both(edit disk, edit model, location) }
 
   zones_and_defects = geometry.zones.size + factory.size + later.size
   for track in tracks {

@@ -2,6 +2,9 @@
 // defects and zones' edges, where a shortcut is likeliest to be wrong.
 
 import random { Rng }
+import ./support/pairs {
+  add_defect_to_both, add_track_defect_to_both, expect_same_changes, picked_sectors,
+}
 import ./support/plain { PlainDisk }
 import ./platter {
   Arm, Disk, Geometry, Location, Mechanics, NoFreeSpare, Run, Transfer, Usage, Zone,
@@ -14,8 +17,7 @@ test "the sparse disk agrees with the plain one" (
   factory: List<u16>,
   grown: List<u16>,
 ) {
-  flawless = PlainDisk(recipe.geometry())
-  defects = factory.map(number => flawless.pick(number))
+  defects = picked_sectors(recipe, factory)
   var sparse = SparseDisk(recipe.geometry(), defects), plain = PlainDisk(recipe.geometry(), defects)
   for number in grown {
     expect sparse.add_defect(plain.pick(number)) == plain.add_defect(plain.pick(number))
@@ -107,12 +109,6 @@ fn expect_same_around(disk: Disk, model: SparseDisk, near: Int, edit rng: Rng) {
   }
 }
 
-fn expect_same_changes(disk: Disk, model: SparseDisk) {
-  expect disk.block_count == model.block_count and disk.free_spare_count() == model.free_spare_count
-  for location, contents in model.changed { expect disk.contents(location) == contents }
-  for block, location in model.moved { expect disk.locate(block) == location }
-}
-
 fn expect_same_answers(geometry: Geometry, factory_count: Int, grown_count: Int, edit rng: Rng) {
   factory = any_defects(edit rng, SparseDisk(geometry), factory_count)
   var disk = Disk(geometry, factory), model = SparseDisk(geometry, factory)
@@ -121,13 +117,8 @@ fn expect_same_answers(geometry: Geometry, factory_count: Int, grown_count: Int,
     // Some failures are of the spare that the last one's block was moved to.
     var failing = location
     loop {
-      repair = model.add_defect(failing) else {
-        expect disk.add_defect(failing) fails NoFreeSpare { .. }
-        break
-      }
-
-      expect disk.add_defect(failing) == repair
-      if repair is :moved(move) and rng.chance(0.1) { failing = move.to } else { break }
+      repair = add_defect_to_both(edit disk, edit model, failing)
+      if repair is some(:moved(move)) and rng.chance(0.1) { failing = move.to } else { break }
     }
   }
 
@@ -234,7 +225,7 @@ fn with_any_wear(edit rng: Rng, geometry: Geometry) -> (Disk, SparseDisk) {
   factory = any_defects(edit rng, SparseDisk(geometry), any_scale(edit rng, 7) - 1)
   var disk = Disk(geometry, factory), model = SparseDisk(geometry, factory)
   for location in any_defects(edit rng, model, any_scale(edit rng, 6) - 1) {
-    if model.add_defect(location) is some(repair) { expect disk.add_defect(location) == repair }
+    _ = add_defect_to_both(edit disk, edit model, location)
   }
 
   (disk, model)
@@ -385,13 +376,7 @@ test "a disk of any scale loses whole tracks as the sparse one does" (seed: u64)
   for _ in 0..4 {
     // It's nearly always a track that has a defect or a moved block.
     tracks = model.changed.keys() + [any_sector(edit rng, model)]
-    Location { cylinder, head, .. } = tracks[rng.below(tracks.size)]
-    moves = model.add_track_defect(cylinder, head) catch refusal {
-      expect disk.add_track_defect(cylinder, head) fails NoFreeSpare { block: refusal.block }
-      continue
-    }
-
-    expect disk.add_track_defect(cylinder, head) == moves
+    add_track_defect_to_both(edit disk, edit model, tracks[rng.below(tracks.size)])
   }
 
   expect_same_changes(disk, model)

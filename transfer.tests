@@ -1,4 +1,4 @@
-import ./support/plain { PlainDisk }
+import ./support/pairs { add_defect_to_both, plain_pair }
 import ./platter { Arm, Disk, Geometry, Location, Mechanics, Transfer, Zone }
 import ./support/samples { Recipe, instant, ms, small }
 
@@ -67,13 +67,11 @@ test "a transfer takes as long as its blocks do one by one" (
   factory: List<u16>,
   steps: List<(u16?, Request)>,
 ) {
-  flawless = PlainDisk(recipe.geometry())
-  defects = factory.map(number => flawless.pick(number))
-  var disk = Disk(recipe.geometry(), defects), model = PlainDisk(recipe.geometry(), defects)
+  var (disk, model) = plain_pair(recipe, factory)
   var arm = Arm {}
   for (grown, request) in steps {
-    if grown is some(number) and model.add_defect(model.pick(number)) is not none {
-      _ = disk.add_defect(model.pick(number))
+    if grown is some(number) {
+      _ = add_defect_to_both(edit disk, edit model, model.pick(number))
     }
 
     first = Int(request.first) % (disk.block_count + 1)
