@@ -1,9 +1,8 @@
 // The queries that answer with a list. scales.tests tries them on larger disks, and work.tests
 // limits their work.
 
-import random { Rng }
-import ./support/pairs { add_defect_to_both }
-import ./support/plain { PlainDisk }
+import random
+import ./support/generators { any_worn_plain_pair }
 import ./platter { Arm, Disk, Geometry, Location, Mechanics, Run, TimedRun, Usage, Zone }
 import ./support/samples { Recipe, at, instant, ms, with_defects }
 
@@ -181,28 +180,12 @@ test "only the runs that are listed can run the clock out" {
   expect_times(disk.timeline(arm, 5, 20, 1), [(0, 5, 5)])
 }
 
-// Its later defects come in bursts of neighboring blocks, so that moved blocks often share a run.
-fn any_worn_disk(recipe: Recipe, edit rng: Rng) -> (Disk, PlainDisk) {
-  sectors = PlainDisk(recipe.geometry()).sectors
-  share = rng.float() * rng.float()
-  factory = sectors.filter(_ => rng.chance(share))
-  var disk = Disk(recipe.geometry(), factory), model = PlainDisk(recipe.geometry(), factory)
-  for _ in 0..rng.below(12) {
-    var burst = copy model.blocks[rng.between(0, model.blocks.size)..].first_items(rng.below(6))
-    if rng.chance(0.5) { rng.shuffle(edit burst) }
-    burst.push(sectors[rng.below(sectors.size)])
-    for location in burst { _ = add_defect_to_both(edit disk, edit model, location) }
-  }
-
-  (disk, model)
-}
-
 test "runs agree with the plain disk's, and asking again gives the rest" (
   recipe: Recipe,
   seed: u64,
 ) {
   var rng = random.new(seed)
-  (disk, model) = any_worn_disk(recipe, edit rng)
+  (disk, model) = any_worn_plain_pair(recipe, edit rng)
   expect disk.runs(0, disk.block_count, no_limit) == model.runs(0, disk.block_count, no_limit)
   for _ in 0..10 {
     first = rng.between(0, disk.block_count)
@@ -219,7 +202,7 @@ test "runs agree with the plain disk's, and asking again gives the rest" (
 
 test "a timeline agrees with the plain disk's" (recipe: Recipe, seed: u64) {
   var rng = random.new(seed)
-  (disk, model) = any_worn_disk(recipe, edit rng)
+  (disk, model) = any_worn_plain_pair(recipe, edit rng)
   for limit in [no_limit, rng.between(-1, 8)] {
     track = model.sectors[rng.below(model.sectors.size)]
     arm = Arm { cylinder: track.cylinder, head: track.head, time_ns: rng.below(1 << 40) }
@@ -231,7 +214,7 @@ test "a timeline agrees with the plain disk's" (recipe: Recipe, seed: u64) {
 
 test "every track's map agrees with the plain disk's" (recipe: Recipe, seed: u64) {
   var rng = random.new(seed)
-  (disk, model) = any_worn_disk(recipe, edit rng)
+  (disk, model) = any_worn_plain_pair(recipe, edit rng)
   for cylinder in 0..=model.track_sizes.size {
     for head in 0..=recipe.heads {
       expect disk.track_map(cylinder, head) == model.track_map(cylinder, head)

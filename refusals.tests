@@ -4,12 +4,11 @@
 import random { Rng }
 import tasks
 import ./platter { Arm, Disk, Geometry, Location, NoFreeSpare, Zone }
-import ./scales {
-  any_geometry, any_range, any_scale, any_sector, any_worn_disk, end_of, make_spares_scarce,
-  sector_after,
+import ./support/generators {
+  any_geometry, any_range, any_scale, any_sector, any_worn_sparse_pair, make_spares_scarce,
 }
 import ./support/pairs { add_defect_to_both }
-import ./support/samples { at, instant, wide }
+import ./support/samples { at, end_of, instant, wide }
 import ./support/sparse { SparseDisk }
 
 // The test fails if the call takes more time or memory than this many zones and defects allow.
@@ -71,8 +70,8 @@ test "a long track that's one spare short is refused for its last block" {
 fn any_bursts(edit rng: Rng, model: SparseDisk, tracks: [Location]) -> List<Location> {
   var sectors = List<Location>()
   for _ in 1..any_scale(edit rng, 5) {
-    first = sector_after(model, tracks[rng.below(tracks.size)], any_scale(edit rng, 36))
-    for step in 0..any_scale(edit rng, 3) { sectors.push(sector_after(model, first, step)) }
+    first = model.sector_ahead(tracks[rng.below(tracks.size)], any_scale(edit rng, 36))
+    for step in 0..any_scale(edit rng, 3) { sectors.push(model.sector_ahead(first, step)) }
   }
 
   sectors
@@ -159,7 +158,7 @@ fn zones_and_defects_within(model: SparseDisk, first: Int, limit: Int) -> Int {
 
 fn expect_any_timelines_refused(seed: u64) {
   var rng = random.new(seed)
-  (disk, model) = any_worn_disk(edit rng)
+  (disk, model) = any_worn_sparse_pair(edit rng)
   for _ in 0..5 {
     (first, _) = any_range(edit rng, model)
     count = disk.block_count - first

@@ -1,15 +1,16 @@
-// Compares disks of every scale with the sparse one. The probes favor the blocks and sectors beside
-// defects and zones' edges, where a shortcut is likeliest to be wrong.
+// Compares disks of every scale with the sparse one.
 
 import random { Rng }
+import ./platter { Arm, Disk, Geometry, Location, NoFreeSpare, Run, Transfer, Usage, Zone }
+import ./support/generators {
+  any_clusters, any_edge, any_geometry, any_range, any_scale, any_sector, any_worn_sparse_pair,
+  make_spares_scarce, with_any_wear,
+}
 import ./support/pairs {
   add_defect_to_both, add_track_defect_to_both, expect_same_changes, picked_sectors,
 }
 import ./support/plain { PlainDisk }
-import ./platter {
-  Arm, Disk, Geometry, Location, Mechanics, NoFreeSpare, Run, Transfer, Usage, Zone,
-}
-import ./support/samples { Recipe, usual }
+import ./support/samples { Recipe, end_of, usual }
 import ./support/sparse { SparseDisk }
 
 test "the sparse disk agrees with the plain one" (
@@ -26,67 +27,6 @@ test "the sparse disk agrees with the plain one" (
   for location in plain.sectors { expect sparse.contents(location) == plain.contents(location) }
   expect sparse.transfer(Arm {}, 0, sparse.block_count)
     == plain.transfer(Arm {}, 0, plain.blocks.size)
-}
-
-// A number from 1 to 2^bits, with each width about as likely as the others.
-pub fn any_scale(edit rng: Rng, bits: Int) -> Int { rng.between(1, 1 << rng.between(0, bits)) }
-
-pub fn any_geometry(edit rng: Rng, max_track_bits: Int = 35) -> Geometry {
-  track_bits = rng.between(0, max_track_bits)
-  head_bits = rng.between(0, 52 - track_bits) / rng.between(1, 8)
-  heads = any_scale(edit rng, head_bits)
-  zones = List.filled_by(rng.between(1, 16), _ => {
-    sectors_per_track = rng.between(1, 1 << track_bits)
-    cylinder_size = heads * sectors_per_track
-    spares = [0, 1, 4, rng.between(0, cylinder_size), cylinder_size][rng.below(5)]
-    Zone {
-      cylinders: any_scale(edit rng, 52 - track_bits - head_bits),
-      sectors_per_track,
-      spares_per_cylinder: min(spares, cylinder_size),
-    }
-  })
-
-  move_bits = rng.between(0, 45)
-  seek_micros = any_scale(edit rng, move_bits) - 1
-  mechanics = Mechanics {
-    rpm: any_scale(edit rng, 35 - track_bits),
-    head_switch: (any_scale(edit rng, move_bits) - 1) * 1us,
-    adjacent_seek: seek_micros * 1us,
-    full_seek: (seek_micros + any_scale(edit rng, move_bits) - 1) * 1us,
-  }
-
-  Geometry { heads, zones: zones.sorted_by(zone => -zone.sectors_per_track), mechanics }
-}
-
-// Each cluster is one sector, a burst along a track, or a scratch across cylinders.
-fn any_defects(edit rng: Rng, model: SparseDisk, count: Int) -> List<Location> {
-  var defects = List<Location>()
-  while defects.size < count {
-    start = any_sector(edit rng, model)
-    is_scratch = rng.chance(0.5)
-    for step in 0..if rng.chance(0.95) { 1 } else { any_scale(edit rng, 7) } {
-      cylinder = (start.cylinder + if is_scratch { step } else { 0 }) % model.cylinder_count
-      sector = (start.sector + step) % model.track_size(cylinder)
-      defects.push(Location { cylinder, head: start.head, sector })
-    }
-  }
-
-  defects
-}
-
-pub fn any_sector(edit rng: Rng, model: SparseDisk) -> Location {
-  placed = model.zones[rng.below(model.zones.size)]
-  cylinder = if rng.chance(0.8) {
-    rng.below(model.cylinder_count)
-  } else {
-    placed.first_cylinder + rng.below(2) * (placed.zone.cylinders - 1)
-  }
-
-  Location {
-    cylinder,
-    head: rng.below(model.geometry.heads),
-    sector: rng.below(model.track_size(cylinder)),
-  }
 }
 
 fn expect_same_around(disk: Disk, model: SparseDisk, near: Int, edit rng: Rng) {
@@ -110,9 +50,9 @@ fn expect_same_around(disk: Disk, model: SparseDisk, near: Int, edit rng: Rng) {
 }
 
 fn expect_same_answers(geometry: Geometry, factory_count: Int, grown_count: Int, edit rng: Rng) {
-  factory = any_defects(edit rng, SparseDisk(geometry), factory_count)
+  factory = any_clusters(edit rng, SparseDisk(geometry), factory_count)
   var disk = Disk(geometry, factory), model = SparseDisk(geometry, factory)
-  grown = any_defects(edit rng, model, grown_count)
+  grown = any_clusters(edit rng, model, grown_count)
   for location in grown {
     // Some failures are of the spare that the last one's block was moved to.
     var failing = location
@@ -159,14 +99,6 @@ test "a disk of real size agrees with the sparse one" {
   expect_same_answers(Geometry { heads: 18, zones, mechanics: usual }, 20_000, 1000, edit rng)
 }
 
-// Blocks on either side of a change of zone, cylinder or head, in a disk with no defects.
-fn any_edge(edit rng: Rng, model: SparseDisk) -> Int {
-  placed = model.zones[rng.below(model.zones.size)]
-  cylinders_in = rng.below(2) * rng.below(placed.zone.cylinders)
-  position = rng.below(2) * rng.below(model.geometry.heads) * placed.zone.sectors_per_track
-  placed.first_slot + cylinders_in * placed.room + min(position, placed.room)
-}
-
 // This only uses the sparse disk to find the edges, so it doesn't share its rules for the stagger.
 test "a flawless disk of any scale never waits for more than a sector after a move" (seed: u64) {
   var rng = random.new(seed)
@@ -181,23 +113,13 @@ test "a flawless disk of any scale never waits for more than a sector after a mo
   }
 }
 
-// The arm after a transfer, or none if the clock runs out.
-pub fn end_of(disk: Disk, arm: Arm, first_block: Int, count: Int) -> Arm? {
-  transfer = disk.transfer(arm, first_block, count) catch e {
-    expect e == :time_out_of_range
-    return none
-  }
-
-  transfer.end
-}
-
 // The models read a block at a time, so they can't check a transfer of millions.
 test "a transfer of any length takes as long as its two parts do" (seed: u64) {
   var rng = random.new(seed)
   geometry = any_geometry(edit rng)
   model = SparseDisk(geometry)
-  var disk = Disk(geometry, any_defects(edit rng, model, any_scale(edit rng, 7) - 1))
-  for location in any_defects(edit rng, model, any_scale(edit rng, 5) - 1) {
+  var disk = Disk(geometry, any_clusters(edit rng, model, any_scale(edit rng, 7) - 1))
+  for location in any_clusters(edit rng, model, any_scale(edit rng, 5) - 1) {
     _ = disk.add_defect(location) catch NoFreeSpare(_) { break }
   }
 
@@ -216,33 +138,6 @@ test "a transfer of any length takes as long as its two parts do" (seed: u64) {
   }
 }
 
-pub fn any_worn_disk(edit rng: Rng) -> (Disk, SparseDisk) {
-  geometry = any_geometry(edit rng)
-  with_any_wear(edit rng, geometry)
-}
-
-fn with_any_wear(edit rng: Rng, geometry: Geometry) -> (Disk, SparseDisk) {
-  factory = any_defects(edit rng, SparseDisk(geometry), any_scale(edit rng, 7) - 1)
-  var disk = Disk(geometry, factory), model = SparseDisk(geometry, factory)
-  for location in any_defects(edit rng, model, any_scale(edit rng, 6) - 1) {
-    _ = add_defect_to_both(edit disk, edit model, location)
-  }
-
-  (disk, model)
-}
-
-// A first block and a count. It often starts a little before an edge or a defect.
-pub fn any_range(edit rng: Rng, model: SparseDisk) -> (Int, Int) {
-  edge = any_edge(edit rng, model)
-  near = [edge, rng.choice(model.breaks()) else edge, rng.choice(model.moved.keys()) else edge]
-  first = (near[rng.below(3)] + 1 - any_scale(edit rng, rng.below(36))).clamp(0, model.block_count)
-  (first, min(any_scale(edit rng, 56), model.block_count - first))
-}
-
-pub fn sector_after(model: SparseDisk, location: Location, steps: Int) -> Location {
-  Location { ..location, sector: (location.sector + steps) % model.track_size(location.cylinder) }
-}
-
 // Steps into `count` sectors, which may be too many to try. They reach both ends, one at random,
 // and each defect or used spare.
 fn probes(edit rng: Rng, model: SparseDisk, first: Location, count: Int) -> List<Int> {
@@ -258,13 +153,13 @@ fn probes(edit rng: Rng, model: SparseDisk, first: Location, count: Int) -> List
 
 // True if the block that's `step` into a run lies where the run would have it.
 fn fits_run(model: SparseDisk, run: Run, step: Int) -> Bool {
-  model.locate(run.first_block + step) == sector_after(model, run.location, step)
+  model.locate(run.first_block + step) == model.sector_ahead(run.location, step)
     and model.moved.has(run.first_block + step) == run.has_moved
 }
 
 test "runs of any scale are true, and as long as they can be" (seed: u64) {
   var rng = random.new(seed)
-  (disk, model) = any_worn_disk(edit rng)
+  (disk, model) = any_worn_sparse_pair(edit rng)
   for _ in 0..10 {
     (first, count) = any_range(edit rng, model)
     limit = rng.below(12)
@@ -286,7 +181,7 @@ test "runs of any scale are true, and as long as they can be" (seed: u64) {
 
 // True if the sector that's `step` after `first` has the use that the stretch would give it.
 fn fits_stretch(model: SparseDisk, first: Location, usage: Usage, step: Int) -> Bool {
-  usage == match model.contents(sector_after(model, first, step)) {
+  usage == match model.contents(model.sector_ahead(first, step)) {
     :block(block) if model.moved.has(block) => :moved_blocks(block - step)
     :block(block) => :unmoved_blocks(block - step)
     :free_spare => :free_spares
@@ -297,7 +192,7 @@ fn fits_stretch(model: SparseDisk, first: Location, usage: Usage, step: Int) -> 
 
 test "maps of any scale are true, and their stretches are as long as they can be" (seed: u64) {
   var rng = random.new(seed)
-  (disk, model) = any_worn_disk(edit rng)
+  (disk, model) = any_worn_sparse_pair(edit rng)
   tracks = model.changed.keys() + [any_sector(edit rng, model)]
   for _ in 0..5 {
     Location { cylinder, head, .. } = tracks[rng.below(tracks.size)]
@@ -310,7 +205,7 @@ test "maps of any scale are true, and their stretches are as long as they can be
 
       left -= stretch.count
       expect left == 0 or not fits_stretch(model, first, stretch.usage, stretch.count)
-      first = sector_after(model, first, stretch.count)
+      first = model.sector_ahead(first, stretch.count)
     }
 
     expect left == 0
@@ -348,7 +243,7 @@ fn expect_timeline_is_transfer(disk: Disk, arm: Arm, first: Int, count: Int, lim
 
 test "a timeline of any scale agrees with its transfer, up to the end of the clock" (seed: u64) {
   var rng = random.new(seed)
-  (disk, model) = any_worn_disk(edit rng)
+  (disk, model) = any_worn_sparse_pair(edit rng)
   for _ in 0..10 {
     (first, count) = any_range(edit rng, model)
     track = any_sector(edit rng, model)
@@ -357,14 +252,6 @@ test "a timeline of any scale agrees with its transfer, up to the end of the clo
       expect_timeline_is_transfer(disk, arm, first, count, rng.below(40))
     }
   }
-}
-
-// It leaves a track's worth, all on one cylinder.
-pub fn make_spares_scarce(edit rng: Rng, edit zones: [Zone]) {
-  for edit zone in zones { zone.spares_per_cylinder = 0 }
-  edit chosen = zones[rng.below(zones.size)]
-  chosen.cylinders = 1
-  chosen.spares_per_cylinder = chosen.sectors_per_track
 }
 
 // Each sector becomes a defect, so the tracks are short. The cylinders and heads are of any scale.

@@ -50,8 +50,8 @@ test "a patch of factory defects doesn't slow a transfer that never crosses it" 
   expect with_time_for(1000, () => disk.transfer(Arm {}, first, disk.block_count - first)) succeeds
 }
 
-// They lie in a few patches, each anywhere from one cylinder to the whole disk wide.
-fn any_defects(edit rng: Rng, count: Size) -> List<Location> {
+// These sectors lie in a few patches, each anywhere from one cylinder to the whole disk wide.
+fn any_patches(edit rng: Rng, count: Size) -> List<Location> {
   patches = List.filled_by(rng.between(1, 3), _ => {
     width = 1 << rng.between(0, cylinder_bits)
     (rng.between(0, cylinders - width), width)
@@ -78,8 +78,8 @@ fn cylinder_of(disk: Disk, block: Int) -> Int {
 test "no call does more work than it may, however the defects are bunched" (seed: u64) {
   var rng = random.new(seed)
   zone_count = 1 << rng.between(0, 10)
-  factory = any_defects(edit rng, 1 << rng.between(12, 16))
-  later = any_defects(edit rng, 1 << rng.between(0, 11))
+  factory = any_patches(edit rng, 1 << rng.between(12, 16))
+  later = any_patches(edit rng, 1 << rng.between(0, 11))
   defects = factory + later
   disk = with_time_for(zone_count + defects.size, () => {
     with_defects(geometry(zone_count), factory, later)
@@ -106,8 +106,8 @@ test "no call does more work than it may, however the defects are bunched" (seed
 test "no query does more work than it may, however the defects are bunched" (seed: u64) {
   var rng = random.new(seed)
   zone_count = 1 << rng.between(0, 10)
-  factory = any_defects(edit rng, 1 << rng.between(10, 14))
-  later = any_defects(edit rng, 1 << rng.between(0, 11))
+  factory = any_patches(edit rng, 1 << rng.between(10, 14))
+  later = any_patches(edit rng, 1 << rng.between(0, 11))
   defects = factory + later
   disk = with_defects(geometry(zone_count), factory, later)
   new_disk = Disk(geometry(zone_count), factory)
@@ -132,8 +132,8 @@ test "no query does more work than it may, however the defects are bunched" (see
 
 test "a failed track's work is that of its sectors, however the defects are bunched" (seed: u64) {
   var rng = random.new(seed)
-  factory = any_defects(edit rng, 1 << rng.between(0, 12))
-  tracks = any_defects(edit rng, rng.between(1, 8))
+  factory = any_patches(edit rng, 1 << rng.between(0, 12))
+  tracks = any_patches(edit rng, rng.between(1, 8))
   time = allowance * factory.size + sector_allowance * (tracks.size * track_size)
   limits = tasks.Limits { cpu: :total(time) }
   expect tasks.isolated(limits, () => with_failed_tracks(geometry(1), factory, tracks)) succeeds
@@ -172,8 +172,8 @@ test "a timeline with no limit finds that the clock runs out without listing its
 test "a disk's memory is in proportion to its zones and defects" (seed: u64) {
   var rng = random.new(seed)
   zone_count = 1 << rng.between(0, 10)
-  factory = any_defects(edit rng, 1 << rng.between(0, 14))
-  later = any_defects(edit rng, 1 << rng.between(0, 14))
+  factory = any_patches(edit rng, 1 << rng.between(0, 14))
+  later = any_patches(edit rng, 1 << rng.between(0, 14))
 
   // These are about twice what building one needs at its peak.
   limits = tasks.Limits { memory: 4096 + 512 * zone_count + 64 * (factory.size + later.size) }

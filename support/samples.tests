@@ -1,6 +1,6 @@
-// The disks, places and units that the tests share.
+// The disks, units and shorthands that the tests share.
 
-import ../platter { Disk, Geometry, Location, Mechanics, Zone }
+import ../platter { Arm, Disk, Geometry, Location, Mechanics, Zone }
 
 pub const ms = 1_000_000
 
@@ -10,6 +10,16 @@ pub fn with_defects(geometry: Geometry, factory: [Location], later: [Location]) 
   var disk = Disk(geometry, factory)
   for location in later { _ = disk.add_defect(location) }
   disk
+}
+
+// The arm after a transfer, or none if the clock runs out.
+pub fn end_of(disk: Disk, arm: Arm, first_block: Int, count: Int) -> Arm? {
+  transfer = disk.transfer(arm, first_block, count) catch e {
+    expect e == :time_out_of_range
+    return none
+  }
+
+  transfer.end
 }
 
 pub const usual = Mechanics { rpm: 7200, head_switch: 700us, adjacent_seek: 1ms, full_seek: 16ms }

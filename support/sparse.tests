@@ -217,8 +217,7 @@ pub fn SparseDisk.breaks(self) -> List<Int> {
 }
 
 fn SparseDisk.starts_run(self, block: Int) -> Bool {
-  before = @locate(block - 1)
-  next = Location { ..before, sector: (before.sector + 1) % @track_size(before.cylinder) }
+  next = @sector_ahead(@locate(block - 1), 1)
   @locate(block) != next or @moved.has(block) != @moved.has(block - 1)
 }
 
@@ -237,6 +236,11 @@ pub fn SparseDisk.track_size(self, cylinder: Int) -> Int {
 
 pub fn SparseDisk.track_start(self, cylinder: Int, head: Int) -> Location {
   @sector_in(@zone_at(cylinder), cylinder, head * @track_size(cylinder))
+}
+
+// The sector that passes the head `steps` after this one.
+pub fn SparseDisk.sector_ahead(self, location: Location, steps: Int) -> Location {
+  Location { ..location, sector: (location.sector + steps) % @track_size(location.cylinder) }
 }
 
 fn SparseDisk.zone_at(self, cylinder: Int) -> read PlacedZone {
