@@ -2,8 +2,8 @@
 // limit on its work and memory, as in work.tests.
 
 import random { Rng }
-import tasks
 import ./platter { Arm, Disk, Geometry, Location, NoFreeSpare, Zone }
+import ./support/budget { with_budget_for }
 import ./support/generators {
   any_geometry, any_range, any_scale, any_sector, any_worn_sparse_pair, make_spares_scarce,
 }
@@ -11,16 +11,9 @@ import ./support/pairs { add_defect_to_both }
 import ./support/samples { at, end_of, instant, wide }
 import ./support/sparse { SparseDisk }
 
-// The test fails if the call takes more time or memory than this many zones and defects allow.
-fn with_room_for<R: Copy + Owned, E: Copy>(count: Int, call: concurrent fn() -> R fails E) -> R
-    fails E | tasks.StopReport {
-  limits = tasks.Limits { cpu: :total(5us * (count + 1)), memory: 4096 + 512 * count }
-  tasks.isolated(limits, () => call())
-}
-
 // It reports the track on a copy of the disk, so `zones_and_defects` has to count all of them.
 fn expect_track_refused(disk: Disk, cylinder: Int, head: Int, block: Int, zones_and_defects: Int) {
-  (stranded, after) = with_room_for(zones_and_defects, () => {
+  (stranded, after) = with_budget_for(zones_and_defects, () => {
     var tried = copy disk
     var named: Int? = none
     _ = tried.add_track_defect(cylinder, head) catch NoFreeSpare(error) { named = error.block }
@@ -111,7 +104,7 @@ test "a track of any length is refused for the right block, at its defects' cost
 
 // The range goes on to the end of the disk. Only what's within the limit counts.
 fn expect_timeline_refused(disk: Disk, arm: Arm, first: Int, limit: Int, zones_and_defects: Int) {
-  expect with_room_for(
+  expect with_budget_for(
     zones_and_defects,
     () => disk.timeline(arm, first, disk.block_count - first, limit),
   ) fails :time_out_of_range

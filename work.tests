@@ -1,18 +1,15 @@
-// Holds each call to the work and memory that README.md allows it. A test measures CPU time by
-// counting steps, so these limits don't depend on the machine.
+// Holds each call to the work and memory that README.md allows it.
 
 import random { Rng }
 import tasks
 import ./platter { Arm, Disk, Geometry, Location, Mechanics, Zone }
+import ./support/budget { allowance, with_budget_for }
 import ./support/samples { usual, with_defects }
 
 const heads = 18
 const cylinder_bits = 19
 const cylinders = 1 << cylinder_bits
 const track_size = 600
-
-// For a call, and for each zone or defect that it deals with. Most take about 1 µs.
-const allowance = 5us
 
 // For each sector of a failed track. Reporting those singly takes 4 to 6 µs each.
 const sector_allowance = 10us
@@ -25,12 +22,6 @@ fn geometry(zone_count: Size) -> Geometry {
   }
 
   Geometry { heads, zones: List.filled(zone_count, zone), mechanics: usual }
-}
-
-// The test fails if the call takes longer than this many zones and defects allow.
-fn with_time_for<R: Copy + Owned, E: Copy>(count: Int, call: concurrent fn() -> R fails E) -> R
-    fails E | tasks.StopReport {
-  tasks.isolated(limits: tasks.Limits { cpu: :total(allowance * (count + 1)) }, () => call())
 }
 
 test "a patch of factory defects doesn't slow a transfer that never crosses it" {
@@ -47,7 +38,10 @@ test "a patch of factory defects doesn't slow a transfer that never crosses it" 
     _ = disk.add_defect(disk.locate(first + at * 1_000_000) else panic("no block"))
   }
 
-  expect with_time_for(1000, () => disk.transfer(Arm {}, first, disk.block_count - first)) succeeds
+  expect with_budget_for(
+    1000,
+    () => disk.transfer(Arm {}, first, disk.block_count - first),
+  ) succeeds
 }
 
 // These sectors lie in a few patches, each anywhere from one cylinder to the whole disk wide.
@@ -81,14 +75,14 @@ test "no call does more work than it may, however the defects are bunched" (seed
   factory = any_patches(edit rng, 1 << rng.between(12, 16))
   later = any_patches(edit rng, 1 << rng.between(0, 11))
   defects = factory + later
-  disk = with_time_for(zone_count + defects.size, () => {
+  disk = with_budget_for(zone_count + defects.size, () => {
     with_defects(geometry(zone_count), factory, later)
   })
 
   for _ in 0..20 {
     sector = Location { ..defects[rng.below(defects.size)], head: rng.below(heads) }
-    block = with_time_for(0, () => disk.block_at(sector)) else continue
-    expect with_time_for(0, () => disk.locate(block)) == sector
+    block = with_budget_for(0, () => disk.block_at(sector)) else continue
+    expect with_budget_for(0, () => disk.locate(block)) == sector
   }
 
   // A transfer crosses what's between its ends' homes, which is where a new disk has those blocks.
@@ -99,7 +93,7 @@ test "no call does more work than it may, however the defects are bunched" (seed
     (from, to) = (cylinder_of(new_disk, first), cylinder_of(new_disk, first + count - 1))
     zones_crossed = to * zone_count / cylinders - from * zone_count / cylinders
     crossed = zones_crossed + defects.count(defect => from <= defect.cylinder <= to)
-    expect with_time_for(crossed, () => disk.transfer(Arm {}, first, count)) succeeds
+    expect with_budget_for(crossed, () => disk.transfer(Arm {}, first, count)) succeeds
   }
 }
 
@@ -116,7 +110,7 @@ test "no query does more work than it may, however the defects are bunched" (see
     (cylinder, head) = (sector.cylinder, sector.head)
     stretches = disk.track_map(cylinder, head) else panic("no such track")
     on_track = defects.count(defect => defect.cylinder == cylinder and defect.head == head)
-    expect with_time_for(stretches.size + on_track, () => disk.track_map(cylinder, head)) succeeds
+    expect with_budget_for(stretches.size + on_track, () => disk.track_map(cylinder, head)) succeeds
 
     // The range goes on to the end of the disk, but only what's listed is allowed for.
     first = new_disk.block_at(sector) else continue
@@ -125,8 +119,8 @@ test "no query does more work than it may, however the defects are bunched" (see
     listed = disk.runs(first, count, limit).sum(run => run.count)
     (from, to) = (cylinder_of(new_disk, first), cylinder_of(new_disk, first + listed - 1))
     work = limit + defects.count(defect => from <= defect.cylinder <= to)
-    expect with_time_for(work, () => disk.runs(first, count, limit)) succeeds
-    expect with_time_for(work, () => disk.timeline(Arm {}, first, count, limit)) succeeds
+    expect with_budget_for(work, () => disk.runs(first, count, limit)) succeeds
+    expect with_budget_for(work, () => disk.timeline(Arm {}, first, count, limit)) succeeds
   }
 }
 
@@ -151,19 +145,19 @@ test "a query doesn't pay for its sectors, a generous limit, or the defects beyo
   later = List.filled_by(10_000, sector => Location { cylinder: 1, head: 0, sector })
   disk = with_defects(long_tracks, [], later)
   (count, limit) = each((disk.block_count, 1), (1 << 28, Int.max_value()))
-  expect with_time_for(1, () => disk.runs(0, count, limit)).size == 1
-  expect with_time_for(1, () => disk.timeline(Arm {}, 0, count, limit)).size == 1
+  expect with_budget_for(1, () => disk.runs(0, count, limit)).size == 1
+  expect with_budget_for(1, () => disk.timeline(Arm {}, 0, count, limit)).size == 1
   for head in 0..2 {
-    expect with_time_for(1, () => disk.track_map(0, head))?.size == 1
-    expect with_time_for(later.size, () => disk.track_map(1, head))?.size == 2
+    expect with_budget_for(1, () => disk.track_map(0, head))?.size == 1
+    expect with_budget_for(later.size, () => disk.track_map(1, head))?.size == 2
   }
 
-  expect with_time_for(later.size, () => disk.runs(0, disk.block_count, 2))[1].count == later.size
+  expect with_budget_for(later.size, () => disk.runs(0, disk.block_count, 2))[1].count == later.size
 }
 
 test "a timeline with no limit finds that the clock runs out without listing its runs" {
   disk = Disk(long_tracks)
-  expect with_time_for(
+  expect with_budget_for(
     0,
     () => disk.timeline(Arm {}, 0, disk.block_count, Int.max_value()),
   ) fails :time_out_of_range
