@@ -1,23 +1,5 @@
-import random { Rng }
-
-// Clusters of any size and spread, so that some lines overflow and others are empty.
-fn any_slots(edit rng: Rng, slot_count: Int) -> List<Int> {
-  var slots = List<Int>()
-  for _ in 0..rng.below(40) {
-    first = rng.below(slot_count)
-    spread = rng.between(1, 1 << rng.between(0, slot_count.bit_width()))
-    for _ in 0..rng.below(1 << rng.below(9)) {
-      slots.push((first + rng.below(spread)) % slot_count)
-    }
-  }
-
-  slots
-}
-
-fn near(edit rng: Rng, numbers: [Int], limit: Int) -> Int {
-  reach = 1 << rng.between(0, limit.bit_width())
-  ((rng.choice(numbers) else 0) + rng.between(-reach, reach)).clamp(0, limit - 1)
-}
+import random
+import ../support/slots { any_reach, any_slot_near, any_slots }
 
 test "it agrees with searches of sorted lists, however the defects are bunched" (seed: u64) {
   var rng = random.new(seed), model = Map<Int, Int>()
@@ -38,7 +20,9 @@ test "it agrees with searches of sorted lists, however the defects are bunched" 
   moved = model.keys().sorted()
   moved_homes = moved.map(block => blocks.home_of(block))
   for _ in 0..100 {
-    slot = near(edit rng, if rng.chance(0.5) { slipped } else { moved_homes }, slot_count)
+    targets = if rng.chance(0.5) { slipped } else { moved_homes }
+    reach = any_reach(edit rng, slot_count)
+    slot = any_slot_near(edit rng, targets, reach, slot_count)
     passed = slipped.partition_point(other => other < slot)
     if slipped.get(passed) == slot {
       expect blocks.at_home_in(slot) is none and blocks.index.block_if_plain(slot) is none
@@ -52,7 +36,7 @@ test "it agrees with searches of sorted lists, however the defects are bunched" 
       expect found == block and not model.has(block)
     }
 
-    wanted = min(rng.between(1, 1 << rng.between(0, slot_count.bit_width())), blocks.count - block)
+    wanted = min(rng.between(1, any_reach(edit rng, slot_count)), blocks.count - block)
     next_moved: Int = moved.first_where(other => other >= block) else blocks.count
     count = min(wanted, min((slipped.get(passed) else slot_count) - slot, next_moved - block))
     expect blocks.stretch(block, block + wanted) == match model.get(block) {

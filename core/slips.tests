@@ -1,4 +1,5 @@
 import random
+import ../support/slots { any_reach, any_slot_near, any_slots }
 import ./breaks { breaks_of }
 
 test "blocks take the slots that are left, in order" (defects: List<u8>) {
@@ -17,24 +18,17 @@ test "blocks take the slots that are left, in order" (defects: List<u8>) {
 }
 
 test "it agrees with a search of a sorted list, however the slots are bunched" (seed: u64) {
-  var rng = random.new(seed), slots = List<Int>()
+  var rng = random.new(seed)
   slot_count = rng.between(1, 1 << rng.between(0, 56))
-  for _ in 0..rng.below(40) {
-    first = rng.below(slot_count)
-    spread = rng.between(1, 1 << rng.between(0, slot_count.bit_width()))
-    for _ in 0..rng.below(1 << rng.below(9)) {
-      slots.push((first + rng.below(spread)) % slot_count)
-    }
-  }
-
-  breaks = breaks_of(slots, proof_only(slot_count))
+  defects = any_slots(edit rng, slot_count)
+  breaks = breaks_of(defects, proof_only(slot_count))
   slips = Slips(breaks, slot_count)
-  slots = Set.of(slots).keys().sorted()
+  slots = Set.of(defects).keys().sorted()
   block_count = slot_count - slots.size
   expect slips.count == slots.size and slips.unpack() == breaks
   for _ in 0..100 {
-    reach = 1 << rng.between(0, slot_count.bit_width())
-    slot = ((rng.choice(slots) else 0) + rng.between(-reach, reach)).clamp(0, slot_count - 1)
+    reach = any_reach(edit rng, slot_count)
+    slot = any_slot_near(edit rng, slots, reach, slot_count)
     passed = slots.partition_point(slipped => slipped < slot)
     if slots.get(passed) == slot {
       expect slips.block_in(slot) is none
