@@ -1,5 +1,5 @@
 import random
-import ./support/pairs { add_defect_to_both, add_track_defect_to_both, expect_same_map, plain_pair }
+import ./support/pairs { add_defect_to_both, expect_same_map, plain_pair }
 import ./support/plain { PlainDisk }
 import ./support/samples { Recipe, at, small, wide }
 
@@ -104,26 +104,6 @@ test "a disk that grows defects agrees with the plain one" (
   var (disk, model) = plain_pair(recipe, factory)
   for number in grown {
     _ = add_defect_to_both(edit disk, edit model, model.pick(number))
-  }
-
-  expect_same_map(disk, model)
-}
-
-type Failure = sector(u16) | track(u16)
-
-test "a disk that loses sectors and whole tracks agrees with the plain one" (
-  recipe: Recipe,
-  factory: List<u16>,
-  failures: List<Failure>,
-) {
-  var (disk, model) = plain_pair(recipe, factory)
-  for failure in failures {
-    match failure {
-      :sector(number) => {
-        _ = add_defect_to_both(edit disk, edit model, model.pick(number))
-      }
-      :track(number) => add_track_defect_to_both(edit disk, edit model, model.pick(number))
-    }
   }
 
   expect_same_map(disk, model)

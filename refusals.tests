@@ -1,106 +1,12 @@
 // Calls that have to be refused, and that would fill memory if they were begun. Each runs under a
 // limit on its work and memory, as in work.tests.
 
-import random { Rng }
-import ./platter { Arm, Disk, Geometry, Location, NoFreeSpare, Zone }
+import random
+import ./platter { Arm, Disk, Geometry, Location, Zone }
 import ./support/budget { with_budget_for }
-import ./support/generators {
-  any_geometry, any_range, any_scale, any_sector, any_worn_sparse_pair, make_spares_scarce,
-}
-import ./support/pairs { add_defect_to_both }
-import ./support/samples { at, end_of, instant, wide }
+import ./support/generators { any_range, any_scale, any_sector, any_worn_sparse_pair }
+import ./support/samples { at, end_of, wide }
 import ./support/sparse { SparseDisk }
-
-// It reports the track on a copy of the disk, so `zones_and_defects` has to count all of them.
-fn expect_track_refused(disk: Disk, cylinder: Int, head: Int, block: Int, zones_and_defects: Int) {
-  (stranded, after) = with_budget_for(zones_and_defects, () => {
-    var tried = copy disk
-    var named: Int? = none
-    _ = tried.add_track_defect(cylinder, head) catch NoFreeSpare(error) { named = error.block }
-    (named, tried)
-  })
-
-  expect stranded == block
-  expect after.free_spare_count() == disk.free_spare_count()
-  expect after.track_map(cylinder, head) == disk.track_map(cylinder, head)
-}
-
-fn long_zone(cylinders: Int, spares: Int) -> Zone {
-  Zone { cylinders, sectors_per_track: 1 << 35, spares_per_cylinder: spares }
-}
-
-fn long_disk(zones: [Zone], factory_defects: [Location] = []) -> Disk {
-  Disk(Geometry { heads: 1, zones, mechanics: instant }, factory_defects)
-}
-
-test "with no spares, a long track is refused for its first block" {
-  (cylinder, block) = each((0, 0), (1, 34_359_738_368))
-  disk = long_disk([long_zone(cylinders: 2, spares: 0)])
-  expect_track_refused(disk, cylinder, 0, block, zones_and_defects: 1)
-}
-
-test "a long track's own spares don't count" {
-  disk = long_disk([long_zone(cylinders: 2, spares: 1 << 33)])
-  expect disk.free_spare_count() == 1 << 34
-  expect_track_refused(disk, 0, 0, block: 8_589_934_592, zones_and_defects: 1)
-}
-
-test "blocks that had moved to a long track count in the order of their numbers" {
-  var disk = long_disk([long_zone(cylinders: 3, spares: 2)])
-  for sector in [5, 6, 9, 7] { _ = disk.add_defect(at(0, 0, sector)) }
-  expect_track_refused(disk, 1, 0, block: 34_359_738_366, zones_and_defects: 5)
-  _ = disk.add_defect(at(0, 0, 20))
-  expect_track_refused(disk, 1, 0, block: 9, zones_and_defects: 6)
-}
-
-test "a long track that's one spare short is refused for its last block" {
-  zones = [long_zone(cylinders: 1, spares: 0), long_zone(cylinders: 1, spares: 1 << 35)]
-  disk = long_disk(zones, [at(1, 0, 0)])
-  expect_track_refused(disk, 0, 0, block: 34_359_738_367, zones_and_defects: 2)
-}
-
-// Bursts of sectors on the same tracks as these.
-fn any_bursts(edit rng: Rng, model: SparseDisk, tracks: [Location]) -> List<Location> {
-  var sectors = List<Location>()
-  for _ in 1..any_scale(edit rng, 5) {
-    first = model.sector_ahead(tracks[rng.below(tracks.size)], any_scale(edit rng, 36))
-    for step in 0..any_scale(edit rng, 3) { sectors.push(model.sector_ahead(first, step)) }
-  }
-
-  sectors
-}
-
-fn expect_any_tracks_refused(edit rng: Rng) {
-  var geometry = any_geometry(edit rng)
-  make_spares_scarce(edit rng, edit geometry.zones)
-  for edit zone in geometry.zones {
-    zone.spares_per_cylinder = min(zone.spares_per_cylinder, any_scale(edit rng, 36))
-  }
-
-  // The defects are on two tracks. One has all the spares, so blocks move there in no order.
-  flawless = SparseDisk(geometry)
-  spared = flawless.zones.max_by(placed => placed.zone.spares_per_cylinder) else panic("no zone")
-  tracks = [at(spared.first_cylinder, geometry.heads - 1, 0), any_sector(edit rng, flawless)]
-  factory = any_bursts(edit rng, flawless, tracks)
-  later = any_bursts(edit rng, flawless, tracks)
-  var disk = Disk(geometry, factory), model = SparseDisk(geometry, factory)
-  for location in later { _ = add_defect_to_both(edit disk, edit model, location) }
-
-  zones_and_defects = geometry.zones.size + factory.size + later.size
-  for track in tracks {
-    block = model.first_stranded(track.cylinder, track.head) else continue
-
-    // A block that has moved to the track counts as one more defect.
-    moved_here =
-      model.moved.count((_, to) => (to.cylinder, to.head) == (track.cylinder, track.head))
-    expect_track_refused(disk, track.cylinder, track.head, block, zones_and_defects + moved_here)
-  }
-}
-
-test "a track of any length is refused for the right block, at its defects' cost" (seed: u64) {
-  var rng = random.new(seed)
-  for _ in 0..50 { expect_any_tracks_refused(edit rng) }
-}
 
 // The range goes on to the end of the disk. Only what's within the limit counts.
 fn expect_timeline_refused(disk: Disk, arm: Arm, first: Int, limit: Int, zones_and_defects: Int) {

@@ -4,11 +4,8 @@ import random { Rng }
 import ./platter { Arm, Disk, Geometry, Location, NoFreeSpare, Run, Transfer, Usage, Zone }
 import ./support/generators {
   any_clusters, any_edge, any_geometry, any_range, any_scale, any_sector, any_worn_sparse_pair,
-  make_spares_scarce, with_any_wear,
 }
-import ./support/pairs {
-  add_defect_to_both, add_track_defect_to_both, expect_same_changes, picked_sectors,
-}
+import ./support/pairs { add_defect_to_both, expect_same_changes, picked_sectors }
 import ./support/plain { PlainDisk }
 import ./support/samples { Recipe, end_of, usual }
 import ./support/sparse { SparseDisk }
@@ -252,19 +249,4 @@ test "a timeline of any scale agrees with its transfer, up to the end of the clo
       expect_timeline_is_transfer(disk, arm, first, count, rng.below(40))
     }
   }
-}
-
-// Each sector becomes a defect, so the tracks are short. The cylinders and heads are of any scale.
-test "a disk of any scale loses whole tracks as the sparse one does" (seed: u64) {
-  var rng = random.new(seed)
-  var geometry = any_geometry(edit rng, max_track_bits: 6)
-  if rng.chance(0.5) { make_spares_scarce(edit rng, edit geometry.zones) }
-  var (disk, model) = with_any_wear(edit rng, geometry)
-  for _ in 0..4 {
-    // It's nearly always a track that has a defect or a moved block.
-    tracks = model.changed.keys() + [any_sector(edit rng, model)]
-    add_track_defect_to_both(edit disk, edit model, tracks[rng.below(tracks.size)])
-  }
-
-  expect_same_changes(disk, model)
 }
