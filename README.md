@@ -145,7 +145,7 @@ The proofs stop short of these:
 
 ## What's only tested
 - The stagger, and a transfer's times and the track where it ends. They're compared exactly with a plain disk that lists every sector (support/plain.tests), and for disks of up to 2^56 sectors with one that lists only its defects (support/sparse.tests), on generated geometries and defects. So is each of the answers above.
-- A timeline's times, which are compared exactly with the plain disk's (listing.tests), and that it agrees with the transfer of its blocks, and runs the clock out just when that does (scales.tests and refusals.tests).
+- A timeline's times, which are compared exactly with the plain disk's (queries.tests), and that it agrees with the transfer of its blocks, and runs the clock out just when that does.
 - That a map starts at the right sector, against both of those disks.
 - That a transfer of any length takes as long as its two parts do.
 - That reading straight through a flawless disk, of any size, never waits longer than a sector after a move, whether a seek or a head switch is the slower.
@@ -154,7 +154,7 @@ The proofs stop short of these:
 - The limits on a geometry, and which error each bad one gets.
 - That the index answers nearly every question by itself.
 - That no call does more work than is said above, however the defects are bunched (work.tests).
-- That a refused track or timeline of any length stays within the work and memory that its zones and defects allow (refusals.tests).
+- That a refused track or timeline of any length stays within the work and memory that its zones and defects allow (tracks.tests and queries.tests).
 - That memory is in proportion to the zones and defects (work.tests), and doesn't grow with a disk's size, by using disks of 2^56 sectors.
 - That the answers to bench/replay.stet's whole trace have the checksum that they had before the package was tuned (test/replay.sh).
 - That `stet add` reports no unproved guard, loop or panic, and that the example above prints what it says (slow/add.sh, which isn't part of the gate).

@@ -1,7 +1,7 @@
 import random
 import ./support/pairs { add_defect_to_both, expect_same_map, plain_pair }
 import ./support/plain { PlainDisk }
-import ./support/samples { Recipe, at, small, wide }
+import ./support/samples { Recipe, at, small }
 
 test "blocks fill each track, then each cylinder, and then each zone" {
   disk = Disk(small)
@@ -133,12 +133,4 @@ test "as every sector fails, no block is lost, shared or moved without cause" (
   }
 
   expect disk.free_spare_count() == 0
-}
-
-// These are a run short of those in refusals.tests, and far too long to list.
-test "a trillion runs that the clock has room for aren't refused" {
-  flawless = Disk(wide)
-  expect flawless.check_clock(Arm {}, 0, flawless.block_count, 1_018_071_413_629) succeeds
-  flawed = Disk(wide, [Location { cylinder: 0, head: 0, sector: 3 }])
-  expect flawed.check_clock(Arm {}, 0, flawed.block_count, 1_018_071_413_630) succeeds
 }

@@ -1,10 +1,8 @@
 // Compares disks of every scale with the sparse one.
 
 import random { Rng }
-import ./platter { Arm, Disk, Geometry, Location, NoFreeSpare, Run, Transfer, Usage, Zone }
-import ./support/generators {
-  any_clusters, any_edge, any_geometry, any_range, any_scale, any_sector, any_worn_sparse_pair,
-}
+import ./platter { Arm, Disk, Geometry, NoFreeSpare, Zone }
+import ./support/generators { any_clusters, any_edge, any_geometry, any_scale, any_sector }
 import ./support/pairs { add_defect_to_both, expect_same_changes, picked_sectors }
 import ./support/plain { PlainDisk }
 import ./support/samples { Recipe, end_of, usual }
@@ -132,121 +130,5 @@ test "a transfer of any length takes as long as its two parts do" (seed: u64) {
     }
 
     expect end_of(disk, arm, first, count) == in_parts
-  }
-}
-
-// Steps into `count` sectors, which may be too many to try. They reach both ends, one at random,
-// and each defect or used spare.
-fn probes(edit rng: Rng, model: SparseDisk, first: Location, count: Int) -> List<Int> {
-  var steps: List<Int> = [0, count - 1, rng.below(count)]
-  for location, _ in model.changed {
-    if (location.cylinder, location.head) != (first.cylinder, first.head) { continue }
-    step = (location.sector - first.sector).floor_mod(model.track_size(first.cylinder))
-    if step < count { steps.push(step) }
-  }
-
-  steps
-}
-
-// True if the block that's `step` into a run lies where the run would have it.
-fn fits_run(model: SparseDisk, run: Run, step: Int) -> Bool {
-  model.locate(run.first_block + step) == model.sector_ahead(run.location, step)
-    and model.moved.has(run.first_block + step) == run.has_moved
-}
-
-test "runs of any scale are true, and as long as they can be" (seed: u64) {
-  var rng = random.new(seed)
-  (disk, model) = any_worn_sparse_pair(edit rng)
-  for _ in 0..10 {
-    (first, count) = any_range(edit rng, model)
-    limit = rng.below(12)
-    runs = disk.runs(first, count, limit)
-    var block = first
-    for run in runs {
-      expect run.first_block == block and 0 < run.count <= first + count - block
-      for step in probes(edit rng, model, run.location, run.count) {
-        expect fits_run(model, run, step)
-      }
-
-      block += run.count
-      expect block == first + count or not fits_run(model, run, run.count)
-    }
-
-    expect runs.size == limit or (runs.size < limit and block == first + count)
-  }
-}
-
-// True if the sector that's `step` after `first` has the use that the stretch would give it.
-fn fits_stretch(model: SparseDisk, first: Location, usage: Usage, step: Int) -> Bool {
-  usage == match model.contents(model.sector_ahead(first, step)) {
-    :block(block) if model.moved.has(block) => :moved_blocks(block - step)
-    :block(block) => :unmoved_blocks(block - step)
-    :free_spare => :free_spares
-    :factory_defect => :factory_defects
-    :grown_defect => :grown_defects
-  }
-}
-
-test "maps of any scale are true, and their stretches are as long as they can be" (seed: u64) {
-  var rng = random.new(seed)
-  (disk, model) = any_worn_sparse_pair(edit rng)
-  tracks = model.changed.keys() + [any_sector(edit rng, model)]
-  for _ in 0..5 {
-    Location { cylinder, head, .. } = tracks[rng.below(tracks.size)]
-    var first = model.track_start(cylinder, head), left = model.track_size(cylinder)
-    for stretch in disk.track_map(cylinder, head) else panic("no such track") {
-      expect stretch.first_sector == first.sector and 0 < stretch.count <= left
-      for step in probes(edit rng, model, first, stretch.count) {
-        expect fits_stretch(model, first, stretch.usage, step)
-      }
-
-      left -= stretch.count
-      expect left == 0 or not fits_stretch(model, first, stretch.usage, stretch.count)
-      first = model.sector_ahead(first, stretch.count)
-    }
-
-    expect left == 0
-  }
-}
-
-fn expect_timeline_is_transfer(disk: Disk, arm: Arm, first: Int, count: Int, limit: Int) {
-  runs = disk.runs(first, count, limit)
-  transfer = disk.transfer(arm, first, runs.sum(run => run.count)) catch :time_out_of_range {
-    expect disk.timeline(arm, first, count, limit) fails :time_out_of_range
-    return
-  }
-
-  timeline = disk.timeline(arm, first, count, limit)
-  expect timeline.map(timed => timed.run) == runs
-  var whole = Transfer { end: arm }
-  for index, timed in timeline {
-    part = Transfer {
-      seek_ns: timed.move_ns,
-      latency_ns: timed.wait_ns,
-      media_ns: timed.read_ns,
-      end: timed.end,
-    }
-
-    expect part == disk.transfer(whole.end, timed.run.first_block, timed.run.count)
-    whole = if index == 0 {
-      part
-    } else {
-      Transfer { ..whole, media_ns: whole.media_ns + part.total_ns(), end: part.end }
-    }
-  }
-
-  expect whole == transfer
-}
-
-test "a timeline of any scale agrees with its transfer, up to the end of the clock" (seed: u64) {
-  var rng = random.new(seed)
-  (disk, model) = any_worn_sparse_pair(edit rng)
-  for _ in 0..10 {
-    (first, count) = any_range(edit rng, model)
-    track = any_sector(edit rng, model)
-    for time_ns in [any_scale(edit rng, 62) - 1, Int.max_value() - any_scale(edit rng, 56)] {
-      arm = Arm { cylinder: track.cylinder, head: track.head, time_ns }
-      expect_timeline_is_transfer(disk, arm, first, count, rng.below(40))
-    }
   }
 }

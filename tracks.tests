@@ -1,9 +1,6 @@
 // Tracks that fail whole. work.tests limits the work and memory of those that are accepted.
 
 import random { Rng }
-import ./platter {
-  Disk, Geometry, Location, Mechanics, Move, NoFreeSpare, NotOnDisk, Stretch, Zone,
-}
 import ./support/budget { with_budget_for }
 import ./support/generators {
   any_geometry, any_scale, any_sector, make_spares_scarce, with_any_wear,

@@ -2,9 +2,9 @@
 
 import random { Rng }
 import tasks
-import ./platter { Arm, Disk, Geometry, Location, Mechanics, Zone }
+import ./platter { Arm, Disk, Geometry, Location, Zone }
 import ./support/budget { allowance, with_budget_for }
-import ./support/samples { usual, with_defects }
+import ./support/samples { at, long_tracks, usual, with_defects }
 
 const heads = 18
 const cylinder_bits = 19
@@ -133,13 +133,6 @@ test "a failed track's work is that of its sectors, however the defects are bunc
   expect tasks.isolated(limits, () => with_failed_tracks(geometry(1), factory, tracks)) succeeds
 }
 
-// It has 2^56 sectors, and each cylinder has a track of blocks and a track of spares.
-const long_tracks = Geometry {
-  heads: 2,
-  zones: [Zone { cylinders: 1 << 27, sectors_per_track: 1 << 28, spares_per_cylinder: 1 << 28 }],
-  mechanics: Mechanics { rpm: 1, head_switch: 0s, adjacent_seek: 1m, full_seek: 1m },
-}
-
 test "a query doesn't pay for its sectors, a generous limit, or the defects beyond its limit" {
   // The second run is 10,000 moved blocks.
   later = List.filled_by(10_000, sector => Location { cylinder: 1, head: 0, sector })
@@ -153,14 +146,6 @@ test "a query doesn't pay for its sectors, a generous limit, or the defects beyo
   }
 
   expect with_budget_for(later.size, () => disk.runs(0, disk.block_count, 2))[1].count == later.size
-}
-
-test "a timeline with no limit finds that the clock runs out without listing its runs" {
-  disk = Disk(long_tracks)
-  expect with_budget_for(
-    0,
-    () => disk.timeline(Arm {}, 0, disk.block_count, Int.max_value()),
-  ) fails :time_out_of_range
 }
 
 test "a disk's memory is in proportion to its zones and defects" (seed: u64) {

@@ -34,6 +34,13 @@ pub const wide = Geometry {
   mechanics: usual,
 }
 
+// It has 2^56 sectors, and each cylinder has a track of blocks and a track of spares.
+pub const long_tracks = Geometry {
+  heads: 2,
+  zones: [Zone { cylinders: 1 << 27, sectors_per_track: 1 << 28, spares_per_cylinder: 1 << 28 }],
+  mechanics: Mechanics { rpm: 1, head_switch: 0s, adjacent_seek: 1m, full_seek: 1m },
+}
+
 // One turn takes 10 ms, so a sector of the outer zone takes 1 ms, and one of the inner zone 2 ms.
 // Its cylinders have 18, 18, 9, 9 and 9 blocks.
 pub const small = Geometry {
