@@ -149,8 +149,8 @@ The proofs stop short of these:
 - That a map starts at the right sector, against both of those disks.
 - That a transfer of any length takes as long as its two parts do.
 - That reading straight through a flawless disk, of any size, never waits longer than a sector after a move, whether a seek or a head switch is the slower.
-- That no move to another head is quicker than a head switch, and no move to another cylinder is quicker than that seek (moves.tests).
-- That a disk with one head, or with a head switch no slower than its adjacent seek, has the answers that it had when every seek included its head switch. That's a checksum over 500 small disks (moves.tests).
+- That no move to another head is quicker than a head switch, and no move to another cylinder is quicker than that seek (transfers.tests).
+- That a disk with one head, or with a head switch no slower than its adjacent seek, has the answers that it had when every seek included its head switch. That's a checksum over 500 small disks (transfers.tests).
 - The limits on a geometry, and which error each bad one gets.
 - That the index answers nearly every question by itself.
 - That no call does more work than is said above, however the defects are bunched (work.tests).

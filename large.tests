@@ -3,11 +3,7 @@
 
 import random
 import ./platter { Arm, Disk, Geometry, Location, Mechanics, Zone }
-import ./support/samples { instant, usual }
-
-fn one_zone(heads: Int, zone: Zone, mechanics: Mechanics) -> Geometry {
-  Geometry { heads, zones: [zone], mechanics }
-}
+import ./support/samples { instant, one_zone, usual }
 
 // Each has 2^56 sectors, with as many cylinders, heads, sectors per track or spares as it can.
 fn largest() -> List<Geometry> {
@@ -48,28 +44,6 @@ test "the largest disks translate both ways, and move blocks" {
 
   expect disk.transfer(Arm {}, last - 1, 2).total_ns() > 0
   expect disk.transfer(Arm {}, 0, disk.block_count) fails :time_out_of_range
-}
-
-test "a transfer of 2^56 blocks is exact" {
-  mechanics = Mechanics { ..instant, rpm: 60 }
-  disk = Disk(one_zone(4, Zone { cylinders: 1 << 26, sectors_per_track: 1 << 28 }, mechanics))
-  expect disk.transfer(Arm {}, 0, 1 << 56).total_ns() == (1 << 28) * 1_000_000_000
-}
-
-test "a transfer of 2^56 blocks pays for a slow head switch between all its tracks" {
-  mechanics = Mechanics { ..instant, rpm: 60, head_switch: 500ms }
-  disk = Disk(one_zone(4, Zone { cylinders: 1 << 26, sectors_per_track: 1 << 28 }, mechanics))
-  tracks = 1 << 28
-  expect disk.transfer(Arm {}, 0, 1 << 56).total_ns()
-    == tracks * 1_000_000_000 + (tracks - 1) * 500_000_000
-}
-
-test "the slowest head switch runs the clock out, even if seeks take no time" {
-  // The clock has room for 127 of these, with the tracks between them.
-  mechanics = Mechanics { ..instant, head_switch: 72_057_594_037_927us }
-  disk = Disk(one_zone(2, Zone { cylinders: 1 << 20, sectors_per_track: 1 << 35 }, mechanics))
-  expect disk.transfer(Arm {}, 0, 128 << 35) succeeds
-  expect disk.transfer(Arm {}, 0, each((128 << 35) + 1, 1 << 56)) fails :time_out_of_range
 }
 
 test "a spare is found across 2^50 cylinders that have none" {

@@ -1,11 +1,11 @@
 // Compares disks of every scale with the sparse one.
 
 import random { Rng }
-import ./platter { Arm, Disk, Geometry, NoFreeSpare, Zone }
-import ./support/generators { any_clusters, any_edge, any_geometry, any_scale, any_sector }
+import ./platter { Arm, Disk, Geometry, Zone }
+import ./support/generators { any_clusters, any_geometry, any_scale, any_sector }
 import ./support/pairs { add_defect_to_both, expect_same_changes, picked_sectors }
 import ./support/plain { PlainDisk }
-import ./support/samples { Recipe, end_of, usual }
+import ./support/samples { Recipe, usual }
 import ./support/sparse { SparseDisk }
 
 test "the sparse disk agrees with the plain one" (
@@ -92,43 +92,4 @@ test "a disk of real size agrees with the sparse one" {
 
   var rng = random.new(1)
   expect_same_answers(Geometry { heads: 18, zones, mechanics: usual }, 20_000, 1000, edit rng)
-}
-
-// This only uses the sparse disk to find the edges, so it doesn't share its rules for the stagger.
-test "a flawless disk of any scale never waits for more than a sector after a move" (seed: u64) {
-  var rng = random.new(seed)
-  geometry = any_geometry(edit rng)
-  disk = Disk(geometry)
-  model = SparseDisk(geometry)
-  for _ in 0..50 {
-    block = any_edge(edit rng, model)
-    if not (0 < block < disk.block_count) { continue }
-    transfer = disk.transfer(disk.transfer(Arm {}, block - 1, 1).end, block, 1)
-    expect transfer.latency_ns <= transfer.media_ns + 1
-  }
-}
-
-// The models read a block at a time, so they can't check a transfer of millions.
-test "a transfer of any length takes as long as its two parts do" (seed: u64) {
-  var rng = random.new(seed)
-  geometry = any_geometry(edit rng)
-  model = SparseDisk(geometry)
-  var disk = Disk(geometry, any_clusters(edit rng, model, any_scale(edit rng, 7) - 1))
-  for location in any_clusters(edit rng, model, any_scale(edit rng, 5) - 1) {
-    _ = disk.add_defect(location) catch NoFreeSpare(_) { break }
-  }
-
-  for _ in 0..20 {
-    first = rng.between(0, disk.block_count)
-    count = min(any_scale(edit rng, disk.block_count.bit_width()), disk.block_count - first)
-    cut = min(if rng.chance(0.5) { rng.between(0, count) } else { any_scale(edit rng, 6) }, count)
-    arm = Arm { time_ns: any_scale(edit rng, 40) - 1 }
-    in_parts = if end_of(disk, arm, first, cut) is some(middle) {
-      end_of(disk, middle, first + cut, count - cut)
-    } else {
-      none
-    }
-
-    expect end_of(disk, arm, first, count) == in_parts
-  }
 }

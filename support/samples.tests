@@ -27,6 +27,10 @@ pub const usual = Mechanics { rpm: 7200, head_switch: 700us, adjacent_seek: 1ms,
 // Its moves take no time, and it turns slowly enough for the longest tracks.
 pub const instant = Mechanics { rpm: 1, head_switch: 0s, adjacent_seek: 0s, full_seek: 0s }
 
+pub fn one_zone(heads: Int, zone: Zone, mechanics: Mechanics) -> Geometry {
+  Geometry { heads, zones: [zone], mechanics }
+}
+
 // It has 2^56 sectors, and too many tracks to read before the clock runs out.
 pub const wide = Geometry {
   heads: 16,

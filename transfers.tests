@@ -1,8 +1,173 @@
-// Moves that change the cylinder, the head or both, whichever of their times is longer.
+// The times of transfers. work.tests limits their work.
 
 import random { Rng }
-import ./platter { Arm, Disk, Geometry, Location, Mechanics, Move, NoFreeSpare, Transfer, Zone }
-import ./support/samples { Recipe, at, ms }
+import ./support/generators { any_clusters, any_edge, any_geometry, any_scale }
+import ./support/pairs { add_defect_to_both, plain_pair }
+import ./support/samples { Recipe, at, end_of, instant, ms, one_zone, small }
+import ./support/sparse { SparseDisk }
+
+test "a transfer is a seek, a wait, and the sectors that pass" {
+  // Block 19 is sector 4 of cylinder 1.
+  expect Disk(small).transfer(Arm {}, 19, 2) == Transfer {
+    seek_ns: 3 * ms,
+    latency_ns: 1 * ms,
+    media_ns: 2 * ms,
+    end: Arm { cylinder: 1, head: 0, time_ns: 6 * ms },
+  }
+}
+
+test "a sector that's just missed costs almost a turn" {
+  expect Disk(small).transfer(Arm {}, 0, 1).latency_ns == 0
+  expect Disk(small).transfer(Arm { time_ns: 1 }, 0, 1).latency_ns == 10 * ms - 1
+}
+
+test "a slipped sector costs its own time, and a moved block costs a detour" {
+  defect = Location { cylinder: 0, head: 0, sector: 2 }
+  var disk = Disk(small)
+  expect disk.transfer(Arm {}, 0, 5).total_ns() == 5 * ms
+  expect Disk(small, [defect]).transfer(Arm {}, 0, 5).total_ns() == 6 * ms
+
+  // The spare is sector 0 under the other head, and there's just time to get back for sector 3.
+  _ = disk.add_defect(defect)
+  expect disk.transfer(Arm {}, 0, 5).total_ns() == 15 * ms
+}
+
+test "a transfer of no blocks leaves the arm alone" {
+  arm = Arm { cylinder: 4, head: 1, time_ns: 7 }
+  expect Disk(small).transfer(arm, each(0, 63), 0) == Transfer { end: arm }
+}
+
+test "a transfer has to be on the disk, and on the clock" {
+  disk = Disk(small)
+  most = Int.max_value()
+  for (first, count) in [(-1, 1), (0, -1), (0, 64), (63, 1), (64, 0), (most, most), (1, most)] {
+    expect disk.transfer(Arm {}, first, count) fails :blocks_not_on_disk
+  }
+
+  for (cylinder, head) in [(-1, 0), (5, 0), (0, -1), (0, 2)] {
+    expect disk.transfer(Arm { cylinder, head }, 0, 1) fails :arm_not_on_disk
+  }
+
+  for time_ns in [-1, most - 50 * ms, most - 1, most] {
+    expect disk.transfer(Arm { time_ns }, 18, 45) fails :time_out_of_range
+  }
+}
+
+test "a transfer can end at the clock's last nanosecond, and no later" {
+  // Each block takes 1 ns, and the third is in another zone.
+  short = Zone { cylinders: 2, sectors_per_track: 1 }
+  mechanics = Mechanics { ..instant, rpm: 60_000_000_000 }
+  disk = Disk(Geometry { heads: 1, zones: [short, short], mechanics })
+  count = each(1..5)
+  time_ns = Int.max_value() - count
+  expect disk.transfer(Arm { time_ns }, 0, count).end.time_ns == Int.max_value()
+  expect disk.transfer(Arm { time_ns: time_ns + 1 }, 0, count) fails :time_out_of_range
+}
+
+data Request { first: u8, count: u8, idle_ns: u32 }
+
+test "a transfer takes as long as its blocks do one by one" (
+  recipe: Recipe,
+  factory: List<u16>,
+  steps: List<(u16?, Request)>,
+) {
+  var (disk, model) = plain_pair(recipe, factory)
+  var arm = Arm {}
+  for (grown, request) in steps {
+    if grown is some(number) {
+      _ = add_defect_to_both(edit disk, edit model, model.pick(number))
+    }
+
+    first = Int(request.first) % (disk.block_count + 1)
+    count = Int(request.count) % (disk.block_count - first + 1)
+    arm.time_ns += request.idle_ns
+    transfer = disk.transfer(arm, first, count)
+    expect transfer == model.transfer(arm, first, count)
+    arm = copy transfer.end
+  }
+
+  expect disk.transfer(arm, 0, disk.block_count) == model.transfer(arm, 0, disk.block_count)
+}
+
+test "reading straight through a flawless disk never waits for more than a sector" (
+  recipe: Recipe,
+) {
+  disk = Disk(recipe.geometry())
+  var arm = Arm {}
+  for block in 0..disk.block_count {
+    transfer = disk.transfer(arm, block, 1)
+
+    // A sector's ends are rounded to nanoseconds, so two sectors' times can differ by 1.
+    if block > 0 { expect transfer.latency_ns <= transfer.media_ns + 1 }
+    arm = transfer.end
+  }
+
+  expect disk.transfer(Arm {}, 0, disk.block_count).end == arm
+}
+
+// This only uses the sparse disk to find the edges, so it doesn't share its rules for the stagger.
+test "a flawless disk of any scale never waits for more than a sector after a move" (seed: u64) {
+  var rng = random.new(seed)
+  geometry = any_geometry(edit rng)
+  disk = Disk(geometry)
+  model = SparseDisk(geometry)
+  for _ in 0..50 {
+    block = any_edge(edit rng, model)
+    if not (0 < block < disk.block_count) { continue }
+    transfer = disk.transfer(disk.transfer(Arm {}, block - 1, 1).end, block, 1)
+    expect transfer.latency_ns <= transfer.media_ns + 1
+  }
+}
+
+// The models read a block at a time, so they can't check a transfer of millions.
+test "a transfer of any length takes as long as its two parts do" (seed: u64) {
+  var rng = random.new(seed)
+  geometry = any_geometry(edit rng)
+  model = SparseDisk(geometry)
+  var disk = Disk(geometry, any_clusters(edit rng, model, any_scale(edit rng, 7) - 1))
+  for location in any_clusters(edit rng, model, any_scale(edit rng, 5) - 1) {
+    _ = disk.add_defect(location) catch NoFreeSpare(_) { break }
+  }
+
+  for _ in 0..20 {
+    first = rng.between(0, disk.block_count)
+    count = min(any_scale(edit rng, disk.block_count.bit_width()), disk.block_count - first)
+    cut = min(if rng.chance(0.5) { rng.between(0, count) } else { any_scale(edit rng, 6) }, count)
+    arm = Arm { time_ns: any_scale(edit rng, 40) - 1 }
+    in_parts = if end_of(disk, arm, first, cut) is some(middle) {
+      end_of(disk, middle, first + cut, count - cut)
+    } else {
+      none
+    }
+
+    expect end_of(disk, arm, first, count) == in_parts
+  }
+}
+
+test "a transfer of 2^56 blocks is exact" {
+  mechanics = Mechanics { ..instant, rpm: 60 }
+  disk = Disk(one_zone(4, Zone { cylinders: 1 << 26, sectors_per_track: 1 << 28 }, mechanics))
+  expect disk.transfer(Arm {}, 0, 1 << 56).total_ns() == (1 << 28) * 1_000_000_000
+}
+
+test "a transfer of 2^56 blocks pays for a slow head switch between all its tracks" {
+  mechanics = Mechanics { ..instant, rpm: 60, head_switch: 500ms }
+  disk = Disk(one_zone(4, Zone { cylinders: 1 << 26, sectors_per_track: 1 << 28 }, mechanics))
+  tracks = 1 << 28
+  expect disk.transfer(Arm {}, 0, 1 << 56).total_ns()
+    == tracks * 1_000_000_000 + (tracks - 1) * 500_000_000
+}
+
+test "the slowest head switch runs the clock out, even if seeks take no time" {
+  // The clock has room for 127 of these, with the tracks between them.
+  mechanics = Mechanics { ..instant, head_switch: 72_057_594_037_927us }
+  disk = Disk(one_zone(2, Zone { cylinders: 1 << 20, sectors_per_track: 1 << 35 }, mechanics))
+  expect disk.transfer(Arm {}, 0, 128 << 35) succeeds
+  expect disk.transfer(Arm {}, 0, each((128 << 35) + 1, 1 << 56)) fails :time_out_of_range
+}
+
+// The rest are about the arm's moves to another cylinder, another head or both, and the stagger
+// that allows for them.
 
 // A sector of this zone takes 1 ms.
 const zone = Zone { cylinders: 6, sectors_per_track: 10 }

@@ -1,0 +1,76 @@
+// The time that it takes to read or write a range of blocks.
+
+part of platter
+
+// Estimates how long it takes to read or write `count` blocks in order, starting from `arm`. The
+// work grows with the zones and defects that it crosses, and not with `count`.
+pub simd fn Disk.transfer(self, arm: Arm, first_block: Int, count: Int) -> Transfer
+    fails TransferError {
+  spec has_blocks = 0 <= first_block <= first_block + count <= @block_count
+  claim (fails :blocks_not_on_disk) == not has_blocks
+  claim (fails :arm_not_on_disk) == (has_blocks and not @layout.has_track(arm.cylinder, arm.head))
+
+  // Its parts add up to the time that passes, and it leaves the arm on the disk.
+  claim if succeeds {
+    result.starts_from(arm) and @layout.has_track(result.end.cylinder, result.end.head)
+  }
+
+  if not @has_blocks(first_block, count) { fail :blocks_not_on_disk }
+  if not @layout.has_track(arm.cylinder, arm.head) { fail :arm_not_on_disk }
+  if arm.time_ns < 0 { fail :time_out_of_range }
+
+  // Nearly every transfer is a single extent.
+  if count > 0 and @blocks.index.count_if_plain(first_block, count - 1) is some(slipped) {
+    extent = @layout.slot_extent(first_block, slipped, count)
+    if extent.count == count { return timing.pass_over(extent, arm, @motion) }
+  }
+
+  @transfer_by_extents(arm, first_block, first_block + count)
+}
+
+inline fn Disk.has_blocks(self, first_block: Int, count: Int) -> Bool {
+  first_block >= 0 and count >= 0 and count <= @block_count - first_block
+}
+
+fn Disk.transfer_by_extents(self, arm: Arm, first_block: Size, end_block: Size) -> Transfer
+    fails TransferError {
+  proved require end_block <= @block_count
+  proved require @layout.has_track(arm.cylinder, arm.head) and arm.time_ns >= 0
+  claim if fails { fails :time_out_of_range }
+  claim if succeeds {
+    result.starts_from(arm) and @layout.has_track(result.end.cylinder, result.end.head)
+  }
+
+  var whole = Transfer { end: arm }, block = first_block
+  while block < end_block {
+    // The parts add up to the time so far, which is why their sums can't overflow.
+    invariant whole.starts_from(arm) and @layout.has_track(whole.end.cylinder, whole.end.head)
+    invariant block > first_block or whole.end == arm
+    decreases end_block - block
+
+    extent = @extent(block, end_block)
+    part = timing.pass_over(extent, whole.end, @motion)
+    whole = if block == first_block {
+      part
+    } else {
+      Transfer { ..whole, media_ns: whole.media_ns + part.total_ns(), end: part.end }
+    }
+
+    block += extent.count
+  }
+
+  whole
+}
+
+// The blocks from `block` on that lie one after another, stopping before `end_block`.
+fn Disk.extent(self, block: Size, end_block: Size) -> Extent {
+  proved require block < end_block <= @block_count
+  claim @layout.has_extent(result) and result.count <= end_block - block
+  claim @lies_at(block, result.first)
+
+  stretch = @blocks.stretch(block, end_block)
+  match stretch.place {
+    :slot(slot) => @layout.slot_extent(slot, 0, stretch.count)
+    :spare(spare) => @layout.sector_extent(@layout.locate_spare(spare), 1)
+  }
+}
