@@ -1,7 +1,11 @@
-import random
-import ./support/pairs { add_defect_to_both, expect_same_map, plain_pair }
+// Laying out a disk, translating in both directions, and reporting a defect.
+
+import random { Rng }
+import ./support/generators { any_clusters, any_geometry, any_scale, any_sector }
+import ./support/pairs { add_defect_to_both, expect_same_changes, expect_same_map, plain_pair }
 import ./support/plain { PlainDisk }
-import ./support/samples { Recipe, at, small }
+import ./support/samples { Recipe, at, instant, one_zone, small, usual }
+import ./support/sparse { SparseDisk }
 
 test "blocks fill each track, then each cylinder, and then each zone" {
   disk = Disk(small)
@@ -133,4 +137,139 @@ test "as every sector fails, no block is lost, shared or moved without cause" (
   }
 
   expect disk.free_spare_count() == 0
+}
+
+// The rest are disks that are too large to list. These would run out of memory or time if anything
+// were stored or done for each block, cylinder or spare.
+
+// Each has 2^56 sectors, with as many cylinders, heads, sectors per track or spares as it can.
+fn largest() -> List<Geometry> {
+  slowest = Mechanics { rpm: 1, head_switch: 20_000h, adjacent_seek: 20_000h, full_seek: 20_000h }
+  [
+    one_zone(1, Zone { cylinders: 1 << 55, sectors_per_track: 2, spares_per_cylinder: 1 }, usual),
+    one_zone(
+      1 << 50,
+      Zone { cylinders: 1, sectors_per_track: 64, spares_per_cylinder: 1 << 55 },
+      usual,
+    ),
+    one_zone(
+      2,
+      Zone { cylinders: 1 << 20, sectors_per_track: 1 << 35, spares_per_cylinder: 7 },
+      slowest,
+    ),
+  ]
+}
+
+test "the largest disks translate both ways, and move blocks" {
+  geometry = largest()[each(0..3)]
+  zone = geometry.zones[0]
+  var rng = random.new(1)
+  defects = List.filled_by(100, _ => Location {
+    cylinder: rng.below(zone.cylinders),
+    head: rng.below(geometry.heads),
+    sector: rng.below(zone.sectors_per_track),
+  })
+
+  var disk = Disk(geometry, defects)
+  last = disk.block_count - 1
+  for block in [0, last] + List.filled_by(100, _ => rng.below(last)) {
+    home = disk.locate(block) else panic("no block")
+    expect disk.block_at(home) == block and not defects.has(home)
+    :moved(move) = disk.add_defect(home) else panic("no move")
+    expect move.to.cylinder == home.cylinder and disk.block_at(move.to) == block
+  }
+
+  expect disk.transfer(Arm {}, last - 1, 2).total_ns() > 0
+  expect disk.transfer(Arm {}, 0, disk.block_count) fails :time_out_of_range
+}
+
+test "a spare is found across 2^50 cylinders that have none" {
+  zones: List<Zone> = [
+    Zone { cylinders: 1 << 50, sectors_per_track: 8 },
+    Zone { cylinders: 1 << 50, sectors_per_track: 4, spares_per_cylinder: 4 },
+  ]
+
+  var disk = Disk(Geometry { heads: 1, zones, mechanics: instant })
+  _ = disk.add_defect(Location { cylinder: 0, head: 0, sector: 0 })
+  expect disk.locate(0) == Location { cylinder: 1 << 50, head: 0, sector: 0 }
+}
+
+test "a block that keeps failing works outward from its home, on alternate sides" {
+  zone = Zone { cylinders: 10_001, sectors_per_track: 2, spares_per_cylinder: 1 }
+  var disk = Disk(one_zone(1, zone, usual))
+  for failure in 0..4000 {
+    _ = disk.add_defect(disk.locate(5000) else panic("no block"))
+    offset = if failure % 2 == 0 { failure / 2 } else { -(failure + 1) / 2 }
+    expect disk.locate(5000)?.cylinder == 5000 + offset
+  }
+}
+
+fn expect_same_around(disk: Disk, model: SparseDisk, near: Int, edit rng: Rng) {
+  if model.block_count == 0 { return }
+  block = (near + 1 - any_scale(edit rng, 5)).clamp(0, model.block_count - 1)
+  location = model.locate(block)
+  expect disk.locate(block) == location and disk.block_at(location) == block
+
+  track = if rng.chance(0.5) { location } else { any_sector(edit rng, model) }
+  time_ns = match rng.below(8) {
+    0 => Int.max_value() - any_scale(edit rng, 62)
+    else => any_scale(edit rng, 62) - 1
+  }
+
+  arm = Arm { cylinder: track.cylinder, head: track.head, time_ns }
+  count = min(any_scale(edit rng, 6), model.block_count - block)
+  match model.transfer(arm, block, count) {
+    some(transfer) => expect disk.transfer(arm, block, count) == transfer
+    none => expect disk.transfer(arm, block, count) fails :time_out_of_range
+  }
+}
+
+fn expect_same_answers(geometry: Geometry, factory_count: Int, grown_count: Int, edit rng: Rng) {
+  factory = any_clusters(edit rng, SparseDisk(geometry), factory_count)
+  var disk = Disk(geometry, factory), model = SparseDisk(geometry, factory)
+  grown = any_clusters(edit rng, model, grown_count)
+  for location in grown {
+    // Some failures are of the spare that the last one's block was moved to.
+    var failing = location
+    loop {
+      repair = add_defect_to_both(edit disk, edit model, failing)
+      if repair is some(:moved(move)) and rng.chance(0.1) { failing = move.to } else { break }
+    }
+  }
+
+  expect_same_changes(disk, model)
+
+  moved = model.moved.keys()
+  for _ in 0..40 {
+    sector = any_sector(edit rng, model)
+    expect disk.contents(sector) == model.contents(sector)
+    expect_same_around(disk, model, rng.between(0, model.block_count), edit rng)
+    expect_same_around(disk, model, rng.choice(moved) else model.block_count, edit rng)
+    if model.slipped.is_empty() { continue }
+    index = rng.below(model.slipped.size)
+    expect_same_around(disk, model, model.slipped[index] - index, edit rng)
+  }
+
+  for placed in model.zones {
+    slipped = model.slipped.count(slot => slot < placed.first_slot)
+    expect_same_around(disk, model, placed.first_slot - slipped, edit rng)
+  }
+}
+
+test "a disk of any scale agrees with the sparse one" (seed: u64) {
+  var rng = random.new(seed)
+  geometry = any_geometry(edit rng)
+  expect_same_answers(geometry, any_scale(edit rng, 10) - 1, any_scale(edit rng, 7) - 1, edit rng)
+}
+
+test "a disk of real size agrees with the sparse one" {
+  set_time_limit(120s)
+  zones = List.filled_by(40, zone => Zone {
+    cylinders: 12_500,
+    sectors_per_track: 750 - 10 * zone,
+    spares_per_cylinder: 4,
+  })
+
+  var rng = random.new(1)
+  expect_same_answers(Geometry { heads: 18, zones, mechanics: usual }, 20_000, 1000, edit rng)
 }
