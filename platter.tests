@@ -4,7 +4,9 @@ import random { Rng }
 import ./support/generators { any_clusters, any_geometry, any_scale, any_sector }
 import ./support/pairs { add_defect_to_both, expect_same_changes, expect_same_map, plain_pair }
 import ./support/plain { PlainDisk }
-import ./support/samples { Recipe, at, instant, one_zone, small, usual }
+import ./support/samples {
+  Recipe, at, error_text, instant, ms, one_zone, small, tiny, usual, with_defects,
+}
 import ./support/sparse { SparseDisk }
 
 test "blocks fill each track, then each cylinder, and then each zone" {
@@ -59,6 +61,29 @@ test "a factory defect has to be on the disk" {
   expect Disk(small, [at(0, 0, 0), at(2, 0, 5)]) fails NotOnDisk { location: at(2, 0, 5) }
 }
 
+test "a bad geometry is named before a bad defect, and the first bad defect before the others" {
+  defects = [at(0, 0, 1), at(2, 0, 0), at(0, 0, 6)]
+  expect error_text(() => Disk(tiny, defects)) == "the disk has no cylinder 2, head 0, sector 0"
+  expect error_text(() => Disk(Geometry { ..tiny, heads: 0 }, defects))
+    == "a disk needs at least one head"
+}
+
+test "a disk with no blocks left still answers every call" {
+  homes =
+    [0, 1, 2, 3].map(sector => at(0, 0, sector)) + [5, 0, 1, 2].map(sector => at(1, 0, sector))
+  var disk = Disk(tiny, homes)
+  expect disk.block_count == 0 and disk.free_spare_count() == 4
+  expect disk.runs(0, 0, 1).is_empty() and disk.transfer(Arm {}, 0, 0).total_ns() == 0
+  expect error_text(() => disk.transfer(Arm {}, 0, 1)) == "that isn't a range of the disk's blocks"
+  expect disk.track_map(1, 0) == [
+    Stretch { first_sector: 5, count: 4, usage: :factory_defects },
+    Stretch { first_sector: 3, count: 2, usage: :free_spares },
+  ]
+
+  expect disk.add_track_defect(1, 0).is_empty()
+  expect disk.free_spare_count() == 2
+}
+
 test "a disk with factory defects agrees with the plain one" (recipe: Recipe, picks: List<u16>) {
   (disk, model) = plain_pair(recipe, picks)
   expect_same_map(disk, model)
@@ -98,6 +123,16 @@ test "a defect that's known already, or isn't on the disk, costs no spare" {
   expect disk.add_defect(each(at(0, 0, 0), at(0, 0, 5))) == :already_defective
   expect disk.add_defect(at(5, 0, 0)) fails NotOnDisk { location: at(5, 0, 0) }
   expect disk.free_spare_count() == 6
+}
+
+test "a defect that's refused is refused again, and its block is still read where it was" {
+  var disk = with_defects(tiny, [], [at(0, 0, 4), at(0, 0, 5), at(1, 0, 3), at(1, 0, 4)])
+  for _ in 0..2 {
+    expect disk.add_defect(at(0, 0, 2)) fails NoFreeSpare { block: 2 }
+  }
+
+  transfer = disk.transfer(Arm {}, 2, 1)
+  expect (transfer.seek_ns, transfer.latency_ns, transfer.media_ns) == (0, 2 * ms, 1 * ms)
 }
 
 test "a disk that grows defects agrees with the plain one" (

@@ -5,7 +5,7 @@ import ./support/budget { with_budget_for }
 import ./support/generators {
   any_range, any_scale, any_sector, any_worn_plain_pair, any_worn_sparse_pair,
 }
-import ./support/samples { Recipe, at, end_of, instant, long_tracks, ms, wide, with_defects }
+import ./support/samples { Recipe, at, end_of, instant, long_tracks, ms, tiny, wide, with_defects }
 import ./support/sparse { SparseDisk }
 
 const no_limit = 1 << 62
@@ -299,6 +299,15 @@ test "only the runs that are listed can run the clock out" {
   arm = Arm { time_ns: 9_223_372_036_840_000_000 }
   expect disk.timeline(arm, 5, 20, each(2, no_limit)) fails :time_out_of_range
   expect_times(disk.timeline(arm, 5, 20, 1), [(0, 5, 5)])
+}
+
+test "moved blocks that share a run count once toward the limit, at the end of the clock" {
+  disk = with_defects(tiny, [], [at(0, 0, 1), at(0, 0, 2)])
+  arm = Arm { time_ns: 9_223_372_036_848_000_000 }
+  timeline = disk.timeline(arm, 0, 4, 2)
+  expect timeline.map(timed => timed.run) == [unmoved(0, 0, at(0, 0, 0)), moved(1, 2, at(0, 0, 4))]
+  expect timeline[1].end.time_ns == 9_223_372_036_854_000_000
+  expect disk.timeline(arm, 0, 4, 3) fails :time_out_of_range
 }
 
 fn expect_timeline_is_transfer(disk: Disk, arm: Arm, first: Int, count: Int, limit: Int) {

@@ -9,7 +9,7 @@ import ./support/pairs {
   add_defect_to_both, add_track_defect_to_both, expect_same_changes, expect_same_map, plain_pair,
 }
 import ./support/plain { PlainDisk }
-import ./support/samples { Recipe, at, instant }
+import ./support/samples { Recipe, at, error_text, instant, tiny }
 import ./support/sparse { SparseDisk }
 
 // With 2 spares a cylinder it has 24 blocks. A sector takes 1 ms.
@@ -85,6 +85,11 @@ test "a failed track has to be on the disk" {
 test "a disk with no spares refuses a track's first block" {
   var disk = Disk(geometry(spares_per_cylinder: 0))
   expect disk.add_track_defect(1, 0) fails NoFreeSpare { block: 8 }
+}
+
+test "a refused track's error names the first block that the spares don't reach" {
+  var disk = Disk(tiny)
+  expect error_text(() => disk.add_track_defect(0, 0)) == "no spare is left for block 2"
 }
 
 test "a track that's a spare short changes nothing, and one that has just enough is accepted" {

@@ -3,7 +3,7 @@
 import random { Rng }
 import ./support/generators { any_clusters, any_edge, any_geometry, any_scale }
 import ./support/pairs { add_defect_to_both, plain_pair }
-import ./support/samples { Recipe, at, end_of, instant, ms, one_zone, small }
+import ./support/samples { Recipe, at, end_of, error_text, instant, ms, one_zone, small, tiny }
 import ./support/sparse { SparseDisk }
 
 test "a transfer is a seek, a wait, and the sectors that pass" {
@@ -19,6 +19,13 @@ test "a transfer is a seek, a wait, and the sectors that pass" {
 test "a sector that's just missed costs almost a turn" {
   expect Disk(small).transfer(Arm {}, 0, 1).latency_ns == 0
   expect Disk(small).transfer(Arm { time_ns: 1 }, 0, 1).latency_ns == 10 * ms - 1
+}
+
+test "a turn and each sector's start are rounded down, and the errors don't add up" {
+  disk = Disk(Geometry { ..tiny, mechanics: Mechanics { ..tiny.mechanics, rpm: 7200 } })
+  expect [1, 2, 4].map(count => disk.transfer(Arm {}, 0, count).end.time_ns)
+    == [1_388_888, 2_777_777, 5_555_555]
+  expect disk.transfer(Arm { time_ns: 1 }, 0, 1).latency_ns == 8_333_332
 }
 
 test "a slipped sector costs its own time, and a moved block costs a detour" {
@@ -51,6 +58,14 @@ test "a transfer has to be on the disk, and on the clock" {
   for time_ns in [-1, most - 50 * ms, most - 1, most] {
     expect disk.transfer(Arm { time_ns }, 18, 45) fails :time_out_of_range
   }
+}
+
+test "a transfer of no blocks is refused for its arm's track, and then for its time" {
+  disk = Disk(tiny)
+  expect error_text(() => disk.transfer(Arm { time_ns: -1 }, 0, 0))
+    == "a transfer has to start and end between 0 and 2^63 - 1 ns"
+  expect error_text(() => disk.transfer(Arm { cylinder: 2, time_ns: -1 }, 0, 0))
+    == "the disk doesn't have the arm's cylinder or head"
 }
 
 test "a transfer can end at the clock's last nanosecond, and no later" {

@@ -22,6 +22,12 @@ pub fn end_of(disk: Disk, arm: Arm, first_block: Int, count: Int) -> Arm? {
   transfer.end
 }
 
+// What the error says when a call fails, or none if it doesn't.
+pub fn error_text<R, E: Shown>(call: fn() -> R fails E) -> Text? {
+  _ = call() catch error { return "{error}" }
+  none
+}
+
 pub const usual = Mechanics { rpm: 7200, head_switch: 700us, adjacent_seek: 1ms, full_seek: 16ms }
 
 // Its moves take no time, and it turns slowly enough for the longest tracks.
@@ -43,6 +49,14 @@ pub const long_tracks = Geometry {
   heads: 2,
   zones: [Zone { cylinders: 1 << 27, sectors_per_track: 1 << 28, spares_per_cylinder: 1 << 28 }],
   mechanics: Mechanics { rpm: 1, head_switch: 0s, adjacent_seek: 1m, full_seek: 1m },
+}
+
+// A sector takes 1 ms. Blocks 0 to 3 lie in sectors 0 to 3 of cylinder 0, and blocks 4 to 7 in
+// sectors 5, 0, 1 and 2 of cylinder 1.
+pub const tiny = Geometry {
+  heads: 1,
+  zones: [Zone { cylinders: 2, sectors_per_track: 6, spares_per_cylinder: 2 }],
+  mechanics: Mechanics { rpm: 10_000, head_switch: 1ms, adjacent_seek: 1ms, full_seek: 1ms },
 }
 
 // One turn takes 10 ms, so a sector of the outer zone takes 1 ms, and one of the inner zone 2 ms.
