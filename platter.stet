@@ -8,7 +8,7 @@ part transfers, queries, tracks, proofs/platter, proofs/tracks
 must not panic
 must terminate
 
-import ./core/band { Extent }
+import ./core/band { SectorSweep }
 import ./core/blocks { Blocks }
 import ./core/breaks as slipping
 import ./core/geometry as shape

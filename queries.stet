@@ -76,8 +76,8 @@ fn Disk.run_from(self, block: Size, end_block: Size) -> Run {
   }
 
   location = @home(block)
-  stretch = @blocks.stretch(block, min(end_block, block + @layout.slots_left_on_track(location)))
-  run = Run { first_block: block, count: stretch.count, location, has_moved: false }
+  placed = @blocks.placed_from(block, min(end_block, block + @layout.slots_left_on_track(location)))
+  run = Run { first_block: block, count: placed.count, location, has_moved: false }
   proof laying.places_are_on_disk(@layout, location)
   proof run_fits_tables(self, run)
   run
@@ -191,29 +191,29 @@ fn Disk.check_clock(self, arm: Arm, first_block: Size, end_block: Size, most_run
   while block < end_block and runs_left > 0 {
     decreases end_block - block
 
-    (extent, runs) = @extent_of_runs(block, end_block, runs_left)
-    now = timing.pass_over(extent, now, @motion).end
-    block += extent.count
+    (sweep, runs) = @sweep_of_runs(block, end_block, runs_left)
+    now = timing.pass_over(sweep, now, @motion).end
+    block += sweep.count
     runs_left -= runs
   }
 }
 
 // Up to `most_runs` whole runs from `block` on, and how many they are. It stops at the next zone or
 // defect, or after one run of moved blocks.
-fn Disk.extent_of_runs(self, block: Size, end_block: Size, most_runs: Int) -> (Extent, Int) {
+fn Disk.sweep_of_runs(self, block: Size, end_block: Size, most_runs: Int) -> (SectorSweep, Int) {
   proved require block < end_block <= @block_count and most_runs > 0
-  claim @layout.has_extent(result.0) and result.0.count <= end_block - block
+  claim @layout.has_sweep(result.0) and result.0.count <= end_block - block
   claim 0 < result.1 <= most_runs
 
-  stretch = @blocks.stretch(block, end_block)
-  match stretch.place {
+  placed = @blocks.placed_from(block, end_block)
+  match placed.place {
     :slot(slot) => {
-      span = @layout.slot_span(slot, stretch.count, most_tracks: most_runs)
-      (@layout.slot_extent(slot, 0, span.count), span.tracks)
+      within = @layout.slots_on_tracks(slot, placed.count, most_tracks: most_runs)
+      (@layout.slot_sweep(slot, 0, within.slots), within.tracks)
     }
     :spare(spare) => {
       run = @moved_run_from(block, end_block, @layout.locate_spare(spare))
-      (@layout.sector_extent(run.location, run.count), 1)
+      (@layout.track_sweep(run.location, run.count), 1)
     }
   }
 }
@@ -227,7 +227,7 @@ fn Disk.time_run(self, arm: Arm, run: Run) -> TimedRun fails TransferError {
     fails :time_out_of_range
   }
 
-  part = timing.pass_over(@layout.sector_extent(run.location, run.count), arm, @motion)
+  part = timing.pass_over(@layout.track_sweep(run.location, run.count), arm, @motion)
   TimedRun {
     run,
     move_ns: part.seek_ns,

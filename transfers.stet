@@ -19,20 +19,20 @@ pub simd fn Disk.transfer(self, arm: Arm, first_block: Int, count: Int) -> Trans
   if not @layout.has_track(arm.cylinder, arm.head) { fail :arm_not_on_disk }
   if arm.time_ns < 0 { fail :time_out_of_range }
 
-  // Nearly every transfer is a single extent.
+  // Nearly every transfer is a single sweep.
   if count > 0 and @blocks.index.count_if_plain(first_block, count - 1) is some(slipped) {
-    extent = @layout.slot_extent(first_block, slipped, count)
-    if extent.count == count { return timing.pass_over(extent, arm, @motion) }
+    sweep = @layout.slot_sweep(first_block, slipped, count)
+    if sweep.count == count { return timing.pass_over(sweep, arm, @motion) }
   }
 
-  @transfer_by_extents(arm, first_block, first_block + count)
+  @transfer_by_sweeps(arm, first_block, first_block + count)
 }
 
 inline fn Disk.has_blocks(self, first_block: Int, count: Int) -> Bool {
   first_block >= 0 and count >= 0 and count <= @block_count - first_block
 }
 
-fn Disk.transfer_by_extents(self, arm: Arm, first_block: Size, end_block: Size) -> Transfer
+fn Disk.transfer_by_sweeps(self, arm: Arm, first_block: Size, end_block: Size) -> Transfer
     fails TransferError {
   proved require end_block <= @block_count
   proved require @layout.has_track(arm.cylinder, arm.head) and arm.time_ns >= 0
@@ -48,29 +48,29 @@ fn Disk.transfer_by_extents(self, arm: Arm, first_block: Size, end_block: Size) 
     invariant block > first_block or whole.end == arm
     decreases end_block - block
 
-    extent = @extent(block, end_block)
-    part = timing.pass_over(extent, whole.end, @motion)
+    sweep = @sweep(block, end_block)
+    part = timing.pass_over(sweep, whole.end, @motion)
     whole = if block == first_block {
       part
     } else {
       Transfer { ..whole, media_ns: whole.media_ns + part.total_ns(), end: part.end }
     }
 
-    block += extent.count
+    block += sweep.count
   }
 
   whole
 }
 
 // The blocks from `block` on that lie one after another, stopping before `end_block`.
-fn Disk.extent(self, block: Size, end_block: Size) -> Extent {
+fn Disk.sweep(self, block: Size, end_block: Size) -> SectorSweep {
   proved require block < end_block <= @block_count
-  claim @layout.has_extent(result) and result.count <= end_block - block
+  claim @layout.has_sweep(result) and result.count <= end_block - block
   claim @lies_at(block, result.first)
 
-  stretch = @blocks.stretch(block, end_block)
-  match stretch.place {
-    :slot(slot) => @layout.slot_extent(slot, 0, stretch.count)
-    :spare(spare) => @layout.sector_extent(@layout.locate_spare(spare), 1)
+  placed = @blocks.placed_from(block, end_block)
+  match placed.place {
+    :slot(slot) => @layout.slot_sweep(slot, 0, placed.count)
+    :spare(spare) => @layout.track_sweep(@layout.locate_spare(spare), 1)
   }
 }

@@ -45,9 +45,10 @@ spec fn Stagger.suits(self, track_size: Int, slots_per_cylinder: Int) -> Bool {
 // How many cylinders, slots and spares come before some cylinder.
 pub data Counts { cylinders: Size = 0, slots: Size = 0, spares: Size = 0 }
 
-// Sectors that are read one after another. If the first one starts at the tick of its own number,
-// the last one ends at `end_tick`, which allows for those that pass while the head changes tracks.
-pub data Extent {
+// Sectors of one zone that are read one after another, on any number of tracks. If the first one
+// starts at the tick of its own number, the last one ends at `end_tick`, which allows for those
+// that pass while the head changes tracks.
+pub data SectorSweep {
   first: Location,
   last_cylinder: Int,
   last_head: Int,
@@ -57,9 +58,9 @@ pub data Extent {
 }
 
 // A count of slots in a row, and how many tracks they lie on.
-pub data Span { count: Int, tracks: Int }
+pub data SlotsAndTracks { slots: Int, tracks: Int }
 
-pub spec fn Extent.is_in_order(self) -> Bool {
+pub spec fn SectorSweep.is_in_order(self) -> Bool {
   0 <= @first.sector < @track_size.value and (@end_tick else @first.sector) >= @first.sector
 }
 
@@ -185,7 +186,7 @@ pub inline fn Band.locate_slot(self, slot: Int) -> Location {
 }
 
 // `count` slots from `slot` on, which are all in this band.
-pub inline fn Band.extent(self, slot: Int, count: Size) -> Extent {
+pub inline fn Band.sweep(self, slot: Int, count: Size) -> SectorSweep {
   spec last = @split(slot + count - 1)
   proved require @first_slot <= slot < slot + count <= @end_slot
   proved require @is_within_limit(@split(slot).0)
@@ -206,7 +207,7 @@ pub inline fn Band.extent(self, slot: Int, count: Size) -> Extent {
   )
   proof switches_fit(@slot_divisor.value, @track_size.value, start.remainder, count - 1)
   switches = seeks * @stagger.switches_per_cylinder + last_head - first.head
-  Extent {
+  SectorSweep {
     first,
     last_cylinder: first.cylinder + seeks,
     last_head,
@@ -226,25 +227,25 @@ proof fn switches_fit(slots: Int, size: Int, position: Int, ahead: Int) {
 }
 
 // As many of the `count` slots from `slot` on as lie on the first `most_tracks` of their tracks.
-pub fn Band.span(self, slot: Int, count: Size, most_tracks: Int) -> Span {
+pub fn Band.slots_on_tracks(self, slot: Int, count: Size, most_tracks: Int) -> SlotsAndTracks {
   proved require @first_slot <= slot < slot + count <= @end_slot
   proved require @slots_per_cylinder > 0 and most_tracks > 0
-  claim 0 < result.count <= count and 0 < result.tracks <= most_tracks
+  claim 0 < result.slots <= count and 0 < result.tracks <= most_tracks
 
   // It counts the tracks of the slots that it takes, and the next slot would be a track too far.
-  claim result.tracks == @track_of(slot + result.count - 1) - @track_of(slot) + 1
-  claim result.count == count or @track_of(slot + result.count) - @track_of(slot) >= most_tracks
+  claim result.tracks == @track_of(slot + result.slots - 1) - @track_of(slot) + 1
+  claim result.slots == count or @track_of(slot + result.slots) - @track_of(slot) >= most_tracks
 
   first_track = @tracks_before(slot)
   tracks = @tracks_before(slot + count - 1) - first_track + 1
-  if tracks <= most_tracks { return Span { count, tracks } }
+  if tracks <= most_tracks { return SlotsAndTracks { slots: count, tracks } }
 
   proof track_starts_after_earlier_slots(self, first_track + most_tracks - 1)
   proof track_starts_after_earlier_slots(self, first_track + most_tracks)
   cylinders_in = (first_track + most_tracks) / @tracks_per_cylinder()
   head = (first_track + most_tracks) % @tracks_per_cylinder()
   end_slot = @first_slot + cylinders_in * @slots_per_cylinder + head * @track_size.value
-  Span { count: end_slot - slot, tracks: most_tracks }
+  SlotsAndTracks { slots: end_slot - slot, tracks: most_tracks }
 }
 
 // This leaves out the tracks that are all spares.
@@ -262,8 +263,8 @@ fn Band.tracks_before(self, slot: Int) -> Int {
 proof fn track_starts_after_earlier_slots(band: Band, track: Int) {
   require band.slots_per_cylinder > 0, track >= 0
 
-  spec start = slots_before(band.slots_per_cylinder, band.track_size.value, track)
-  claim start < slots_before(band.slots_per_cylinder, band.track_size.value, track + 1)
+  spec start = slots_before_track(band.slots_per_cylinder, band.track_size.value, track)
+  claim start < slots_before_track(band.slots_per_cylinder, band.track_size.value, track + 1)
   claim every slot: Int {
     if slot >= band.first_slot {
       (band.track_of(slot) < track) == (slot < band.first_slot + start)
@@ -279,7 +280,7 @@ proof fn track_starts_after_earlier_slots(band: Band, track: Int) {
 }
 
 // How many slots come before a track, if each cylinder has `slots` and each full track `size`.
-spec fn slots_before(slots: Int, size: Int, track: Int) -> Int {
+spec fn slots_before_track(slots: Int, size: Int, track: Int) -> Int {
   require slots > 0, size > 0
 
   per_cylinder = (slots - 1) / size + 1
@@ -291,7 +292,7 @@ proof fn slot_is_before_track(slots: Int, size: Int, slot: Int, track: Int) {
 
   spec own_track = slot / slots * ((slots - 1) / size + 1) + slot % slots / size
   claim if slot >= 0 {
-    (own_track < track) == (slot < slots_before(slots, size, track))
+    (own_track < track) == (slot < slots_before_track(slots, size, track))
   }
 }
 

@@ -25,8 +25,9 @@ pub type Blocks {
     }
   }
 
-// Blocks that lie one after another, from a slot on, or just one that's in a spare.
-pub data Stretch { place: Place, count: Size }
+// Consecutive blocks in consecutive slots, from `place` on, or just one block that's in a spare.
+// Unlike a caller's Run, they go on past the end of a track.
+pub data PlacedBlocks { place: Place, count: Size }
 
 pub spec fn Blocks.slot_count(self) -> Int { @slips.slot_count }
 
@@ -75,8 +76,8 @@ pub fn Blocks.spare_of(self, block: Size) -> Int? {
   if @index.may_have_moved(block, block) { @moved.get(block) } else { none }
 }
 
-// The longest stretch that starts with `block`, and stops before `end_block`.
-pub fn Blocks.stretch(self, block: Size, end_block: Size) -> Stretch {
+// As many blocks as lie together from `block` on, stopping before `end_block`.
+pub fn Blocks.placed_from(self, block: Size, end_block: Size) -> PlacedBlocks {
   proved require block < end_block <= @count
   claim 0 < result.count <= end_block - block
   claim if result.place is :spare(spare) { @moved_to(block) == spare and result.count == 1 }
@@ -100,11 +101,11 @@ pub fn Blocks.stretch(self, block: Size, end_block: Size) -> Stretch {
 
   var end = next_break
   if @index.may_have_moved(block, end - 1) and @moved.first_in(block, end) is some(moved) {
-    if moved.key == block { return Stretch { place: :spare(moved.value), count: 1 } }
+    if moved.key == block { return PlacedBlocks { place: :spare(moved.value), count: 1 } }
     end = moved.key
   }
 
-  Stretch { place: :slot(block + count), count: end - block }
+  PlacedBlocks { place: :slot(block + count), count: end - block }
 }
 
 pub fn Blocks.move(edit self, block: Size, spare: Size) {

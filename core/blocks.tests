@@ -39,9 +39,9 @@ test "it agrees with searches of sorted lists, however the defects are bunched" 
     wanted = min(rng.between(1, any_reach(edit rng, slot_count)), blocks.count - block)
     next_moved: Int = moved.first_where(other => other >= block) else blocks.count
     count = min(wanted, min((slipped.get(passed) else slot_count) - slot, next_moved - block))
-    expect blocks.stretch(block, block + wanted) == match model.get(block) {
-      some(spare) => Stretch { place: :spare(spare), count: 1 }
-      none => Stretch { place: :slot(slot), count }
+    expect blocks.placed_from(block, block + wanted) == match model.get(block) {
+      some(spare) => PlacedBlocks { place: :spare(spare), count: 1 }
+      none => PlacedBlocks { place: :slot(slot), count }
     }
 
     if blocks.index.count_if_plain(block, wanted - 1) is some(found) {

@@ -9,7 +9,7 @@
 
 must not panic
 
-import ./band { Band, Counts, Extent, Span }
+import ./band { Band, Counts, SectorSweep, SlotsAndTracks }
 import ./divisor { Natural }
 import ./geometry as shape { Geometry, Location, Zone }
 import ./motion { Motion }
@@ -158,11 +158,11 @@ pub spec fn Layout.comes_before(self, a: Location, b: Location) -> Bool {
   if a.head != b.head { a.head < b.head } else { @steps_to(a) < @steps_to(b) }
 }
 
-// True if an extent is in order, and starts and ends on the disk's tracks.
-pub spec fn Layout.has_extent(self, extent: Extent) -> Bool {
-  extent.is_in_order()
-    and @has_track(extent.first.cylinder, extent.first.head)
-    and @has_track(extent.last_cylinder, extent.last_head)
+// True if a sweep is in order, and starts and ends on the disk's tracks.
+pub spec fn Layout.has_sweep(self, sweep: SectorSweep) -> Bool {
+  sweep.is_in_order()
+    and @has_track(sweep.first.cylinder, sweep.first.head)
+    and @has_track(sweep.last_cylinder, sweep.last_head)
 }
 
 // The track of a band's last slot, and how long after sector 0 that slot ends.
@@ -243,9 +243,9 @@ pub inline fn Layout.locate_slot(self, from: Size, ahead: Natural) -> Location {
 
 // Up to `wanted` slots from `from + ahead` on. It stops at the end of a zone, where the ticks
 // change size.
-pub inline fn Layout.slot_extent(self, from: Size, ahead: Natural, wanted: Size) -> Extent {
+pub inline fn Layout.slot_sweep(self, from: Size, ahead: Natural, wanted: Size) -> SectorSweep {
   proved require from + ahead < @slot_count and wanted > 0
-  claim @has_extent(result) and @slot_at(result.first) == from + ahead and result.count <= wanted
+  claim @has_sweep(result) and @slot_at(result.first) == from + ahead and result.count <= wanted
 
   slot = from + ahead
   number = @band_with(from, ahead)
@@ -254,26 +254,26 @@ pub inline fn Layout.slot_extent(self, from: Size, ahead: Natural, wanted: Size)
   proof band_is_for_zone(self, number)
   proof slot_is_in_band(band, @zones[number], @heads, slot)
   proof slot_is_in_band(band, @zones[number], @heads, slot + count - 1)
-  band.extent(slot, count)
+  band.sweep(slot, count)
 }
 
 // Up to `wanted` slots from `slot` on, on up to `most_tracks` tracks. It stops at the end of a
 // zone.
-pub fn Layout.slot_span(self, slot: Size, wanted: Size, most_tracks: Int) -> Span {
+pub fn Layout.slots_on_tracks(self, slot: Size, wanted: Size, most_tracks: Int) -> SlotsAndTracks {
   proved require slot < @slot_count and wanted > 0 and most_tracks > 0
-  claim 0 < result.count <= wanted and 0 < result.tracks <= most_tracks
+  claim 0 < result.slots <= wanted and 0 < result.tracks <= most_tracks
 
   number = @band_with(slot, 0)
   band = @bands[number]
-  band.span(slot, min(wanted, band.end_slot - slot), most_tracks)
+  band.slots_on_tracks(slot, min(wanted, band.end_slot - slot), most_tracks)
 }
 
 // `count` sectors of one track, from `location` on.
-pub fn Layout.sector_extent(self, location: Location, count: Size) -> Extent {
+pub fn Layout.track_sweep(self, location: Location, count: Size) -> SectorSweep {
   proved require @has(location) and count > 0
-  claim @has_extent(result) and result.first == location and result.count == count
+  claim @has_sweep(result) and result.first == location and result.count == count
 
-  Extent {
+  SectorSweep {
     first: location,
     last_cylinder: location.cylinder,
     last_head: location.head,
@@ -525,12 +525,12 @@ proof fn positions_are_in_order(band: Band, a: Location, b: Location) {
   claim (band.position(a) == band.position(b)) == (a == b)
 }
 
-spec fn Layout.slots_before(self, cylinder: Int) -> Int {
+spec fn Layout.slots_before_cylinder(self, cylinder: Int) -> Int {
   band = @bands[@zone_of(cylinder)]
   band.first_slot + (cylinder - band.first_cylinder) * band.slots_per_cylinder
 }
 
-spec fn Layout.spares_before(self, cylinder: Int) -> Int {
+spec fn Layout.spares_before_cylinder(self, cylinder: Int) -> Int {
   band = @bands[@zone_of(cylinder)]
   band.first_spare + (cylinder - band.first_cylinder) * band.spares_per_cylinder
 }
@@ -539,17 +539,18 @@ spec fn Layout.spares_before(self, cylinder: Int) -> Int {
 proof fn counts_grow(layout: Layout, cylinder: Int, later: Int) {
   spec number = layout.zone_of(cylinder)
   spec band = layout.bands[number]
-  spec end_slot = layout.slots_before(cylinder) + band.slots_per_cylinder
-  spec end_spare = layout.spares_before(cylinder) + band.spares_per_cylinder
+  spec end_slot = layout.slots_before_cylinder(cylinder) + band.slots_per_cylinder
+  spec end_spare = layout.spares_before_cylinder(cylinder) + band.spares_per_cylinder
   claim if 0 <= cylinder < layout.cylinder_count {
-    0 <= layout.slots_before(cylinder)
+    0 <= layout.slots_before_cylinder(cylinder)
       and end_slot <= layout.slot_count
-      and 0 <= layout.spares_before(cylinder)
+      and 0 <= layout.spares_before_cylinder(cylinder)
       and end_spare <= layout.spare_count
   }
 
   claim if 0 <= cylinder < later < layout.cylinder_count {
-    end_slot <= layout.slots_before(later) and end_spare <= layout.spares_before(later)
+    end_slot <= layout.slots_before_cylinder(later)
+      and end_spare <= layout.spares_before_cylinder(later)
   }
 
   if not (0 <= cylinder < layout.cylinder_count) { return }
@@ -574,12 +575,12 @@ proof fn place_is_on_cylinder(layout: Layout, location: Location) {
 
   claim if layout.slot_at(location) is some(slot) {
     layout.has(location)
-      and 0 <= slot - layout.slots_before(location.cylinder) < band.slots_per_cylinder
+      and 0 <= slot - layout.slots_before_cylinder(location.cylinder) < band.slots_per_cylinder
   }
 
   claim if layout.spare_at(location) is some(spare) {
     layout.has(location)
-      and 0 <= spare - layout.spares_before(location.cylinder) < band.spares_per_cylinder
+      and 0 <= spare - layout.spares_before_cylinder(location.cylinder) < band.spares_per_cylinder
   }
 
   if not layout.has(location) { return }

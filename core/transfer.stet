@@ -1,9 +1,9 @@
-// Follows the arm through a transfer, one extent at a time.
+// Follows the arm through a transfer, one sweep at a time.
 
 must not panic
 
 import ./divisor { Divisor }
-import ./band { Extent }
+import ./band { SectorSweep }
 import ./motion { Motion }
 
 // Where the arm is, which head is selected, and when. The time sets the platter's angle, since
@@ -46,39 +46,40 @@ TransferError is Shown {
   }
 }
 
-pub inline fn pass_over(extent: Extent, arm: Arm, motion: Motion) -> Transfer fails TransferError {
-  proved require extent.is_in_order() and extent.first.cylinder >= 0
+pub inline fn pass_over(sweep: SectorSweep, arm: Arm, motion: Motion) -> Transfer
+    fails TransferError {
+  proved require sweep.is_in_order() and sweep.first.cylinder >= 0
   proved require arm.cylinder >= 0 and arm.time_ns >= 0
   claim if fails { fails :time_out_of_range }
   claim if succeeds {
     result.starts_from(arm)
-      and result.end.cylinder == extent.last_cylinder
-      and result.end.head == extent.last_head
+      and result.end.cylinder == sweep.last_cylinder
+      and result.end.head == sweep.last_head
   }
 
   // This is what `has_time_for` relies on.
-  claim if succeeds and (extent.end_tick else 0) <= extent.first.sector + extent.track_size.value {
+  claim if succeeds and (sweep.end_tick else 0) <= sweep.first.sector + sweep.track_size.value {
     result.end.time_ns - arm.time_ns <= motion.longest_run_ns()
   }
 
-  distance = (extent.first.cylinder - arm.cylinder).abs()
-  seek_ns = motion.move_ns(distance, switches_head: extent.first.head != arm.head)
+  distance = (sweep.first.cylinder - arm.cylinder).abs()
+  seek_ns = motion.move_ns(distance, switches_head: sweep.first.head != arm.head)
   arrival_ns = later(arm.time_ns, seek_ns)
 
   // These are measured from the start of the turn in which the first sector passes.
-  start_ns = time_of(extent.first.sector, extent.track_size, motion)
-  end_ns = time_of(extent.end_tick, extent.track_size, motion)
+  start_ns = time_of(sweep.first.sector, sweep.track_size, motion)
+  end_ns = time_of(sweep.end_tick, sweep.track_size, motion)
 
   proof ticks_are_in_order(
-    extent.first.sector,
-    extent.end_tick else 0,
-    extent.track_size.value,
+    sweep.first.sector,
+    sweep.end_tick else 0,
+    sweep.track_size.value,
     motion.turn_ns(),
   )
   latency_ns = motion.wait_ns(arrival_ns, start_ns)
   media_ns = end_ns - start_ns
   time_ns = later(later(arrival_ns, latency_ns), media_ns)
-  end = Arm { cylinder: extent.last_cylinder, head: extent.last_head, time_ns }
+  end = Arm { cylinder: sweep.last_cylinder, head: sweep.last_head, time_ns }
   Transfer { seek_ns, latency_ns, media_ns, end }
 }
 
