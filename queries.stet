@@ -150,9 +150,7 @@ pub fn Disk.timeline(self, arm: Arm, first_block: Int, count: Int, limit: Int) -
       and is_unbroken(result, arm)
   }
 
-  if not @has_blocks(first_block, count) { fail :blocks_not_on_disk }
-  if not @layout.has_track(arm.cylinder, arm.head) { fail :arm_not_on_disk }
-  if arm.time_ns < 0 { fail :time_out_of_range }
+  @check_request(arm, first_block, count)
 
   // There may be billions of runs, so a refusal has to come before any are listed.
   end_block = first_block + count
@@ -195,26 +193,6 @@ fn Disk.check_clock(self, arm: Arm, first_block: Size, end_block: Size, most_run
     now = timing.pass_over(sweep, now, @motion).end
     block += sweep.count
     runs_left -= runs
-  }
-}
-
-// Up to `most_runs` whole runs from `block` on, and how many they are. It stops at the next zone or
-// defect, or after one run of moved blocks.
-fn Disk.sweep_of_runs(self, block: Size, end_block: Size, most_runs: Int) -> (SectorSweep, Int) {
-  proved require block < end_block <= @block_count and most_runs > 0
-  claim @layout.has_sweep(result.0) and result.0.count <= end_block - block
-  claim 0 < result.1 <= most_runs
-
-  placed = @blocks.placed_from(block, end_block)
-  match placed.place {
-    :slot(slot) => {
-      within = @layout.slots_on_tracks(slot, placed.count, most_tracks: most_runs)
-      (@layout.slot_sweep(slot, 0, within.slots), within.tracks)
-    }
-    :spare(spare) => {
-      run = @moved_run_from(block, end_block, @layout.locate_spare(spare))
-      (@layout.track_sweep(run.location, run.count), 1)
-    }
   }
 }
 

@@ -15,9 +15,7 @@ pub simd fn Disk.transfer(self, arm: Arm, first_block: Int, count: Int) -> Trans
     result.starts_from(arm) and @layout.has_track(result.end.cylinder, result.end.head)
   }
 
-  if not @has_blocks(first_block, count) { fail :blocks_not_on_disk }
-  if not @layout.has_track(arm.cylinder, arm.head) { fail :arm_not_on_disk }
-  if arm.time_ns < 0 { fail :time_out_of_range }
+  @check_request(arm, first_block, count)
 
   // Nearly every transfer is a single sweep.
   if count > 0 and @blocks.index.count_if_plain(first_block, count - 1) is some(slipped) {
@@ -26,6 +24,13 @@ pub simd fn Disk.transfer(self, arm: Arm, first_block: Int, count: Int) -> Trans
   }
 
   @transfer_by_sweeps(arm, first_block, first_block + count)
+}
+
+// A transfer and a timeline are refused for the same faults, in the same order.
+inline fn Disk.check_request(self, arm: Arm, first_block: Int, count: Int) fails TransferError {
+  if not @has_blocks(first_block, count) { fail :blocks_not_on_disk }
+  if not @layout.has_track(arm.cylinder, arm.head) { fail :arm_not_on_disk }
+  if arm.time_ns < 0 { fail :time_out_of_range }
 }
 
 inline fn Disk.has_blocks(self, first_block: Int, count: Int) -> Bool {
@@ -62,7 +67,8 @@ fn Disk.transfer_by_sweeps(self, arm: Arm, first_block: Size, end_block: Size) -
   whole
 }
 
-// The blocks from `block` on that lie one after another, stopping before `end_block`.
+// The sectors of the blocks from `block` on, stopping before `end_block`. It stops at the next zone
+// or defect, or after one moved block.
 fn Disk.sweep(self, block: Size, end_block: Size) -> SectorSweep {
   proved require block < end_block <= @block_count
   claim @layout.has_sweep(result) and result.count <= end_block - block
@@ -72,5 +78,28 @@ fn Disk.sweep(self, block: Size, end_block: Size) -> SectorSweep {
   match placed.place {
     :slot(slot) => @layout.slot_sweep(slot, 0, placed.count)
     :spare(spare) => @layout.track_sweep(@layout.locate_spare(spare), 1)
+  }
+}
+
+// Up to `most_runs` whole runs from `block` on, and how many they are. It stops at the next zone or
+// defect, or after one run of moved blocks.
+//
+// A timeline's limit is in runs, so `check_clock` needs this count. `sweep` could be this with no
+// limit, but a transfer has no use for the count, which makes a long one 10 to 20% slower.
+fn Disk.sweep_of_runs(self, block: Size, end_block: Size, most_runs: Int) -> (SectorSweep, Int) {
+  proved require block < end_block <= @block_count and most_runs > 0
+  claim @layout.has_sweep(result.0) and result.0.count <= end_block - block
+  claim 0 < result.1 <= most_runs
+
+  placed = @blocks.placed_from(block, end_block)
+  match placed.place {
+    :slot(slot) => {
+      within = @layout.slots_on_tracks(slot, placed.count, most_tracks: most_runs)
+      (@layout.slot_sweep(slot, 0, within.slots), within.tracks)
+    }
+    :spare(spare) => {
+      run = @moved_run_from(block, end_block, @layout.locate_spare(spare))
+      (@layout.track_sweep(run.location, run.count), 1)
+    }
   }
 }
