@@ -2,7 +2,7 @@
 
 pub module
 
-part transfers, queries, tracks, proofs/platter, proofs/tracks
+part transfers, queries, tracks, proofs/platter, proofs/queries, proofs/tracks
 
 // These cover core/ too. Its modules repeat the first, or `stet add` reports some of their guards.
 must not panic

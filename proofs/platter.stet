@@ -105,76 +105,3 @@ proof fn new_disk_has_its_defects(disk: Disk, slipped: [Int], location: Location
   unfold disk.use_of(location)
   laying.places_are_on_disk(disk.layout, location)
 }
-
-spec fn Disk.lies_in_spare(self, block: Int, location: Location) -> Bool {
-  @blocks.moved_to(block) is some(spare) and @layout.spare_at(location) == spare
-}
-
-spec fn Disk.tables_fit_run(self, run: Run, step: Int) -> Bool {
-  @lies_at(run.first_block + step, @layout.after(run.location, step))
-    and (@blocks.moved_to(run.first_block + step) is not none) == run.has_moved
-}
-
-proof fn run_fits_tables(disk: Disk, run: Run) {
-  claim every step: Int { disk.fits_run(run, step) == disk.tables_fit_run(run, step) } by {
-    block_is_where_tables_say(disk, run.first_block + step, disk.layout.after(run.location, step))
-  }
-}
-
-proof fn track_ends_with_spares(disk: Disk, location: Location, spare: Int) {
-  require disk.layout.has(location), disk.layout.spare_at(location) == spare
-
-  claim every step in 0..disk.layout.left_on_track(location) {
-    disk.use_of(disk.layout.after(location, step)) == disk.spares.use_of(spare + step)
-  } by {
-    laying.spares_fill_track(disk.layout, location, step)
-  }
-}
-
-proof fn sectors_have_uses(disk: Disk) {
-  claim every location: Location {
-    (disk.use_of(location) is not none) == disk.layout.has(location)
-  } by {
-    laying.places_are_on_disk(disk.layout, location)
-  }
-}
-
-proof fn free_spares_are_counted(disk: Disk, spares: [Location]) {
-  require every spare in spares { disk.use_of(spare) == :free_spare }
-  require spares.all_distinct(spare => spare)
-
-  claim spares.size <= disk.free_spare_count()
-
-  spec numbers = spares.map(spare => disk.layout.spare_at(spare) else 0)
-  prove every at, number in numbers {
-    disk.layout.spare_at(spares[at]) == number
-      and 0 <= number < disk.spares.count
-      and disk.spares.use_of(number) == :free_spare
-  } by {
-    laying.places_are_on_disk(disk.layout, spares[at])
-  }
-
-  prove every later in 0..numbers.size {
-    every at in 0..later { numbers[at] != numbers[later] }
-  } by {
-    laying.places_are_in_order(disk.layout, spares[at], spares[later])
-  }
-
-  pool.free_are_not_taken(disk.spares, numbers)
-}
-
-// True if these blocks' sectors have failed since `before`, and nothing else has happened.
-spec fn Disk.has_made_moves(self, before: Disk, moves: [Move]) -> Bool {
-  @has_same_homes(before)
-    and @free_spare_count() == before.free_spare_count() - moves.size
-    and (every move in moves {
-      before.use_of(move.to) == :free_spare and @use_of(move.to) == :block(move.block)
-    })
-    and every location: Location {
-      if any move in moves { before.use_of(location) == :block(move.block) } {
-        @use_of(location) == :grown_defect
-      } else {
-        @use_of(location) == before.use_of(location) or any move in moves { move.to == location }
-      }
-    }
-}

@@ -1,6 +1,55 @@
-// The lemmas that show that a track's map has the same blocks and free spares as its sectors do.
+// The lemmas behind tracks.stet's claims. Most show that a track's map has the same blocks and free
+// spares as its sectors do.
 
 part of platter
+
+// True if these blocks' sectors have failed since `before`, and nothing else has happened.
+spec fn Disk.has_made_moves(self, before: Disk, moves: [Move]) -> Bool {
+  @has_same_homes(before)
+    and @free_spare_count() == before.free_spare_count() - moves.size
+    and (every move in moves {
+      before.use_of(move.to) == :free_spare and @use_of(move.to) == :block(move.block)
+    })
+    and every location: Location {
+      if any move in moves { before.use_of(location) == :block(move.block) } {
+        @use_of(location) == :grown_defect
+      } else {
+        @use_of(location) == before.use_of(location) or any move in moves { move.to == location }
+      }
+    }
+}
+
+proof fn sectors_have_uses(disk: Disk) {
+  claim every location: Location {
+    (disk.use_of(location) is not none) == disk.layout.has(location)
+  } by {
+    laying.places_are_on_disk(disk.layout, location)
+  }
+}
+
+proof fn free_spares_are_counted(disk: Disk, spares: [Location]) {
+  require every spare in spares { disk.use_of(spare) == :free_spare }
+  require spares.all_distinct(spare => spare)
+
+  claim spares.size <= disk.free_spare_count()
+
+  spec numbers = spares.map(spare => disk.layout.spare_at(spare) else 0)
+  prove every at, number in numbers {
+    disk.layout.spare_at(spares[at]) == number
+      and 0 <= number < disk.spares.count
+      and disk.spares.use_of(number) == :free_spare
+  } by {
+    laying.places_are_on_disk(disk.layout, spares[at])
+  }
+
+  prove every later in 0..numbers.size {
+    every at in 0..later { numbers[at] != numbers[later] }
+  } by {
+    laying.places_are_in_order(disk.layout, spares[at], spares[later])
+  }
+
+  pool.free_are_not_taken(disk.spares, numbers)
+}
 
 spec fn BlockRange.is_valid(self) -> Bool { 0 <= @first < @first + @count <= 1 << 56 }
 
