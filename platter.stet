@@ -75,7 +75,8 @@ pub type Disk {
     }
   }
 
-// What a sector is used for, by the tables alone and with no shortcuts. `contents` returns this.
+// What a sector is used for, by the tables alone and with no shortcuts. `contents` is proved to
+// return this, so a claim about it is also one about what a caller sees.
 pub spec fn Disk.use_of(self, location: Location) -> Contents? {
   opaque
   if @layout.slot_at(location) is some(slot) and 0 <= slot < @layout.slot_count {
@@ -97,6 +98,13 @@ pub spec fn Disk.is_spare(self, location: Location) -> Bool {
 
 // The order in which sectors are used: by cylinder, then by head, and then around the track.
 pub spec fn Disk.comes_before(self, a: Location, b: Location) -> Bool { @layout.comes_before(a, b) }
+
+// True if two disks have the same sectors and blocks, and each block has the same home on both.
+spec fn Disk.has_same_homes(self, other: Disk) -> Bool {
+  @block_count == other.block_count
+    and identical(@layout, other.layout)
+    and @blocks.breaks() == other.blocks.breaks()
+}
 
 // The defects can be in any order, and repeats count once. Each costs the disk a block or a spare.
 pub fn Disk.new(geometry: Geometry, factory_defects: [Location] = []) -> Disk
@@ -286,43 +294,40 @@ pub fn Disk.add_defect(edit self, location: Location) -> Repair fails NotOnDisk 
   spec before = old self
 
   // It's refused just if it's off the disk, or if its block has nowhere to go.
-  claim (fails NotOnDisk) == (before.contents(location) is none)
+  claim (fails NotOnDisk) == (before.use_of(location) is none)
   claim if fails NotOnDisk(error) { error.location == location }
   claim if fails NoFreeSpare(error) {
     before.block_at(location) == error.block
-      and every other: Location { before.contents(other) != :free_spare }
+      and every other: Location { before.use_of(other) != :free_spare }
   }
 
-  claim if fails { identical(self, old self) }
+  claim if fails { identical(self, before) }
 
   // It moves no other block, and changes no block's home.
-  claim @block_count == old @block_count and identical(@layout, old @layout)
+  claim @has_same_homes(before)
   claim every block: Int {
-    @locate(block) == (old self).locate(block) or (old self).block_at(location) == block
+    @locate(block) == before.locate(block) or before.block_at(location) == block
   }
-
-  claim every block in 0..@block_count { @home(block) == before.home(block) }
 
   // It reports what the sector was used for.
   claim if succeeds {
     match result {
       :moved(move) => before.block_at(location) == move.block
-      :spare_retired => before.contents(location) == :free_spare
-      :already_defective => before.contents(location) is some(:factory_defect | :grown_defect)
-        and identical(self, before)
+      :spare_retired => before.use_of(location) == :free_spare
+      :already_defective =>
+        before.use_of(location) is some(:factory_defect | :grown_defect) and identical(self, before)
     }
   }
 
-  // The failed sector is recorded, which costs one spare. No other sector's use changes, except
-  // that of the spare that gets the block.
-  claim if succeeds { @use_of(location) is some(:factory_defect | :grown_defect) }
+  // A new defect is recorded, which costs one spare. No other sector's use changes, except that of
+  // the spare that gets the block.
   claim if succeeds and result is not :already_defective {
-    @contents(location) == :grown_defect and @free_spare_count() == before.free_spare_count() - 1
+    @use_of(location) == :grown_defect and @free_spare_count() == before.free_spare_count() - 1
   }
 
   claim if succeeds {
     every other: Location {
-      @contents(other) == before.contents(other)
+      @use_of(other) == before.use_of(other)
         or other == location
         or (result is :moved(move) and other == move.to)
     }
@@ -332,9 +337,9 @@ pub fn Disk.add_defect(edit self, location: Location) -> Repair fails NotOnDisk 
   claim if succeeds and result is :moved(move) {
     0 <= move.block < @block_count
       and @locate(move.block) == move.to
-      and before.contents(move.to) == :free_spare
+      and before.use_of(move.to) == :free_spare
       and every other: Location {
-        if before.contents(other) == :free_spare {
+        if before.use_of(other) == :free_spare {
           pool.is_preferred(@layout, before.home(move.block).cylinder, move.to, other)
         }
       }

@@ -10,12 +10,6 @@ spec fn Disk.lies_at(self, block: Int, location: Location) -> Bool {
   }
 }
 
-spec fn Disk.has_same_homes(self, other: Disk) -> Bool {
-  @block_count == other.block_count
-    and identical(@layout, other.layout)
-    and @blocks.breaks() == other.blocks.breaks()
-}
-
 spec fn Disk.is_use_after_move(
   self,
   before: Disk,
