@@ -46,7 +46,7 @@ pub fn Blocks.new(take slipped: List<Int>, slot_count: Size, spare_count: Size) 
   count = slot_count - breaks.size
   Blocks {
     count,
-    index: Index(breaks, slot_count, mark_room: 0),
+    index: Index(breaks, slot_count, wanted_marks: 0),
     slips: Slips(breaks, slot_count),
     moved: PackedMap(count, spare_count),
     spare_count: proof_only(spare_count),
@@ -127,7 +127,7 @@ fn larger_index(slips: Slips, slot_count: Size, moved: PackedMap) -> Index {
   claim result.breaks == slips.breaks and result.largest() == slot_count
   claim every block: Int { moved.at(block) is none or result.marked.has(block) }
 
-  var index = Index(slips.unpack(), slot_count, mark_room: 2 * moved.size())
+  var index = Index(slips.unpack(), slot_count, wanted_marks: 2 * moved.size())
   for block in moved.keys() { index.mark_moved(block) }
 
   index

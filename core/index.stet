@@ -16,7 +16,7 @@ must not panic
 import ./breaks as slipping { are_breaks, home, passed }
 import ./divisor { Natural }
 import ./grid as cutting { Grid, cell_bits, cells_per_line, position_of, row_size }
-import ./line as lanes { Line, grain_bits, grain_of, has_grain }
+import ./line as lanes { Line, cell_bias, grain_bits, grain_of, has_grain, last_cell }
 
 const breaks_per_bucket = 80
 const marks_per_bucket = 12
@@ -30,8 +30,8 @@ pub type Index {
   grain_span: Size,  // Two blocks that are no further apart are in the same grain, or neighbors.
   lines: List<Line>,
   estimates: List<Size>,  // By a slot's bucket, about how many slots are slipped before it.
-  mark_room: Int,
-  is_flawless: Bool,  // It has no breaks or marks, and so there's nothing to look up.
+  marks_left: Int,        // How many more grains can be marked before it's crowded. It stops at -1.
+  is_flawless: Bool,      // It has no breaks or marks, and so there's nothing to look up.
   pub readonly breaks: ProofOnly<List<Int>>,
   pub readonly marked: ProofOnly<SpecSet<Int>>,
 }
@@ -81,9 +81,9 @@ spec fn has_cells(
   every lane in 0..row_size {
     cells[lane]
       == if 0 <= before + lane < min(end, addresses.size) {
-        min(addresses[before + lane] - number * cells_per_line - 0x8000, 0x7fff)
+        min(addresses[before + lane] - number * cells_per_line - cell_bias, last_cell)
       } else {
-        0x7fff
+        last_cell
       }
   }
 }
@@ -93,13 +93,13 @@ spec fn is_marked(lines: [Line], grid: Grid, block: Int) -> Bool {
     and has_grain(lines[grid.line_of(block)].marks, grain_of(position_of(block, grid.scale)))
 }
 
-// It covers the blocks from 0 to `largest`, and has room for about `mark_room` marks.
-pub fn Index.new(breaks: [Int], largest: Size, mark_room: Natural) -> Index {
+// It covers the blocks from 0 to `largest`, and has room for about `wanted_marks` marks.
+pub fn Index.new(breaks: [Int], largest: Size, wanted_marks: Natural) -> Index {
   proved require are_breaks(breaks, largest)
   claim result.breaks == breaks and result.largest() == largest
   claim every block: Int { not result.marked.has(block) }
 
-  wanted = max(breaks.size / breaks_per_bucket, mark_room / marks_per_bucket) + 1
+  wanted = max(breaks.size / breaks_per_bucket, wanted_marks / marks_per_bucket) + 1
   grid = Grid(breaks, largest, wanted)
   bucket_count = grid.first_lines.size - 1
   grain_span = Int((u64(1) << (64 - grain_bits)) / grid.scale)
@@ -108,7 +108,7 @@ pub fn Index.new(breaks: [Int], largest: Size, mark_room: Natural) -> Index {
     lines: fill_lines(grid, breaks),
     estimates: estimate_counts(breaks, grid.scale, bucket_count),
     grid,
-    mark_room: bucket_count * marks_per_bucket,
+    marks_left: bucket_count * marks_per_bucket,
     is_flawless: breaks.is_empty(),
     breaks: proof_only(breaks),
     marked: proof_only(SpecSet<Int>()),
@@ -143,7 +143,7 @@ fn fill_lines(grid: Grid, breaks: [Int]) -> List<Line> {
     invariant lines.size == number and starts_at(end, number, all)
 
     breaks_before = end
-    var cells = [i16.max_value(); row_size]
+    var cells = [i16(last_cell); row_size]
     while end < breaks.size {
       invariant end == 0 or all[end - 1] < (number + 1) * cells_per_line
       invariant has_cells(cells, breaks_before, number, all, end)
@@ -302,8 +302,10 @@ pub fn Index.mark_moved(edit self, block: Size) {
   }
 
   spot = @grid.spot(block)
-  if @mark_room >= 0 {
-    @mark_room -= Int(not @lines[spot.line].has_mark(spot.position))
+
+  // Only a mark that sets new bits makes the filter less sure, so only that one is counted.
+  if @marks_left >= 0 {
+    @marks_left -= Int(not @lines[spot.line].has_mark(spot.position))
   }
 
   @lines[spot.line].mark(spot.position)
@@ -312,7 +314,7 @@ pub fn Index.mark_moved(edit self, block: Size) {
 }
 
 // True if it has so many marks that a larger index would be quicker.
-pub fn Index.is_crowded(self) -> Bool { @mark_room < 0 }
+pub fn Index.is_crowded(self) -> Bool { @marks_left < 0 }
 
 // If `first`'s line has a gap that reaches as far as `last`, its count is right for both.
 proof fn gap_has_no_breaks(index: Index, first: Int, last: Int, count: Int, reach: Int) {
@@ -324,7 +326,7 @@ proof fn gap_has_no_breaks(index: Index, first: Int, last: Int, count: Int, reac
   require lanes.is_gap(
     index.lines[number].cells,
     count - index.lines[number].breaks_before,
-    cell - 0x8000,
+    cell - cell_bias,
     reach,
   )
   require cell + reach >= cells_per_line or grid.address(last) <= grid.address(first) + reach

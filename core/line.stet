@@ -11,22 +11,27 @@ const patterns: [Pattern; pattern_count] = make_patterns()
 
 type Pattern = u64 where it != 0
 
-// It takes 64 bytes. `cells` has those of its first breaks, in order, and is filled out with the
-// last cell. They count from -32,768, since vectors compare signed numbers more quickly.
+// A line keeps each cell as an i16, with this taken off, since vectors compare signed numbers more
+// quickly than unsigned ones.
+pub const cell_bias = cells_per_line / 2
+pub const last_cell = cells_per_line - 1 - cell_bias
+
+// It takes 64 bytes. `cells` has those of its first breaks, in order, and is filled out with
+// `last_cell`.
 pub data Line { breaks_before: Size, marks: u64, cells: [i16; row_size] }
 
 pub inline fn in_line(cell: Int) -> i16 {
   proved require cell >= 0
-  claim result == cell % cells_per_line - 0x8000
+  claim result == cell % cells_per_line - cell_bias
 
-  i16.wrap(cell ^ 0x8000)
+  i16.wrap(cell ^ cell_bias)  // Within 16 bits, flipping the top one takes off the bias.
 }
 
 // The count of breaks before a cell, if there's none in it or the `reach` cells after it.
 pub inline fn Line.count(self, from_cell: Int, reach: Int) -> Int? {
   proved require from_cell >= 0
   claim if result is some(count) {
-    is_gap(@cells, count - @breaks_before, from_cell % cells_per_line - 0x8000, reach)
+    is_gap(@cells, count - @breaks_before, from_cell % cells_per_line - cell_bias, reach)
   }
 
   cell = in_line(from_cell)
