@@ -3,7 +3,7 @@
 must not panic
 
 import ./divisor { Divisor, Natural }
-import ./geometry { Location, Zone }
+import ./geometry { Location, Zone, max_sectors }
 import ./motion { Motion }
 
 // A sector's *position* counts its cylinder's sectors in the order that they're used.
@@ -75,7 +75,7 @@ pub spec fn Band.is_for(self, zone: Zone, heads: Int) -> Bool {
     and @cylinder_size() == heads * zone.sectors_per_track
     and @end_slot == @first_slot + zone.cylinders * @slots_per_cylinder
     and zone.cylinders > 0
-    and zone.cylinders * @cylinder_size() <= 1 << 56
+    and zone.cylinders * @cylinder_size() <= max_sectors
 }
 
 pub spec fn Band.cylinder_size(self) -> Int { @slots_per_cylinder + @spares_per_cylinder }
@@ -109,7 +109,7 @@ pub spec fn Band.is_at(self, location: Location, cylinders_in: Int, position: In
 
 // True if that many of its tracks have no more sectors than a disk can.
 pub spec fn Band.is_within_limit(self, tracks: Int) -> Bool {
-  0 <= tracks and tracks * @track_size.value <= 1 << 56
+  0 <= tracks and tracks * @track_size.value <= max_sectors
 }
 
 // How many cylinders into the band a slot is, and its position there.
@@ -133,7 +133,7 @@ pub fn Band.new(
   spec size = heads * zone.sectors_per_track * zone.cylinders
   proved require heads > 0 and zone.cylinders > 0 and 0 < zone.sectors_per_track <= motion.turn_ns()
   proved require 0 <= zone.spares_per_cylinder <= heads * zone.sectors_per_track <= size
-  proved require start.slots + size <= 1 << 56
+  proved require start.slots + size <= max_sectors
   claim result.is_for(zone, heads) and result.start() == start
   claim result.end_slot - start.slots + zone.cylinders * zone.spares_per_cylinder == size
 

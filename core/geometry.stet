@@ -51,8 +51,9 @@ GeometryError is Shown {
 const minute_ns = 60_000_000_000
 
 // With these limits, a count of sectors or a move's time in nanoseconds is a Size.
-const max_sectors = 1 << 56
-const max_move_micros = (1 << 56) / 1000
+pub const max_sectors = 1 << 56
+pub const max_move_ns = 1 << 56
+const max_move_micros = max_move_ns / 1000
 
 pub spec fn is_valid(geometry: Geometry) -> Bool {
   geometry.heads >= 1

@@ -15,6 +15,7 @@ must not panic
 
 import ./breaks as slipping { are_breaks, home, passed }
 import ./divisor { Natural }
+import ./geometry { max_sectors }
 import ./grid as cutting { Grid, cell_bits, cells_per_line, position_of, row_size }
 import ./line as lanes { Line, cell_bias, grain_bits, grain_of, has_grain, last_cell }
 
@@ -117,7 +118,7 @@ pub fn Index.new(breaks: [Int], largest: Size, wanted_marks: Natural) -> Index {
 
 // Each is the count for the middle of its buckets.
 fn estimate_counts(breaks: [Int], scale: u64, bucket_count: Size) -> List<Size> {
-  proved require every block in breaks { 0 <= block <= 1 << 56 }
+  proved require every block in breaks { 0 <= block <= max_sectors }
   claim result.size * buckets_per_estimate >= bucket_count
 
   List.filled_by(bucket_count.ceil_div(buckets_per_estimate), number => {

@@ -11,7 +11,7 @@ must not panic
 
 import ./band { Band, Counts, SectorSweep, SlotsAndTracks }
 import ./divisor { Natural }
-import ./geometry as shape { Geometry, Location, Zone }
+import ./geometry as shape { Geometry, Location, Zone, max_sectors }
 import ./motion { Motion }
 import ./ranks { Ranks }
 
@@ -222,7 +222,7 @@ pub fn Layout.new(geometry: Geometry, motion: Motion) -> Layout {
 fn departure_from(band: Band, motion: Motion) -> Departure {
   spec cylinders_in = band.split(band.end_slot - 1).0
   proved require band.first_slot < band.end_slot and band.is_within_limit(cylinders_in)
-  proved require band.first_cylinder + cylinders_in <= 1 << 56
+  proved require band.first_cylinder + cylinders_in <= max_sectors
   claim result.cylinder == band.first_cylinder + cylinders_in
 
   last = band.locate_slot(band.end_slot - 1)
@@ -635,7 +635,7 @@ proof fn slot_is_in_band(band: Band, zone: Zone, heads: Int, slot: Int) {
 proof fn position_is_in_band(band: Band, zone: Zone, heads: Int, cylinders_in: Int, position: Int) {
   require band.is_for(zone, heads)
   require 0 <= cylinders_in < zone.cylinders, 0 <= position < band.cylinder_size()
-  claim band.is_within_limit(cylinders_in) and band.cylinder_size() <= 1 << 56
+  claim band.is_within_limit(cylinders_in) and band.cylinder_size() <= max_sectors
   claim 0 <= position / band.track_size.value < heads
 }
 

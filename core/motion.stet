@@ -7,7 +7,7 @@
 must not panic
 
 import ./divisor { Divisor, Natural }
-import ./geometry as shape { Geometry, revolution_ns }
+import ./geometry as shape { Geometry, max_move_ns, revolution_ns }
 
 pub type Motion {
   revolution_ns: Divisor,
@@ -16,7 +16,7 @@ pub type Motion {
   seek_spread_ns: Size,  // How much longer a full seek takes.
   distance_spread: F64,  // How many more cylinders it crosses, or 1 if that's none.
 }
-  claim @adjacent_seek_ns + @seek_spread_ns <= 1 << 56
+  claim @adjacent_seek_ns + @seek_spread_ns <= max_move_ns
   claim @revolution_ns.value <= 1 << 36
 
 pub spec fn Motion.turn_ns(self) -> Int { @revolution_ns.value }
@@ -38,7 +38,7 @@ pub fn Motion.new(geometry: Geometry) -> Motion {
 // How long it takes to reach a track that's `distance` cylinders away. The heads switch while the
 // arm seeks, and the move ends when both are done.
 pub inline fn Motion.move_ns(self, distance: Natural, switches_head: Bool) -> Natural {
-  claim result <= 1 << 56 and result + 2 * @turn_ns() <= @longest_run_ns()
+  claim result <= max_move_ns and result + 2 * @turn_ns() <= @longest_run_ns()
 
   max(@seek_ns(distance), @head_switch_ns * Int(switches_head))
 }
@@ -51,7 +51,7 @@ pub fn Motion.longest_run_ns(self) -> Natural {
 // An arm speeds up for half of its way and brakes for the rest, so the time grows with the square
 // root of the distance.
 inline fn Motion.seek_ns(self, distance: Natural) -> Natural {
-  claim result <= 1 << 56
+  claim result <= max_move_ns
 
   // This has no branch, since a trace mixes seeks with requests that need none.
   share = (F64(max(distance - 1, 0)) / @distance_spread).sqrt()

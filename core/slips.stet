@@ -6,6 +6,7 @@
 must not panic
 
 import ./breaks as slipping { are_breaks, home, is_slipped, passed }
+import ./geometry { max_sectors }
 import ./packed_list { PackedList }
 
 const max_mean_bucket_size = 16
@@ -123,9 +124,9 @@ fn find_offsets(breaks: [Int], shift: Shift) -> PackedList {
 }
 
 fn find_first_buckets(starts: PackedList, shift: Shift, bucket_count: Size) -> PackedList {
-  proved require 0 < bucket_count <= 1 << 50 and first_block(bucket_count, shift) <= 1 << 57
+  proved require 0 < bucket_count <= 1 << 50 and first_block(bucket_count, shift) <= 2 * max_sectors
   proved require starts.numbers.size == bucket_count + 1 and starts.numbers[0] == 0
-  proved require every start in starts.numbers { 0 <= start <= 1 << 56 }
+  proved require every start in starts.numbers { 0 <= start <= max_sectors }
   claim result.numbers.size * buckets_per_group >= bucket_count
   claim every group, bucket in result.numbers {
     has_slot(starts.numbers, shift, bucket, first_block(group * buckets_per_group, shift))

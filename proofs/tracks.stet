@@ -51,7 +51,7 @@ proof fn free_spares_are_counted(disk: Disk, spares: [Location]) {
   pool.free_are_not_taken(disk.spares, numbers)
 }
 
-spec fn BlockRange.is_valid(self) -> Bool { 0 <= @first < @first + @count <= 1 << 56 }
+spec fn BlockRange.is_valid(self) -> Bool { 0 <= @first < @first + @count <= shape.max_sectors }
 
 spec fn BlockRange.has(self, block: Int) -> Bool { @first <= block < @first + @count }
 
@@ -99,7 +99,7 @@ proof fn ranges_list_blocks(ranges: [BlockRange], blocks: [Int]) {
     blocks.has(block) == any range in ranges { range.has(block) }
   }
 
-  require every block in blocks { 0 <= block < 1 << 56 }
+  require every block in blocks { 0 <= block < shape.max_sectors }
   claim written_out(ranges) == blocks
 
   written_out_in_order(ranges)
