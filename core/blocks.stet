@@ -4,7 +4,7 @@
 
 must not panic
 
-import ./breaks as slipping { home, is_slipped, passed }
+import ./breaks as slipping { home, is_slipped }
 import ./index { Index }
 import ./layout { Place }
 import ./packed_map { PackedMap }

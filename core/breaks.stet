@@ -86,23 +86,10 @@ spec fn slipped_before(breaks: [Int], slot: Int, count: Int) -> Int {
   slipped_before(breaks, slot, count - 1)
 }
 
-// Only one count falls between the breaks on either side of a block.
-pub proof fn passed_is(breaks: [Int], block: Int, count: Int) {
-  require is_in_order(breaks), 0 <= count <= breaks.size
-  require count == 0 or breaks[count - 1] <= block, count == breaks.size or block < breaks[count]
-  claim passed(breaks, block) == count
-}
-
 pub proof fn homes_are_in_order(breaks: [Int], block: Int, other: Int) {
   require is_in_order(breaks)
   claim if block <= other { passed(breaks, block) <= passed(breaks, other) }
   claim if other <= block { passed(breaks, other) <= passed(breaks, block) }
-}
-
-// No block is laid out on a factory defect.
-pub proof fn home_is_not_slipped(breaks: [Int], block: Int) {
-  require is_in_order(breaks)
-  claim not is_slipped(breaks, home(breaks, block))
 }
 
 // Every slot is either slipped or the home of just one block.

@@ -1,4 +1,4 @@
-// Cuts a disk's blocks into the buckets, lines, cells and grains of its index (see index.stet).
+// Cuts a disk's blocks into the buckets, lines and cells of its index (see index.stet).
 //
 // `block * scale` is a fixed-point number. Its high 64 bits are the block's bucket, and its low
 // ones are its *position*, or how far it is through that bucket.

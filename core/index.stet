@@ -13,7 +13,7 @@
 
 must not panic
 
-import ./breaks as slipping { are_breaks, home, passed }
+import ./breaks { are_breaks, home, passed }
 import ./divisor { Natural }
 import ./geometry { max_sectors }
 import ./grid as cutting { Grid, cell_bits, cells_per_line, position_of, row_size }
