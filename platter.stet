@@ -182,6 +182,13 @@ pub fn Disk.new(geometry: Geometry, factory_defects: [Location] = []) -> Disk
   disk
 }
 
+// `locate`, `block_at` and `transfer` are `simd` so that each has a copy for AVX2, with the index's
+// lookup inlined in it. That compares 16 cells in one instruction (see `Line.count`), and has
+// quicker multiplications and bit counts. The price is a note in an importer's build, about guards
+// that are proved never to fail. Without `simd` the note goes, but `locate` is about 4% slower on a
+// disk that has defects. With it on `Line.count` alone, that's no longer inlined, and is slower
+// still.
+
 // Returns where a block lies, or none if the disk has no such block.
 pub simd fn Disk.locate(self, block: Int) -> Location? {
   // These two let other claims rely on a call's having an answer.

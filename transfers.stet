@@ -3,7 +3,8 @@
 part of platter
 
 // Estimates how long it takes to read or write `count` blocks in order, starting from `arm`. The
-// work grows with the zones and defects that it crosses, and not with `count`.
+// work grows with the zones and defects that it crosses, and not with `count`. It's `simd` for
+// the same reason as `locate`.
 pub simd fn Disk.transfer(self, arm: Arm, first_block: Int, count: Int) -> Transfer
     fails TransferError {
   spec has_blocks = 0 <= first_block <= first_block + count <= @block_count
