@@ -187,7 +187,7 @@ The compiler proves these for every disk, after any defects. The claims are in p
 Those rest on proofs that the index is never wrong (core/index.stet), and that the packed tables give back what was put in them (core/packed_list.stet, core/slips.stet and core/packed_map.stet).
 
 ## What's only tested
-Many tests compare the package with two slow and obvious models, on generated geometries and defects. One lists every sector (support/plain.tests), and the other lists only its defects, so that it can have 2^56 sectors (support/sparse.tests). They check the proved answers again, and most of what follows.
+Many tests compare the package with two slow and obvious models, on generated geometries and defects. One lists every sector (tests/plain.tests), and the other lists only its defects, so that it can have 2^56 sectors (tests/sparse.tests). They check the proved answers again, and most of what follows.
 - **The stagger is only tested.** In the proofs, "order" and "first" count from wherever each track starts. The models check that each track and its map start at the right sector. Other tests check that reading straight through a flawless disk, of any size, never waits longer than a sector after a move, whether a seek or a head switch is the slower.
 - **Times are only tested,** and so is the track where a transfer ends. A transfer is compared exactly with both models, and a timeline with the first model and with the transfer of its blocks. Other tests check that a transfer of any length takes as long as its two parts do, and that no move is quicker than its head switch or its seek.
 - **When the clock runs out is only tested.** The proofs would allow `:time_out_of_range` for any range and arm that are on the disk. The tests check that a transfer gets it just when the second model does, and a timeline just when its transfer does.

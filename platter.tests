@@ -1,13 +1,13 @@
 // Laying out a disk, translating in both directions, and reporting a defect.
 
 import random { Rng }
-import ./support/generators { any_clusters, any_geometry, any_scale, any_sector }
-import ./support/pairs { add_defect_to_both, expect_same_changes, expect_same_map, plain_pair }
-import ./support/plain { PlainDisk }
-import ./support/samples {
+import ./tests/generators { any_clusters, any_geometry, any_scale, any_sector }
+import ./tests/pairs { add_defect_to_both, expect_same_changes, expect_same_map, plain_pair }
+import ./tests/plain { PlainDisk }
+import ./tests/samples {
   Recipe, at, error_text, instant, ms, one_zone, small, tiny, usual, with_defects,
 }
-import ./support/sparse { SparseDisk }
+import ./tests/sparse { SparseDisk }
 
 test "blocks fill each track, then each cylinder, and then each zone" {
   disk = Disk(small)

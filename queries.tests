@@ -1,12 +1,12 @@
 // Runs, timelines and maps. work.tests limits the work and memory of those that are listed.
 
 import random { Rng }
-import ./support/budget { with_budget_for }
-import ./support/generators {
+import ./tests/budget { with_budget_for }
+import ./tests/generators {
   any_range, any_scale, any_sector, any_worn_plain_pair, any_worn_sparse_pair,
 }
-import ./support/samples { Recipe, at, end_of, instant, long_tracks, ms, tiny, wide, with_defects }
-import ./support/sparse { SparseDisk }
+import ./tests/samples { Recipe, at, end_of, instant, long_tracks, ms, tiny, wide, with_defects }
+import ./tests/sparse { SparseDisk }
 
 const no_limit = 1 << 62
 

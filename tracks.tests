@@ -1,16 +1,14 @@
 // Tracks that fail whole. work.tests limits the work and memory of those that are accepted.
 
 import random { Rng }
-import ./support/budget { with_budget_for }
-import ./support/generators {
-  any_geometry, any_scale, any_sector, make_spares_scarce, with_any_wear,
-}
-import ./support/pairs {
+import ./tests/budget { with_budget_for }
+import ./tests/generators { any_geometry, any_scale, any_sector, make_spares_scarce, with_any_wear }
+import ./tests/pairs {
   add_defect_to_both, add_track_defect_to_both, expect_same_changes, expect_same_map, plain_pair,
 }
-import ./support/plain { PlainDisk }
-import ./support/samples { Recipe, at, error_text, instant, tiny }
-import ./support/sparse { SparseDisk }
+import ./tests/plain { PlainDisk }
+import ./tests/samples { Recipe, at, error_text, instant, tiny }
+import ./tests/sparse { SparseDisk }
 
 // With 2 spares a cylinder it has 24 blocks. A sector takes 1 ms.
 fn geometry(spares_per_cylinder: Int = 2) -> Geometry {

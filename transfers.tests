@@ -1,10 +1,10 @@
 // The times of transfers. work.tests limits their work.
 
 import random { Rng }
-import ./support/generators { any_clusters, any_edge, any_geometry, any_scale }
-import ./support/pairs { add_defect_to_both, plain_pair }
-import ./support/samples { Recipe, at, end_of, error_text, instant, ms, one_zone, small, tiny }
-import ./support/sparse { SparseDisk }
+import ./tests/generators { any_clusters, any_edge, any_geometry, any_scale }
+import ./tests/pairs { add_defect_to_both, plain_pair }
+import ./tests/samples { Recipe, at, end_of, error_text, instant, ms, one_zone, small, tiny }
+import ./tests/sparse { SparseDisk }
 
 test "a transfer is a seek, a wait, and the sectors that pass" {
   // Block 19 is sector 4 of cylinder 1.

@@ -3,8 +3,8 @@
 import random { Rng }
 import tasks
 import ./platter { Arm, Disk, Geometry, Location, Zone }
-import ./support/budget { allowance, with_budget_for }
-import ./support/samples { at, long_tracks, usual, with_defects }
+import ./tests/budget { allowance, with_budget_for }
+import ./tests/samples { at, long_tracks, usual, with_defects }
 
 const heads = 18
 const cylinder_bits = 19

@@ -1,5 +1,5 @@
 import random
-import ../support/slots { any_reach, any_slot_near, any_slots }
+import ../tests/slots { any_reach, any_slot_near, any_slots }
 
 test "it agrees with searches of sorted lists, however the defects are bunched" (seed: u64) {
   var rng = random.new(seed), model = Map<Int, Int>()

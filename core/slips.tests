@@ -1,5 +1,5 @@
 import random
-import ../support/slots { any_reach, any_slot_near, any_slots }
+import ../tests/slots { any_reach, any_slot_near, any_slots }
 import ./breaks { breaks_of }
 
 test "blocks take the slots that are left, in order" (defects: List<u8>) {
